@@ -1,0 +1,68 @@
+// Parses a line into a request. README.md lists the commands.
+import ./plans {
+  Ahead, BatchNumber, Confidence, Name, Patience, Percent, Plan, Precision, Scenarios,
+}
+import ./rejection { Rejection }
+
+pub type Request = open(name: Name, plan: Plan) | plan(name: Name)
+
+// An empty default means that the setting is required.
+table Setting | default: Str {
+  seed        | ""
+  scenarios   | ""
+  precision   | ""
+  confidence  | "95%"
+  min         | "30"
+  max         | "1000000"
+  ahead       | "100"
+  patience    | "10"
+}
+
+pub fn parse(line: [u8]) -> Request {
+  text = line.utf8() else fail Rejection.unknown
+  words = text.words().list()
+  match words[..] {
+    ["OPEN", name, ..] => :open(parse_name(name), parse_plan(words[2..]))
+    ["PLAN", name] => :plan(parse_name(name))
+    ["OPEN" | "PLAN", ..] => fail Rejection.args
+    else => fail Rejection.unknown
+  }
+}
+
+fn parse_plan(words: [Str]) -> Plan {
+  var settings = Map<Setting, Text>()
+  for word in words {
+    (key, value) = word.cut('=')
+    setting = Setting.from_name(key) else fail Rejection.args
+    if settings.has(setting) { fail Rejection.args }
+    settings[setting] = value else fail Rejection.args
+  }
+
+  for setting in Setting.all {
+    if settings.has(setting) { continue }
+    if setting.default.is_empty() { fail Rejection.args }
+    settings[setting] = setting.default
+  }
+
+  plan_of(settings) else fail Rejection.bad
+}
+
+fn plan_of(settings: Map<Setting, Text>) -> Plan? {
+  scenarios = try Scenarios.of(try settings[:scenarios].parse_digits(10))
+  min_batches = try BatchNumber.of(try settings[:min].parse_digits(10))
+  max_batches = try BatchNumber.of(try settings[:max].parse_digits(10))
+  if not plans.is_workable(scenarios, min_batches, max_batches) { return none }
+
+  Plan {
+    seed: try settings[:seed].to_u64(),
+    scenarios,
+    precision: try Precision.of(try Percent.read(try settings[:precision].strip_suffix("%"))),
+    confidence: try Confidence.all.first_where(each => settings[:confidence] == "{each.percent}%"),
+    min_batches,
+    max_batches,
+    ahead: try Ahead.of(try settings[:ahead].parse_digits(10)),
+    patience: try Patience.of(try settings[:patience].parse_digits(10)),
+  }
+}
+
+fn parse_name(word: Str) -> Name { Name.of(word) else fail Rejection.bad }

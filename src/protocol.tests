@@ -1,0 +1,40 @@
+import ./replies
+
+test "a plan that PLAN describes can be opened again" (plan: Plan) {
+  settings = replies.describe_plan(plan).trim_prefix("OK ")
+  expect parse("OPEN motor {settings}") == :open("motor", plan)
+}
+
+test "a setting can't be missing, repeated or unknown" {
+  extra = each("", "precision", "precision=1% precision=1%", "precision=1% color=red")
+  expect parse("OPEN motor seed=1 scenarios=9 {extra}") fails Rejection.args
+}
+
+test "a precision is a percentage above 0, with at most four places" {
+  precision = each("0%", "-1%", "1", "100.0001%", "0.00015%", "%")
+  expect parse("OPEN motor seed=1 scenarios=9 precision={precision}") fails Rejection.bad
+}
+
+test "a setting that's out of range is refused" {
+  extra = each(
+    "confidence=80%",
+    "min=0",
+    "min=5 max=4",
+    "max=1000001",
+    "ahead=0",
+    "ahead=10001",
+    "patience=0",
+    "patience=86401",
+  )
+  expect parse("OPEN motor seed=1 scenarios=9 precision=1% {extra}") fails Rejection.bad
+}
+
+test "a study can't be allowed to stop after one scenario" {
+  expect parse("OPEN motor seed=1 scenarios=1 precision=1% min=1") fails Rejection.bad
+  expect parse("OPEN motor seed=1 scenarios=1 precision=1% min=2") succeeds
+}
+
+expect parse("PLAN") fails Rejection.args
+expect parse("PLAN Motor") fails Rejection.bad
+expect parse("PLAN {"x".repeat(65)}") fails Rejection.bad
+expect parse("plan motor") fails Rejection.unknown
