@@ -1,0 +1,88 @@
+// Adds up batch results, and decides whether they're precise enough. All of it is exact integer
+// arithmetic, so no rounding can move a stopping point.
+import big { Integer }
+import ./plans { Plan, Scenarios, batch_limit }
+
+// These leave room for the sums of `batch_limit` batches in an i128.
+const max_total: i128 = 1_000_000_000_000_000_000
+const max_squares: i128 = 100_000_000_000_000_000_000_000_000_000_000
+
+pub type Total = i128 where 0 <= it <= max_total
+pub type Squares = i128 where 0 <= it <= max_squares
+
+// One batch's result: the sum of its scenarios' losses, and the sum of their squares.
+pub data Losses { total: Total, squares: Squares }
+
+// The sums over some batches.
+pub data Tally { batches: Int = 0, total: i128 = 0, squares: i128 = 0 }
+  where 0 <= batches <= batch_limit
+    and 0 <= total <= batches * max_total
+    and 0 <= squares <= batches * max_squares
+
+// Why a study ended. It's `exhausted` if its last batch didn't make it precise enough.
+pub type Verdict = precise | exhausted
+
+// Returns false if the sums can't be those of so many losses that are each 0 or more. A sum of
+// squares that's too small would understate the variance, and could end the study early.
+pub fn Losses.is_possible(self, scenarios: Scenarios) -> Bool {
+  claim result == (@squares <= @total * @total <= scenarios * @squares)
+
+  squared = @total * @total
+  @squares <= squared and (squared + scenarios - 1) / scenarios <= @squares
+}
+
+pub fn Tally.plus(self, losses: Losses) -> Tally {
+  require @batches < batch_limit
+
+  Tally { batches: @batches + 1, total: @total + losses.total, squares: @squares + losses.squares }
+}
+
+pub fn Tally.scenarios(self, plan: Plan) -> Int { @batches * plan.scenarios }
+
+// Returns none if the study has to go on.
+pub fn Tally.verdict(self, plan: Plan) -> Verdict? {
+  claim (result is some(:precise)) == is_precise(plan, @batches, @total, @squares)
+  claim (result is not none) == should_stop(plan, @batches, @total, @squares)
+
+  // An estimate that rests on one loss, or on none, is never called precise. Those are the runs in
+  // which the sum of squares is the square of the sum.
+  claim if @squares == @total * @total { result is not some(:precise) }
+
+  // While every loss is 0, so is the variance, but that only shows that losses are rare.
+  if @batches >= plan.min_batches and @total > 0 and @is_margin_within_target(plan) {
+    return :precise
+  }
+
+  if @batches >= plan.max_batches { :exhausted } else { none }
+}
+
+// With n scenarios, the mean is total / n, and the square of its standard error is
+// (n * squares - total²) / (n² * (n - 1)). This says that z standard errors are at most `precision`
+// of the mean, with both sides squared and the fractions cleared. Both factors are in millionths.
+pub spec fn is_precise(plan: Plan, batches: Int, total: Int, squares: Int) -> Bool {
+  n = batches * plan.scenarios
+  z = plan.confidence.z
+  precision = plan.precision.units
+
+  batches >= plan.min_batches
+    and total > 0
+    and (n * squares - total * total) * (z * z) <= total * total * (n - 1) * (precision * precision)
+}
+
+pub spec fn should_stop(plan: Plan, batches: Int, total: Int, squares: Int) -> Bool {
+  is_precise(plan, batches, total, squares) or batches >= plan.max_batches
+}
+
+fn Tally.is_margin_within_target(self, plan: Plan) -> Bool {
+  total = Integer.from_i128(@total)
+  precision = plan.precision.units
+  allowed = total.mul(total).mul_int(@scenarios(plan) - 1).mul_int(precision * precision)
+  @spread(plan).compare(allowed) <= 0
+}
+
+// The square of the margin in millionths, times n² * (n - 1).
+fn Tally.spread(self, plan: Plan) -> Integer {
+  total = Integer.from_i128(@total)
+  z = plan.confidence.z
+  Integer.from_i128(@squares).mul_int(@scenarios(plan)).sub(total.mul(total)).mul_int(z * z)
+}

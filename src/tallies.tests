@@ -1,0 +1,63 @@
+import ./plans { Confidence, Precision }
+
+fn plan_with(precision: Precision, confidence: Confidence = :ninety_five) -> Plan {
+  Plan {
+    seed: 0,
+    scenarios: 2,
+    precision,
+    confidence,
+    min_batches: 2,
+    max_batches: batch_limit,
+    ahead: 1,
+    patience: 1,
+  }
+}
+
+// The losses 90, 110, 90 and 110 have a mean of 100, and a standard error of 5.773503.
+const sample = Tally { batches: 2, total: 400, squares: 40_400 }
+
+test "a tally is precise from the point where its margin meets the target" {
+  expect sample.verdict(plan_with(9.4966, :ninety)) == :precise
+  expect sample.verdict(plan_with(9.4965, :ninety)) is none
+  expect sample.verdict(plan_with(11.3159)) == :precise
+  expect sample.verdict(plan_with(11.3158)) is none
+  expect sample.verdict(plan_with(14.8716, :ninety_nine)) == :precise
+  expect sample.verdict(plan_with(14.8715, :ninety_nine)) is none
+}
+
+test "nothing is precise before the minimum number of batches" {
+  expect sample.verdict(Plan { ..plan_with(100), min_batches: 3 }) is none
+}
+
+test "a run with no losses, or just one, isn't precise" {
+  loss = each(0, 1, 1_000_000)
+  tally = Tally { batches: 500_000, total: loss, squares: loss * loss }
+  expect tally.verdict(plan_with(100, :ninety)) is none
+}
+
+test "the last batch ends a study, which is only precise if it met its target" {
+  expect sample.verdict(Plan { ..plan_with(1), max_batches: 2 }) == :exhausted
+  expect sample.verdict(Plan { ..plan_with(50), max_batches: 2 }) == :precise
+}
+
+test "the largest sums don't overflow" {
+  almost = batch_limit - 1
+  tally = Tally { batches: almost, total: almost * max_total, squares: almost * max_squares }.plus(
+    Losses { total: max_total, squares: max_squares }
+  )
+  expect tally.verdict(Plan { ..plan_with(0.0001), scenarios: 1_000_000_000 }) == :exhausted
+  expect tally.verdict(Plan { ..plan_with(1), scenarios: 1_000_000_000 }) == :precise
+}
+
+test "the sums of real losses are never refused" (first: u32, rest: List<u32>) {
+  var total: i128 = first, squares = i128(first) * first
+  for loss in rest {
+    total += loss
+    squares += i128(loss) * loss
+  }
+
+  expect Losses { total, squares }.is_possible(rest.size + 1)
+}
+
+expect not Losses { total: 10, squares: 33 }.is_possible(3)
+expect not Losses { total: 10, squares: 101 }.is_possible(3)
