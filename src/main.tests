@@ -13,6 +13,14 @@ fn send(connection: Str, request: Str) -> Text {
   write_bytes(connection, "{request}\n", 1s).bytes().utf8_lossy().trim_end()
 }
 
+// Opens the study "motor", which has two scenarios in each batch, and can stop after two batches.
+fn open_motor(settings: Str = "") {
+  expect send("ann", "OPEN motor seed=1234567 scenarios=2 precision=10% min=2 {settings}") == "OK"
+}
+
+// Reports that a batch's losses were 90 and 110. Motor is precise after three such batches.
+fn finish(worker: Str, number: Int) -> Text { send(worker, "DONE motor {number} 200 20200") }
+
 // ## Studies
 
 test "a study's plan is saved, with its defaults" {
@@ -44,6 +52,54 @@ test "of two plans that race for a name, one gets it" {
     })
 
     expect replies.sorted() == ["ERR exists", "OK"]
+  })
+}
+
+// ## Results
+
+test "results wait behind a gap, and those past the stopping point don't count" {
+  with_server(() => {
+    open_motor()
+    for number in 2..=5 { expect finish("fast", number) == "OK recorded" }
+    expect send("ann", "STATUS motor") == "OK running counted=0 finished=4"
+
+    expect finish("slow", 1) == "OK recorded"
+    expect send("ann", "STATUS motor") == "OK precise counted=3 finished=5"
+  })
+}
+
+test "a report that's refused changes nothing" {
+  with_server(() => {
+    open_motor("ahead=3")
+    expect send("worker", "DONE marine 1 200 20200") == "ERR missing"
+    expect finish("worker", 4) == "ERR unissued"
+    expect send("worker", "DONE motor 1 200 19999") == "ERR impossible"
+    expect send("ann", "STATUS motor") == "OK running counted=0 finished=0"
+  })
+}
+
+test "a batch that three workers report at once counts once" {
+  with_server(() => {
+    open_motor()
+    replies = simulate(only: [], () => tasks.map_index(3, i => finish("worker-{i}", 1)))
+    expect replies.sorted() == ["OK recorded", "OK repeated", "OK repeated"]
+    expect send("ann", "STATUS motor") == "OK running counted=1 finished=1"
+  })
+}
+
+test "whatever fails, an acknowledged result is kept, and one that's sent again counts once" {
+  with_server(() => {
+    open_motor()
+    for number in [2, 3] { expect finish("fast", number) == "OK recorded" }
+    reply = simulate(() => finish("slow", 1))
+
+    status = send("bo", "STATUS motor")
+    was_saved = status == "OK precise counted=3 finished=3"
+    was_dropped = status == "OK running counted=0 finished=2"
+    expect was_saved or (was_dropped and reply != "OK recorded")
+
+    expect finish("again", 1) == if was_saved { "OK repeated" } else { "OK recorded" }
+    expect send("bo", "STATUS motor") == "OK precise counted=3 finished=3"
   })
 }
 

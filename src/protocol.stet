@@ -3,8 +3,13 @@ import ./plans {
   Ahead, BatchNumber, Confidence, Name, Patience, Percent, Plan, Precision, Scenarios,
 }
 import ./rejection { Rejection }
+import ./tallies { Losses, Squares, Total }
 
-pub type Request = open(name: Name, plan: Plan) | plan(name: Name)
+pub type Request =
+  | open(name: Name, plan: Plan)
+  | plan(name: Name)
+  | done(name: Name, number: BatchNumber, losses: Losses)
+  | status(name: Name)
 
 // An empty default means that the setting is required.
 table Setting | default: Str {
@@ -24,7 +29,10 @@ pub fn parse(line: [u8]) -> Request {
   match words[..] {
     ["OPEN", name, ..] => :open(parse_name(name), parse_plan(words[2..]))
     ["PLAN", name] => :plan(parse_name(name))
-    ["OPEN" | "PLAN", ..] => fail Rejection.args
+    ["DONE", name, number, total, squares] =>
+      :done(parse_name(name), parse_number(number), parse_losses(total, squares))
+    ["STATUS", name] => :status(parse_name(name))
+    ["OPEN" | "PLAN" | "DONE" | "STATUS", ..] => fail Rejection.args
     else => fail Rejection.unknown
   }
 }
@@ -66,3 +74,20 @@ fn plan_of(settings: Map<Setting, Text>) -> Plan? {
 }
 
 fn parse_name(word: Str) -> Name { Name.of(word) else fail Rejection.bad }
+
+fn parse_number(word: Str) -> BatchNumber {
+  number = word.parse_digits(10) else fail Rejection.bad
+  BatchNumber.of(number) else fail Rejection.bad
+}
+
+fn parse_losses(total: Str, squares: Str) -> Losses {
+  Losses {
+    total: Total.of(parse_sum(total)) else fail Rejection.bad,
+    squares: Squares.of(parse_sum(squares)) else fail Rejection.bad,
+  }
+}
+
+fn parse_sum(word: Str) -> i128 {
+  if not word.bytes.all(byte => byte.is_digit()) { fail Rejection.bad }
+  i128.parse(word) catch _ { fail Rejection.bad }
+}

@@ -38,3 +38,14 @@ expect parse("PLAN") fails Rejection.args
 expect parse("PLAN Motor") fails Rejection.bad
 expect parse("PLAN {"x".repeat(65)}") fails Rejection.bad
 expect parse("plan motor") fails Rejection.unknown
+
+test "a result is two whole numbers, within their limits" {
+  total = "1{"0".repeat(18)}"
+  squares = "1{"0".repeat(32)}"
+  expect parse("DONE motor 1000000 {total} {squares}") succeeds
+
+  rest =
+    each("0 1 1", "1000001 1 1", "1 -1 1", "1 +1 1", "1 1.5 2", "1 {total}0 1", "1 1 {squares}0")
+  expect parse("DONE motor {rest}") fails Rejection.bad
+  expect parse("DONE motor 1 1 {squares}{squares}") fails Rejection.bad
+}

@@ -1,8 +1,10 @@
 // Why a request was rejected. The client gets "ERR" and the case's name.
 pub type Rejection =
-  | unknown  // There's no such command.
-  | args     // An argument is missing, repeated or not one that the command takes.
-  | bad      // An argument is malformed or out of range.
-  | missing  // There's no such study.
-  | exists   // A study with another plan has that name.
-  | full     // The server has no room for another study.
+  | unknown     // There's no such command.
+  | args        // An argument is missing, repeated or not one that the command takes.
+  | bad         // An argument is malformed or out of range.
+  | missing     // There's no such study.
+  | exists      // A study with another plan has that name.
+  | unissued    // The study hasn't got as far as that batch.
+  | impossible  // No losses could have that total and that sum of squares.
+  | full        // The server has no room for another study.

@@ -1,5 +1,6 @@
 // The replies that describe a study. README.md explains their fields.
 import ./plans { Plan }
+import ./state { State }
 
 // These are the settings as OPEN takes them, so that a study can be run again.
 pub fn describe_plan(plan: Plan) -> Text {
@@ -7,4 +8,10 @@ pub fn describe_plan(plan: Plan) -> Text {
     + " precision={plan.precision.text().without_trailing_zeros()}%"
     + " confidence={plan.confidence.percent}% min={plan.min_batches} max={plan.max_batches}"
     + " ahead={plan.ahead} patience={plan.patience}"
+}
+
+pub fn describe_status(saved: State, name: Str) -> Text {
+  study = saved.study(name)
+  stage = saved.estimate(name)?.verdict.name else "running"
+  "OK {stage} counted={study.run.batches} finished={saved.count_finished(name)}"
 }

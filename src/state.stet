@@ -1,14 +1,26 @@
 // The saved data, and the rules that every change to it has to follow.
 import server/saved_state
 import server/store
-import ./plans { Name, Plan }
+import ./plans { BatchNumber, Name, Plan }
 import ./rejection { Rejection }
+import ./tallies { Losses, Tally, Verdict }
 
 const max_studies = 10_000
 
-pub data Study { plan: Plan }
+// `run` adds up the unbroken run of finished batches, from the first to the stopping point at most.
+pub data Study { plan: Plan, run: Tally = Tally {} }
 
-pub type State { studies: store.Table<Text, Study> = store.Table() }
+pub data Estimate { verdict: Verdict, run: Tally }
+
+// A study's name and a batch's number.
+type BatchKey = (Text, Int)
+type Results = store.Table<BatchKey, Losses>
+
+pub type State {
+  studies: store.Table<Text, Study> = store.Table(),
+  results: Results = store.Table(),
+  estimates: store.Table<Text, Estimate> = store.Table(),  // only for the studies that have ended
+}
 
 pub State is store.Tables
 
@@ -24,8 +36,19 @@ pub State is saved_state.Stored {
       (_, was, now) => was is none or was?.plan == now?.plan,
     )
     tx.guard_rule("a study's plan never changes", plans_are_fixed)
+
+    results_are_fixed = after.results.all_old_rows(before.results, _ => false)
+    tx.guard_rule("a batch's result is never changed or removed", results_are_fixed)
+
+    estimates_are_fixed = after.estimates.all_old_rows(before.estimates, _ => false)
+    tx.guard_rule("a published estimate is never changed or removed", estimates_are_fixed)
   }
 }
+
+// ## Studies
+
+// The highest batch that may be issued. It never goes down, so it covers all that ever were.
+pub fn Study.horizon(self) -> Int { min(@run.batches + @plan.ahead, @plan.max_batches) }
 
 pub fn State.study(self, name: Str) -> Study { @studies.get(name) else fail Rejection.missing }
 
@@ -38,4 +61,43 @@ pub fn State.open(edit self, name: Name, plan: Plan) {
 
   if @studies.size() >= max_studies { fail Rejection.full }
   @studies.insert(name, Study { plan })
+}
+
+pub fn State.estimate(self, name: Str) -> Estimate? { @estimates.get(name) }
+
+// ## Results
+
+// What became of a report.
+pub type Receipt = recorded | repeated
+
+pub fn State.count_finished(self, name: Str) -> Int { @results.count_under(name) }
+
+// Anyone may report a batch that could have been issued, since the worker may have had to connect
+// again, or the server to restart, while it ran.
+pub fn State.report(edit self, name: Str, number: BatchNumber, losses: Losses) -> Receipt {
+  study = @study(name)
+  if number > study.horizon() { fail Rejection.unissued }
+  if not losses.is_possible(study.plan.scenarios) { fail Rejection.impossible }
+  if @results.has((name, number)) { return :repeated }
+
+  @results.insert((name, number), losses)
+  if @estimates.has(name) { return :recorded }
+
+  run = extend_run(study, @results, name)
+  @studies.put(name, Study { ..study, run })
+  if run.verdict(study.plan) is some(verdict) { @estimates.insert(name, Estimate { verdict, run }) }
+  :recorded
+}
+
+// Adds results to a study's run, up to the first gap or the stopping point. The verdict is asked
+// after every batch, and not once for all that were waiting behind a straggler, or the stopping
+// point would depend on when that arrived.
+fn extend_run(study: Study, results: Results, name: Str) -> Tally {
+  var run = study.run
+  while run.verdict(study.plan) is none {
+    losses = results.get((name, run.batches + 1)) else break
+    run = run.plus(losses)
+  }
+
+  run
 }

@@ -43,6 +43,11 @@ fn respond(request: protocol.Request) -> Text {
       "OK"
     }
     :plan(name) => replies.describe_plan(database.state().study(name).plan)
+    :done(name, number, losses) => {
+      receipt = database.change(rules.no_caller(), (state, _) => state.report(name, number, losses))
+      "OK {receipt.name}"
+    }
+    :status(name) => replies.describe_status(database.state(), name)
   }
 }
 

@@ -1,0 +1,113 @@
+import random
+
+const plan = Plan {
+  seed: 0,
+  scenarios: 2,
+  precision: 40,
+  confidence: :ninety_five,
+  min_batches: 2,
+  max_batches: 8,
+  ahead: 8,
+  patience: 1,
+}
+
+fn with_motor() -> State {
+  var state = State.new()
+  state.open("motor", plan)
+  state
+}
+
+fn losses_of(first: Int, second: Int) -> Losses {
+  Losses { total: first + second, squares: first * first + second * second }
+}
+
+// ## The stopping point
+
+// The textbook calculation, on each scenario's loss and in floats. Returns how many batches it
+// takes to be precise, if that ever happens.
+fn model_stop(batches: [(u8, u8)]) -> Int? {
+  var sample = List<F64>()
+  for index, (first, second) in batches {
+    sample.extend([F64(first), F64(second)])
+    n = F64(sample.size)
+    mean = sample.sum() / n
+    variance = sample.sum(loss => (loss - mean) * (loss - mean)) / (n - 1.0)
+    if index >= 1 and mean > 0.0 and 1.959964 * (variance / n).sqrt() <= 0.4 * mean {
+      return index + 1
+    }
+  }
+
+  none
+}
+
+test "in any order, and with repeats, a study stops where one worker would have" (
+  batches: [(u8, u8); 8],
+  shuffle_seed: u64,
+) {
+  var arrivals = List.filled_by(16, i => i % 8 + 1), state = with_motor()
+  var rng = random.new(shuffle_seed)
+  rng.shuffle(edit arrivals)
+  for number in arrivals {
+    (first, second) = batches[number - 1]
+    _ = state.report("motor", number, losses_of(first, second))
+  }
+
+  stop = model_stop(batches)
+  counted = batches[..stop else 8]
+  estimate = state.estimate("motor") else panic("every batch was reported")
+  expect estimate.verdict == if stop is none { :exhausted } else { :precise }
+  expect estimate.run.batches == counted.size
+  expect estimate.run.total == counted.sum(((first, second)) => Int(first) + second)
+}
+
+test "cheap batches that return first can't end a study without the costly one" {
+  var state = with_motor()
+  for number in 2..=8 { _ = state.report("motor", number, losses_of(10, 10)) }
+  expect state.estimate("motor") is none
+
+  _ = state.report("motor", 1, losses_of(10, 9_000))
+  expect state.estimate("motor")?.run.total == 9_150
+}
+
+test "a costly batch past the stopping point doesn't reopen a study, early or late" {
+  var state = with_motor()
+  for number in each([3, 2, 1], [1, 2, 3]) {
+    _ = state.report("motor", number, losses_of(10, if number == 3 { 9_000 } else { 10 }))
+  }
+
+  expect state.estimate("motor")
+    == Estimate { verdict: :precise, run: Tally { batches: 2, total: 40, squares: 400 } }
+}
+
+test "studies don't share results" {
+  var state = with_motor()
+  state.open("motor2", plan)
+  _ = state.report("motor", 2, losses_of(1, 1))
+  _ = state.report("motor2", 1, losses_of(1, 1))
+  expect state.study("motor").run.batches == 0 and state.study("motor2").run.batches == 1
+  expect state.count_finished("motor") == 1
+}
+
+// ## The rules, which these tests break on purpose
+
+// Returns whether the rules allow this edit to a State in which motor has ended.
+fn is_allowed(make_edit: fn(edit State) fails Rejection) -> Bool {
+  var before = with_motor()
+  for number in 1..=2 { _ = before.report("motor", number, losses_of(10, 10)) }
+
+  var after = copy before, tx = saved_state.fake_tx("", Moment.epoch())
+  make_edit(edit after)
+  saved_state.run_rules(before, after, edit tx)
+  tx.broken_rule is none
+}
+
+test "plans, results and estimates can be added, but not changed" {
+  expect is_allowed(state => state.open("marine", plan))
+  expect is_allowed(state => { _ = state.report("motor", 3, losses_of(1, 2)) })
+  expect not is_allowed(state => {
+    _ = state.studies.update("motor", it => { it.plan.seed = 1 })
+  })
+
+  expect not is_allowed(state => state.results.put(("motor", 1), losses_of(1, 2)))
+  expect not is_allowed(state => state.estimates.remove("motor"))
+}
