@@ -1,11 +1,29 @@
 // These tests run the real main on a simulated network, disk and clock.
 import tasks
-import server/scenarios { power_loss, start, write_bytes }
+import server/scenarios { close, power_loss, start, write_bytes }
 
 with scenarios
 
+const clients: List<Text> = ["ann", "bo", "cy", "di"]
+
+fn token_of(client: Str) -> Text { "{client}-0123456789abcdef" }
+
+// Starts the server with every client signed in, on a connection that has the client's name.
 fn with_server(scenario: fn()) {
-  scenarios.run(main, settings: ["--listen", "127.0.0.1:8090"], scenario)
+  tokens = clients.map(client => "{client}:{token_of(client)}").join(",")
+  scenarios.run(main, settings: ["--listen", "127.0.0.1:8090", "TOKENS={tokens}"], () => {
+    for client in clients { connect(client) }
+    scenario()
+  })
+}
+
+fn connect(client: Str) {
+  expect send(client, "AUTH {token_of(client)}") == "OK {client}"
+}
+
+fn reconnect(client: Str) {
+  close(client)
+  connect(client)
 }
 
 // Sends a request on the named connection, which stays open. Returns what arrives within a second.
@@ -30,6 +48,7 @@ test "a study's plan is saved, with its defaults" {
 
     power_loss()
     start([])
+    reconnect("bo")
     expect send("bo", "PLAN motor")
       == "OK seed=7 scenarios=1000 precision=0.5% confidence=95% min=30 max=1000000 ahead=100 patience=10"
   })
@@ -48,7 +67,7 @@ test "OPEN can be repeated, but can't change a plan" {
 test "of two plans that race for a name, one gets it" {
   with_server(() => {
     replies = simulate(only: [], () => {
-      tasks.map_index(2, i => send("client-{i}", "OPEN motor seed={i} scenarios=9 precision=1%"))
+      tasks.map_index(2, i => send(clients[i], "OPEN motor seed={i} scenarios=9 precision=1%"))
     })
 
     expect replies.sorted() == ["ERR exists", "OK"]
@@ -60,10 +79,10 @@ test "of two plans that race for a name, one gets it" {
 test "results wait behind a gap, and those past the stopping point don't count" {
   with_server(() => {
     open_motor()
-    for number in 2..=5 { expect finish("fast", number) == "OK recorded" }
+    for number in 2..=5 { expect finish("bo", number) == "OK recorded" }
     expect send("ann", "STATUS motor") == "OK running counted=0 finished=4"
 
-    expect finish("slow", 1) == "OK recorded"
+    expect finish("cy", 1) == "OK recorded"
     expect send("ann", "STATUS motor") == "OK precise counted=3 finished=5"
   })
 }
@@ -71,9 +90,9 @@ test "results wait behind a gap, and those past the stopping point don't count" 
 test "a report that's refused changes nothing" {
   with_server(() => {
     open_motor("ahead=3")
-    expect send("worker", "DONE marine 1 200 20200") == "ERR missing"
-    expect finish("worker", 4) == "ERR unissued"
-    expect send("worker", "DONE motor 1 200 19999") == "ERR impossible"
+    expect send("bo", "DONE marine 1 200 20200") == "ERR missing"
+    expect finish("bo", 4) == "ERR unissued"
+    expect send("bo", "DONE motor 1 200 19999") == "ERR impossible"
     expect send("ann", "STATUS motor") == "OK running counted=0 finished=0"
   })
 }
@@ -81,7 +100,7 @@ test "a report that's refused changes nothing" {
 test "a batch that three workers report at once counts once" {
   with_server(() => {
     open_motor()
-    replies = simulate(only: [], () => tasks.map_index(3, i => finish("worker-{i}", 1)))
+    replies = simulate(only: [], () => tasks.map_index(3, i => finish(clients[i], 1)))
     expect replies.sorted() == ["OK recorded", "OK repeated", "OK repeated"]
     expect send("ann", "STATUS motor") == "OK running counted=1 finished=1"
   })
@@ -90,25 +109,36 @@ test "a batch that three workers report at once counts once" {
 test "whatever fails, an acknowledged result is kept, and one that's sent again counts once" {
   with_server(() => {
     open_motor()
-    for number in [2, 3] { expect finish("fast", number) == "OK recorded" }
-    reply = simulate(() => finish("slow", 1))
+    for number in [2, 3] { expect finish("bo", number) == "OK recorded" }
+    reply = simulate(() => finish("cy", 1))
 
+    reconnect("bo")
     status = send("bo", "STATUS motor")
     was_saved = status == "OK precise counted=3 finished=3"
     was_dropped = status == "OK running counted=0 finished=2"
     expect was_saved or (was_dropped and reply != "OK recorded")
 
-    expect finish("again", 1) == if was_saved { "OK repeated" } else { "OK recorded" }
+    expect finish("bo", 1) == if was_saved { "OK repeated" } else { "OK recorded" }
     expect send("bo", "STATUS motor") == "OK precise counted=3 finished=3"
   })
 }
 
 // ## Connections
 
+test "nothing runs without a valid token" {
+  with_server(() => {
+    line = each("AUTH {token_of("eve")}", "AUTH", "AUTH ann", "STATUS motor")
+    reply = write_bytes("eve", "{line}\nOPEN motor seed=7 scenarios=9 precision=1%\n", 5s)
+    expect reply.bytes() == "ERR auth\n"
+    expect reply.is_closed()
+    expect send("ann", "PLAN motor") == "ERR missing"
+  })
+}
+
 test "a line that isn't a command closes the connection, and the lines after it aren't run" {
   with_server(() => {
     line = each("HELLO", "", "PLAN {"x".repeat(2_000)}")
-    reply = write_bytes("stranger", "{line}\nOPEN motor seed=7 scenarios=9 precision=1%\n", 1s)
+    reply = write_bytes("bo", "{line}\nOPEN motor seed=7 scenarios=9 precision=1%\n", 1s)
     expect reply.bytes() == "ERR unknown\n"
     expect reply.is_closed()
     expect send("ann", "PLAN motor") == "ERR missing"

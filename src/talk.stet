@@ -2,6 +2,8 @@
 // what's on disk.
 import error
 import net
+import server/auth_throttle
+import server/config
 import server/listener
 import server/rules
 import ./protocol
@@ -16,7 +18,8 @@ pub const options: listener.Options = listener.Options {
   shutdown_timeout: 4s,
 }
 
-pub fn handle_connection(edit connection: listener.Connection) {
+pub fn handle_connection(edit connection: listener.Connection, tokens: config.Tokens) {
+  if sign_in(edit connection, tokens) is none { return }
   loop {
     connection.mark_idle()  // A shutdown doesn't wait for a connection that is between requests.
     line = connection.read_line(max_line_size)
@@ -34,6 +37,24 @@ pub fn handle_connection(edit connection: listener.Connection) {
 
     connection.send("{reply}\n")
   }
+}
+
+// Reads the first line, and returns the name of the token's owner if it's a valid AUTH.
+fn sign_in(edit connection: listener.Connection, tokens: config.Tokens) -> Text? {
+  connection.mark_idle()
+  line = connection.read_line(max_line_size).utf8_lossy()
+  outcome = match line.words().list() {
+    ["AUTH", token] => auth_throttle.verify_token_text(connection.socket, token, tokens)
+    else => :invalid
+  }
+
+  connection.send(match outcome {
+    :valid(name) => "OK {name}\n"
+    :invalid => "ERR auth\n"
+    :try_later => "ERR later\n"
+  })
+
+  if outcome is :valid(name) { name } else { none }
 }
 
 fn respond(request: protocol.Request) -> Text {
