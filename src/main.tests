@@ -80,10 +80,10 @@ test "results wait behind a gap, and those past the stopping point don't count" 
   with_server(() => {
     open_motor()
     for number in 2..=5 { expect finish("bo", number) == "OK recorded" }
-    expect send("ann", "STATUS motor") == "OK running counted=0 finished=4"
+    expect send("ann", "STATUS motor") == "OK running counted=0 finished=4 flagged=0"
 
     expect finish("cy", 1) == "OK recorded"
-    expect send("ann", "STATUS motor") == "OK precise counted=3 finished=5"
+    expect send("ann", "STATUS motor") == "OK precise counted=3 finished=5 flagged=0"
   })
 }
 
@@ -93,7 +93,7 @@ test "a report that's refused changes nothing" {
     expect send("bo", "DONE marine 1 200 20200") == "ERR missing"
     expect finish("bo", 4) == "ERR unissued"
     expect send("bo", "DONE motor 1 200 19999") == "ERR impossible"
-    expect send("ann", "STATUS motor") == "OK running counted=0 finished=0"
+    expect send("ann", "STATUS motor") == "OK running counted=0 finished=0 flagged=0"
   })
 }
 
@@ -102,7 +102,7 @@ test "a batch that three workers report at once counts once" {
     open_motor()
     replies = simulate(only: [], () => tasks.map_index(3, i => finish(clients[i], 1)))
     expect replies.sorted() == ["OK recorded", "OK repeated", "OK repeated"]
-    expect send("ann", "STATUS motor") == "OK running counted=1 finished=1"
+    expect send("ann", "STATUS motor") == "OK running counted=1 finished=1 flagged=0"
   })
 }
 
@@ -114,12 +114,48 @@ test "whatever fails, an acknowledged result is kept, and one that's sent again 
 
     reconnect("bo")
     status = send("bo", "STATUS motor")
-    was_saved = status == "OK precise counted=3 finished=3"
-    was_dropped = status == "OK running counted=0 finished=2"
+    was_saved = status == "OK precise counted=3 finished=3 flagged=0"
+    was_dropped = status == "OK running counted=0 finished=2 flagged=0"
     expect was_saved or (was_dropped and reply != "OK recorded")
 
     expect finish("bo", 1) == if was_saved { "OK repeated" } else { "OK recorded" }
-    expect send("bo", "STATUS motor") == "OK precise counted=3 finished=3"
+    expect send("bo", "STATUS motor") == "OK precise counted=3 finished=3 flagged=0"
+  })
+}
+
+// ## Flags
+
+test "a duplicate that disagrees is flagged, even after the end, and changes nothing else" {
+  with_server(() => {
+    open_motor()
+    for number in 1..=4 { expect finish("bo", number) == "OK recorded" }
+    expect send("ann", "FLAGS motor") == "OK 0"
+
+    expect send("cy", "DONE motor 4 200 20202") == "OK flagged"
+    expect send("cy", "DONE motor 1 202 20402") == "OK flagged"
+    expect send("di", "DONE motor 1 0 0") == "OK flagged"
+    expect finish("di", 1) == "OK repeated"
+
+    power_loss()
+    start([])
+    reconnect("ann")
+    expect send("ann", "STATUS motor") == "OK precise counted=3 finished=4 flagged=2"
+    expect send("ann", "FLAGS motor")
+      == "OK 2\n1 bo 200 20200 cy 202 20402\n4 bo 200 20200 cy 200 20202"
+    expect send("ann", "FLAGS motor 1") == "OK 1\n4 bo 200 20200 cy 200 20202"
+    expect send("ann", "FLAGS marine") == "ERR missing"
+  })
+}
+
+test "two runs that disagree are flagged when they arrive together" {
+  with_server(() => {
+    open_motor()
+    replies = simulate(only: [], () => {
+      tasks.map_index(2, i => send(clients[i], "DONE motor 1 {i} {i}"))
+    })
+
+    expect replies.sorted() == ["OK flagged", "OK recorded"]
+    expect send("ann", "STATUS motor") == "OK running counted=1 finished=1 flagged=1"
   })
 }
 

@@ -10,6 +10,7 @@ pub type Request =
   | plan(name: Name)
   | done(name: Name, number: BatchNumber, losses: Losses)
   | status(name: Name)
+  | flags(name: Name, after: Int)
 
 // An empty default means that the setting is required.
 table Setting | default: Str {
@@ -32,7 +33,9 @@ pub fn parse(line: [u8]) -> Request {
     ["DONE", name, number, total, squares] =>
       :done(parse_name(name), parse_number(number), parse_losses(total, squares))
     ["STATUS", name] => :status(parse_name(name))
-    ["OPEN" | "PLAN" | "DONE" | "STATUS", ..] => fail Rejection.args
+    ["FLAGS", name] => :flags(parse_name(name), 0)
+    ["FLAGS", name, after] => :flags(parse_name(name), parse_number(after))
+    ["OPEN" | "PLAN" | "DONE" | "STATUS" | "FLAGS", ..] => fail Rejection.args
     else => fail Rejection.unknown
   }
 }

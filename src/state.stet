@@ -12,13 +12,16 @@ pub data Study { plan: Plan, run: Tally = Tally {} }
 
 pub data Estimate { verdict: Verdict, run: Tally }
 
+pub data Report { worker: Text, losses: Losses }
+
 // A study's name and a batch's number.
 type BatchKey = (Text, Int)
-type Results = store.Table<BatchKey, Losses>
+type Results = store.Table<BatchKey, Report>
 
 pub type State {
   studies: store.Table<Text, Study> = store.Table(),
-  results: Results = store.Table(),
+  results: Results = store.Table(),  // each batch's first report, which is the one that counts
+  flags: Results = store.Table(),  // the first report that disagreed with that
   estimates: store.Table<Text, Estimate> = store.Table(),  // only for the studies that have ended
 }
 
@@ -39,6 +42,9 @@ pub State is saved_state.Stored {
 
     results_are_fixed = after.results.all_old_rows(before.results, _ => false)
     tx.guard_rule("a batch's result is never changed or removed", results_are_fixed)
+
+    flags_are_fixed = after.flags.all_old_rows(before.flags, _ => false)
+    tx.guard_rule("a flag is never changed or removed", flags_are_fixed)
 
     estimates_are_fixed = after.estimates.all_old_rows(before.estimates, _ => false)
     tx.guard_rule("a published estimate is never changed or removed", estimates_are_fixed)
@@ -68,19 +74,24 @@ pub fn State.estimate(self, name: Str) -> Estimate? { @estimates.get(name) }
 // ## Results
 
 // What became of a report.
-pub type Receipt = recorded | repeated
+pub type Receipt = recorded | repeated | flagged
 
 pub fn State.count_finished(self, name: Str) -> Int { @results.count_under(name) }
 
 // Anyone may report a batch that could have been issued, since the worker may have had to connect
 // again, or the server to restart, while it ran.
-pub fn State.report(edit self, name: Str, number: BatchNumber, losses: Losses) -> Receipt {
+pub fn State.report(edit self, name: Str, number: BatchNumber, report: Report) -> Receipt {
   study = @study(name)
   if number > study.horizon() { fail Rejection.unissued }
-  if not losses.is_possible(study.plan.scenarios) { fail Rejection.impossible }
-  if @results.has((name, number)) { return :repeated }
+  if not report.losses.is_possible(study.plan.scenarios) { fail Rejection.impossible }
 
-  @results.insert((name, number), losses)
+  if @results.get((name, number)) is some(first) {
+    if first.losses == report.losses { return :repeated }
+    if not @flags.has((name, number)) { @flags.insert((name, number), report) }
+    return :flagged
+  }
+
+  @results.insert((name, number), report)
   if @estimates.has(name) { return :recorded }
 
   run = extend_run(study, @results, name)
@@ -95,9 +106,22 @@ pub fn State.report(edit self, name: Str, number: BatchNumber, losses: Losses) -
 fn extend_run(study: Study, results: Results, name: Str) -> Tally {
   var run = study.run
   while run.verdict(study.plan) is none {
-    losses = results.get((name, run.batches + 1)) else break
-    run = run.plus(losses)
+    next = results.get((name, run.batches + 1)) else break
+    run = run.plus(next.losses)
   }
 
   run
+}
+
+// ## Flags
+
+pub data Flag { number: Int, first: Report, other: Report }
+
+pub fn State.count_flags(self, name: Str) -> Int { @flags.count_under(name) }
+
+pub fn State.flags_after(self, name: Str, after: Int, limit: Size) -> List<Flag> {
+  _ = @study(name)
+  @flags.all().under(name).after((name, after)).limit(limit).to_list().map(((key, other)) => {
+    Flag { number: key.1, first: @results.get(key) else panic("a flag has a result"), other }
+  })
 }

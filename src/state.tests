@@ -17,8 +17,9 @@ fn with_motor() -> State {
   state
 }
 
-fn losses_of(first: Int, second: Int) -> Losses {
-  Losses { total: first + second, squares: first * first + second * second }
+fn report_of(first: Int, second: Int) -> Report {
+  losses = Losses { total: first + second, squares: first * first + second * second }
+  Report { worker: "bo", losses }
 }
 
 // ## The stopping point
@@ -49,7 +50,7 @@ test "in any order, and with repeats, a study stops where one worker would have"
   rng.shuffle(edit arrivals)
   for number in arrivals {
     (first, second) = batches[number - 1]
-    _ = state.report("motor", number, losses_of(first, second))
+    _ = state.report("motor", number, report_of(first, second))
   }
 
   stop = model_stop(batches)
@@ -62,17 +63,17 @@ test "in any order, and with repeats, a study stops where one worker would have"
 
 test "cheap batches that return first can't end a study without the costly one" {
   var state = with_motor()
-  for number in 2..=8 { _ = state.report("motor", number, losses_of(10, 10)) }
+  for number in 2..=8 { _ = state.report("motor", number, report_of(10, 10)) }
   expect state.estimate("motor") is none
 
-  _ = state.report("motor", 1, losses_of(10, 9_000))
+  _ = state.report("motor", 1, report_of(10, 9_000))
   expect state.estimate("motor")?.run.total == 9_150
 }
 
 test "a costly batch past the stopping point doesn't reopen a study, early or late" {
   var state = with_motor()
   for number in each([3, 2, 1], [1, 2, 3]) {
-    _ = state.report("motor", number, losses_of(10, if number == 3 { 9_000 } else { 10 }))
+    _ = state.report("motor", number, report_of(10, if number == 3 { 9_000 } else { 10 }))
   }
 
   expect state.estimate("motor")
@@ -82,8 +83,8 @@ test "a costly batch past the stopping point doesn't reopen a study, early or la
 test "studies don't share results" {
   var state = with_motor()
   state.open("motor2", plan)
-  _ = state.report("motor", 2, losses_of(1, 1))
-  _ = state.report("motor2", 1, losses_of(1, 1))
+  _ = state.report("motor", 2, report_of(1, 1))
+  _ = state.report("motor2", 1, report_of(1, 1))
   expect state.study("motor").run.batches == 0 and state.study("motor2").run.batches == 1
   expect state.count_finished("motor") == 1
 }
@@ -93,7 +94,8 @@ test "studies don't share results" {
 // Returns whether the rules allow this edit to a State in which motor has ended.
 fn is_allowed(make_edit: fn(edit State) fails Rejection) -> Bool {
   var before = with_motor()
-  for number in 1..=2 { _ = before.report("motor", number, losses_of(10, 10)) }
+  for number in 1..=2 { _ = before.report("motor", number, report_of(10, 10)) }
+  _ = before.report("motor", 2, report_of(9, 9))
 
   var after = copy before, tx = saved_state.fake_tx("", Moment.epoch())
   make_edit(edit after)
@@ -101,13 +103,14 @@ fn is_allowed(make_edit: fn(edit State) fails Rejection) -> Bool {
   tx.broken_rule is none
 }
 
-test "plans, results and estimates can be added, but not changed" {
+test "plans, results, flags and estimates can be added, but not changed" {
   expect is_allowed(state => state.open("marine", plan))
-  expect is_allowed(state => { _ = state.report("motor", 3, losses_of(1, 2)) })
+  expect is_allowed(state => { _ = state.report("motor", 3, report_of(1, 2)) })
   expect not is_allowed(state => {
     _ = state.studies.update("motor", it => { it.plan.seed = 1 })
   })
 
-  expect not is_allowed(state => state.results.put(("motor", 1), losses_of(1, 2)))
+  expect not is_allowed(state => state.results.put(("motor", 1), report_of(1, 2)))
+  expect not is_allowed(state => state.flags.remove(("motor", 2)))
   expect not is_allowed(state => state.estimates.remove("motor"))
 }

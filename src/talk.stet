@@ -9,7 +9,8 @@ import server/rules
 import ./protocol
 import ./rejection { Rejection }
 import ./replies
-import ./state { database }
+import ./state { Report, database }
+import ./plans { BatchNumber, Name }
 
 const max_line_size = 1_024
 
@@ -19,11 +20,11 @@ pub const options: listener.Options = listener.Options {
 }
 
 pub fn handle_connection(edit connection: listener.Connection, tokens: config.Tokens) {
-  if sign_in(edit connection, tokens) is none { return }
+  client = sign_in(edit connection, tokens) else return
   loop {
     connection.mark_idle()  // A shutdown doesn't wait for a connection that is between requests.
     line = connection.read_line(max_line_size)
-    reply = respond(protocol.parse(line)) catch e {
+    reply = respond(client, protocol.parse(line)) catch e {
       match e {
         // The client may be speaking another protocol, so its later lines mustn't run as commands.
         Rejection(:unknown) => return connection.send("ERR unknown\n")
@@ -57,19 +58,26 @@ fn sign_in(edit connection: listener.Connection, tokens: config.Tokens) -> Text?
   if outcome is :valid(name) { name } else { none }
 }
 
-fn respond(request: protocol.Request) -> Text {
+fn respond(client: Str, request: protocol.Request) -> Text {
   match request {
     :open(name, plan) => {
       database.change(rules.no_caller(), (state, _) => state.open(name, plan))
       "OK"
     }
     :plan(name) => replies.describe_plan(database.state().study(name).plan)
-    :done(name, number, losses) => {
-      receipt = database.change(rules.no_caller(), (state, _) => state.report(name, number, losses))
-      "OK {receipt.name}"
-    }
+    :done(name, number, losses) => save_report(name, number, Report { worker: client, losses })
     :status(name) => replies.describe_status(database.state(), name)
+    :flags(name, after) => replies.list_flags(database.state(), name, after)
   }
+}
+
+fn save_report(name: Name, number: BatchNumber, report: Report) -> Text {
+  receipt = database.change(rules.no_caller(), (state, _) => state.report(name, number, report))
+  if receipt is :flagged {
+    Log.line("{report.worker} disagrees about batch {number} of {name}")
+  }
+
+  "OK {receipt.name}"
 }
 
 // The listener calls this when a connection ends, unless handle_connection returned normally.
