@@ -1,4 +1,6 @@
 // The saved data, and the rules that every change to it has to follow.
+part stopping
+
 import server/saved_state
 import server/store
 import ./plans { BatchNumber, Name, Plan }
@@ -38,16 +40,26 @@ pub State is saved_state.Stored {
       before.studies,
       (_, was, now) => was is none or was?.plan == now?.plan,
     )
-    tx.guard_rule("a study's plan never changes", plans_are_fixed)
+    kept_plans_are_fixed = tx.keeps_rule("a study's plan never changes", plans_are_fixed)
+    proved require kept_plans_are_fixed
 
     results_are_fixed = after.results.all_old_rows(before.results, _ => false)
-    tx.guard_rule("a batch's result is never changed or removed", results_are_fixed)
+    kept_results_are_fixed =
+      tx.keeps_rule("a batch's result is never changed or removed", results_are_fixed)
+    proved require kept_results_are_fixed
 
     flags_are_fixed = after.flags.all_old_rows(before.flags, _ => false)
-    tx.guard_rule("a flag is never changed or removed", flags_are_fixed)
+    kept_flags_are_fixed = tx.keeps_rule("a flag is never changed or removed", flags_are_fixed)
+    proved require kept_flags_are_fixed
 
     estimates_are_fixed = after.estimates.all_old_rows(before.estimates, _ => false)
-    tx.guard_rule("a published estimate is never changed or removed", estimates_are_fixed)
+    kept_estimates_are_fixed =
+      tx.keeps_rule("a published estimate is never changed or removed", estimates_are_fixed)
+    proved require kept_estimates_are_fixed
+
+    if not tx.skips_proof {
+      proved require if before.is_valid() { after.is_valid() }
+    }
   }
 }
 
@@ -60,6 +72,8 @@ pub fn State.study(self, name: Str) -> Study { @studies.get(name) else fail Reje
 
 // Opening a study again with the same plan does nothing, so a client that got no reply can retry.
 pub fn State.open(edit self, name: Name, plan: Plan) {
+  claim if (old self).is_valid() { @is_valid() }
+
   if @studies.get(name) is some(study) {
     if study.plan != plan { fail Rejection.exists }
     return
@@ -67,6 +81,9 @@ pub fn State.open(edit self, name: Name, plan: Plan) {
 
   if @studies.size() >= max_studies { fail Rejection.full }
   @studies.insert(name, Study { plan })
+  prove every other: Text {
+    if (old self).is_valid_for(other) { @is_valid_for(other) }
+  }
 }
 
 pub fn State.estimate(self, name: Str) -> Estimate? { @estimates.get(name) }
@@ -81,6 +98,32 @@ pub fn State.count_finished(self, name: Str) -> Int { @results.count_under(name)
 // Anyone may report a batch that could have been issued, since the worker may have had to connect
 // again, or the server to restart, while it ran.
 pub fn State.report(edit self, name: Str, number: BatchNumber, report: Report) -> Receipt {
+  claim if (old self).is_valid() { @is_valid() }
+
+  // The first report of a batch is stored as it came, and no other report touches any result.
+  spec key = (name, number)
+  spec earlier = (old @results).row(key)
+
+  claim if succeeds and earlier is none { result is :recorded and @results.row(key) == report }
+  claim every other: BatchKey {
+    if other != key or earlier is not none { @results.row(other) == (old @results).row(other) }
+  }
+
+  // **Flags.** A later report is flagged exactly if it disagrees with the first.
+  claim if succeeds and earlier is some(first) {
+    if first.losses == report.losses {
+      result is :repeated and @flags.row(key) == (old @flags).row(key)
+    } else {
+      result is :flagged and @flags.row(key) == ((old @flags).row(key) else report)
+    }
+  }
+
+  // A possible result for a batch that could have been issued is never refused.
+  claim succeeds
+    == ((old @studies).row(name) is some(known)
+      and number <= min(known.run.batches + known.plan.ahead, known.plan.max_batches)
+      and report.losses.is_possible(known.plan.scenarios))
+
   study = @study(name)
   if number > study.horizon() { fail Rejection.unissued }
   if not report.losses.is_possible(study.plan.scenarios) { fail Rejection.impossible }
@@ -92,20 +135,44 @@ pub fn State.report(edit self, name: Str, number: BatchNumber, report: Report) -
   }
 
   @results.insert((name, number), report)
-  if @estimates.has(name) { return :recorded }
+  if not @estimates.has(name) { @advance(name, study) }
 
+  prove if (old self).is_valid() { @is_valid_for(name) } by {
+    prove (old self).is_valid_for(name)
+    stays_unbroken(study.run, study.plan, old @results, @results, name)
+  }
+
+  prove every other: Text {
+    if other != name and (old self).is_valid_for(other) { @is_valid_for(other) }
+  } by {
+    if other != name and (old self).is_valid_for(other) {
+      untouched_study_stays_valid(old self, self, other)
+    }
+  }
+
+  :recorded
+}
+
+fn State.advance(edit self, name: Str, study: Study) {
   run = extend_run(study, @results, name)
   @studies.put(name, Study { ..study, run })
   if run.verdict(study.plan) is some(verdict) { @estimates.insert(name, Estimate { verdict, run }) }
-  :recorded
 }
 
 // Adds results to a study's run, up to the first gap or the stopping point. The verdict is asked
 // after every batch, and not once for all that were waiting behind a straggler, or the stopping
 // point would depend on when that arrived.
 fn extend_run(study: Study, results: Results, name: Str) -> Tally {
+  spec began_unbroken = is_unbroken(study.run, study.plan, results, name)
+
+  claim if began_unbroken { is_unbroken(result, study.plan, results, name) }
+  claim tallies.should_stop(study.plan, result.batches, result.total, result.squares)
+    or losses_at(results, name, result.batches + 1) is none
+
   var run = study.run
   while run.verdict(study.plan) is none {
+    invariant if began_unbroken { is_unbroken(run, study.plan, results, name) }
+
     next = results.get((name, run.batches + 1)) else break
     run = run.plus(next.losses)
   }

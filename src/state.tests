@@ -98,6 +98,7 @@ fn is_allowed(make_edit: fn(edit State) fails Rejection) -> Bool {
   _ = before.report("motor", 2, report_of(9, 9))
 
   var after = copy before, tx = saved_state.fake_tx("", Moment.epoch())
+  tx.skip_proof()
   make_edit(edit after)
   saved_state.run_rules(before, after, edit tx)
   tx.broken_rule is none

@@ -1,0 +1,136 @@
+part of state
+
+// What a study's run and estimate have to be, given its results, and why the order in which those
+// arrived can't matter. Nothing here runs.
+
+spec fn losses_at(results: Results, name: Text, number: Int) -> Losses? {
+  results.row((name, number))?.losses
+}
+
+// The sums over batches 1 to `last`, each taken once.
+spec fn total_through(results: Results, name: Text, last: Int) -> Int {
+  if last <= 0 { return 0 }
+  total_through(results, name, last - 1) + (losses_at(results, name, last)?.total else 0)
+}
+
+spec fn squares_through(results: Results, name: Text, last: Int) -> Int {
+  if last <= 0 { return 0 }
+  squares_through(results, name, last - 1) + (losses_at(results, name, last)?.squares else 0)
+}
+
+spec fn stops_at(plan: Plan, results: Results, name: Text, last: Int) -> Bool {
+  total = total_through(results, name, last)
+  tallies.should_stop(plan, last, total, squares_through(results, name, last))
+}
+
+// `run` adds up finished batches from the first, with no gap, and passes no stopping point.
+spec fn is_unbroken(run: Tally, plan: Plan, results: Results, name: Text) -> Bool {
+  (every number in 1..=run.batches { losses_at(results, name, number) is not none })
+    and run.total == total_through(results, name, run.batches)
+    and run.squares == squares_through(results, name, run.batches)
+    and every last in 0..run.batches { not stops_at(plan, results, name, last) }
+}
+
+// A study has either stopped and published its run, or is waiting for the run's next batch.
+spec fn State.is_valid_for(self, name: Text) -> Bool {
+  Study { plan, run } = @studies.row(name)
+    else return @estimates.row(name) is none and losses_at(@results, name, 1) is none
+
+  is_unbroken(run, plan, @results, name)
+    and if stops_at(plan, @results, name, run.batches) {
+      @estimates.row(name) is some(estimate)
+        and estimate.run == run
+        and (estimate.verdict is :precise)
+          == tallies.is_precise(plan, run.batches, run.total, run.squares)
+    } else {
+      @estimates.row(name) is none and losses_at(@results, name, run.batches + 1) is none
+    }
+}
+
+spec fn State.is_valid(self) -> Bool {
+  every name: Text { @is_valid_for(name) }
+}
+
+// `State.rules` has every change keep this true.
+pub proof fn new_state_is_valid() { claim State.new().is_valid() }
+
+// **Arrival order.** Take two servers that have the same plan for a study, and the same result for
+// any batch that both have. If both have published, they published the same estimate, whatever
+// order their results came in, and whichever other batches had finished by then.
+pub proof fn same_results_give_same_estimate(a: State, b: State, name: Text) {
+  require a.is_valid(), b.is_valid()
+  require a.studies.row(name)?.plan == b.studies.row(name)?.plan
+  require every number: Int {
+    if losses_at(a.results, name, number) is some(one)
+        and losses_at(b.results, name, number) is some(other) {
+      one == other
+    }
+  }
+
+  claim if a.estimates.row(name) is some(one) and b.estimates.row(name) is some(other) {
+    one == other
+  }
+
+  prove a.is_valid_for(name) and b.is_valid_for(name)
+
+  if a.studies.row(name) is some(one) and b.studies.row(name) is some(other) {
+    same_sums(a.results, b.results, name, min(one.run.batches, other.run.batches))
+  }
+}
+
+// If they have just the same results, they have also got just as far.
+pub proof fn same_results_give_same_progress(a: State, b: State, name: Text) {
+  require a.is_valid(), b.is_valid()
+  require a.studies.row(name)?.plan == b.studies.row(name)?.plan
+  require every number: Int {
+    losses_at(a.results, name, number) == losses_at(b.results, name, number)
+  }
+
+  claim a.studies.row(name) == b.studies.row(name)
+  claim a.estimates.row(name) == b.estimates.row(name)
+
+  prove a.is_valid_for(name) and b.is_valid_for(name)
+
+  if a.studies.row(name) is some(one) and b.studies.row(name) is some(other) {
+    same_sums(a.results, b.results, name, min(one.run.batches, other.run.batches))
+  }
+}
+
+// ## Lemmas
+
+proof fn same_sums(a: Results, b: Results, name: Text, last: Int) {
+  require every number in 1..=last { losses_at(a, name, number) == losses_at(b, name, number) }
+
+  claim every n in 0..=last {
+    total_through(a, name, n) == total_through(b, name, n)
+      and squares_through(a, name, n) == squares_through(b, name, n)
+  }
+
+  if last > 0 { same_sums(a, b, name, last - 1) }
+}
+
+proof fn stays_unbroken(run: Tally, plan: Plan, was: Results, now: Results, name: Text) {
+  require is_unbroken(run, plan, was, name)
+  require every number in 1..=run.batches {
+    losses_at(was, name, number) == losses_at(now, name, number)
+  }
+
+  claim is_unbroken(run, plan, now, name)
+
+  same_sums(was, now, name, run.batches)
+}
+
+proof fn untouched_study_stays_valid(was: State, now: State, name: Text) {
+  require was.is_valid_for(name)
+  require was.studies.row(name) == now.studies.row(name)
+  require was.estimates.row(name) == now.estimates.row(name)
+  require every number: Int {
+    losses_at(was.results, name, number) == losses_at(now.results, name, number)
+  }
+
+  claim now.is_valid_for(name)
+
+  if was.studies.row(name) is some(study) {
+    stays_unbroken(study.run, study.plan, was.results, now.results, name)
+  }
+}
