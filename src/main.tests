@@ -1,6 +1,6 @@
 // These tests run the real main on a simulated network, disk and clock.
 import tasks
-import server/scenarios { close, power_loss, start, write_bytes }
+import server/scenarios { checkpoint, close, power_loss, send_sigterm, start, wait, write_bytes }
 
 with scenarios
 
@@ -31,6 +31,10 @@ fn send(connection: Str, request: Str) -> Text {
   write_bytes(connection, "{request}\n", 1s).bytes().utf8_lossy().trim_end()
 }
 
+fn receive(connection: Str) -> Text {
+  write_bytes(connection, "", 1s).bytes().utf8_lossy().trim_end()
+}
+
 // Opens the study "motor", which has two scenarios in each batch, and can stop after two batches.
 fn open_motor(settings: Str = "") {
   expect send("ann", "OPEN motor seed=1234567 scenarios=2 precision=10% min=2 {settings}") == "OK"
@@ -38,6 +42,8 @@ fn open_motor(settings: Str = "") {
 
 // Reports that a batch's losses were 90 and 110. Motor is precise after three such batches.
 fn finish(worker: Str, number: Int) -> Text { send(worker, "DONE motor {number} 200 20200") }
+
+const motor_estimate = "OK precise mean=100.000000 margin=8.765226 batches=3 scenarios=6 total=600 squares=60600 flagged=0"
 
 // ## Studies
 
@@ -120,6 +126,49 @@ test "whatever fails, an acknowledged result is kept, and one that's sent again 
 
     expect finish("bo", 1) == if was_saved { "OK repeated" } else { "OK recorded" }
     expect send("bo", "STATUS motor") == "OK precise counted=3 finished=3 flagged=0"
+  })
+}
+
+// ## Estimates
+
+test "an estimate is published when its study ends, and later results don't change it" {
+  with_server(() => {
+    open_motor()
+    for number in 1..=2 { expect finish("bo", number) == "OK recorded" }
+    expect send("ann", "ESTIMATE motor") == "ERR running"
+    expect send("ann", "WAIT motor") == ""
+    wait(2m)
+
+    reconnect("bo")
+    expect finish("bo", 3) == "OK recorded"
+    expect receive("ann") == motor_estimate
+    expect send("bo", "DONE motor 4 9000 81000000") == "OK recorded"
+    for command in ["ESTIMATE", "WAIT"] {
+      expect send("ann", "{command} motor") == motor_estimate
+      expect send("ann", "{command} marine") == "ERR missing"
+    }
+  })
+}
+
+test "a study that runs out of batches says so" {
+  with_server(() => {
+    open_motor("max=2")
+    expect send("bo", "DONE motor 2 0 0") == "OK recorded"
+    expect send("bo", "DONE motor 3 0 0") == "ERR unissued"
+    expect send("bo", "DONE motor 1 1 1") == "OK recorded"
+    expect send("ann", "ESTIMATE motor")
+      == "OK exhausted mean=0.250000 margin=0.489991 batches=2 scenarios=4 total=1 squares=1 flagged=0"
+  })
+}
+
+test "a shutdown answers a client that's waiting for an estimate" {
+  with_server(() => {
+    open_motor()
+    expect send("ann", "WAIT motor") == ""
+    since = checkpoint()
+    send_sigterm()
+    expect since.exit_codes() == [0]
+    expect receive("ann") == "ERR running"
   })
 }
 

@@ -10,6 +10,8 @@ pub type Request =
   | plan(name: Name)
   | done(name: Name, number: BatchNumber, losses: Losses)
   | status(name: Name)
+  | estimate(name: Name)
+  | wait(name: Name)
   | flags(name: Name, after: Int)
 
 // An empty default means that the setting is required.
@@ -33,9 +35,11 @@ pub fn parse(line: [u8]) -> Request {
     ["DONE", name, number, total, squares] =>
       :done(parse_name(name), parse_number(number), parse_losses(total, squares))
     ["STATUS", name] => :status(parse_name(name))
+    ["ESTIMATE", name] => :estimate(parse_name(name))
+    ["WAIT", name] => :wait(parse_name(name))
     ["FLAGS", name] => :flags(parse_name(name), 0)
     ["FLAGS", name, after] => :flags(parse_name(name), parse_number(after))
-    ["OPEN" | "PLAN" | "DONE" | "STATUS" | "FLAGS", ..] => fail Rejection.args
+    ["OPEN" | "PLAN" | "DONE" | "STATUS" | "ESTIMATE" | "WAIT" | "FLAGS", ..] => fail Rejection.args
     else => fail Rejection.unknown
   }
 }

@@ -7,4 +7,5 @@ pub type Rejection =
   | exists      // A study with another plan has that name.
   | unissued    // The study hasn't got as far as that batch.
   | impossible  // No losses could have that total and that sum of squares.
+  | running     // The study has no estimate yet.
   | full        // The server has no room for another study.

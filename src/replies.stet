@@ -1,6 +1,8 @@
 // The replies that describe a study. README.md explains their fields.
+import big
 import ./plans { Plan }
-import ./state { Report, State }
+import ./rejection { Rejection }
+import ./state { Estimate, Report, State }
 
 const flags_per_page = 1_000
 
@@ -17,6 +19,20 @@ pub fn describe_status(saved: State, name: Str) -> Text {
   stage = saved.estimate(name)?.verdict.name else "running"
   "OK {stage} counted={study.run.batches} finished={saved.count_finished(name)}"
     + " flagged={saved.count_flags(name)}"
+}
+
+pub fn describe_estimate(saved: State, name: Str) -> Text {
+  plan = saved.study(name).plan
+  Estimate { verdict, run } = saved.estimate(name) else fail Rejection.running
+  "OK {verdict.name} mean={from_millionths(run.mean(plan))}"
+    + " margin={from_millionths(run.margin(plan))} batches={run.batches}"
+    + " scenarios={run.scenarios(plan)} total={run.total} squares={run.squares}"
+    + " flagged={saved.count_flags(name)}"
+}
+
+fn from_millionths(amount: big.Integer) -> Text {
+  digits = amount.decimal().pad_start(7, '0')
+  "{digits[..digits.size - 6]}.{digits[digits.size - 6..]}"
 }
 
 pub fn list_flags(saved: State, name: Str, after: Int) -> Text {

@@ -88,6 +88,8 @@ pub fn State.open(edit self, name: Name, plan: Plan) {
 
 pub fn State.estimate(self, name: Str) -> Estimate? { @estimates.get(name) }
 
+pub fn State.has_ended(self, name: Str) -> Bool { @estimates.has(name) }
+
 // ## Results
 
 // What became of a report.

@@ -24,11 +24,12 @@ pub fn handle_connection(edit connection: listener.Connection, tokens: config.To
   loop {
     connection.mark_idle()  // A shutdown doesn't wait for a connection that is between requests.
     line = connection.read_line(max_line_size)
-    reply = respond(client, protocol.parse(line)) catch e {
+    reply = respond(edit connection, client, protocol.parse(line)) catch e {
       match e {
         // The client may be speaking another protocol, so its later lines mustn't run as commands.
         Rejection(:unknown) => return connection.send("ERR unknown\n")
         Rejection(reason) => "ERR {reason.name}"
+        listener.EndReason(reason) => fail reason
         error.Error(failure) => {
           Log.line("can't save a change: {failure}")
           "ERR down"
@@ -58,7 +59,7 @@ fn sign_in(edit connection: listener.Connection, tokens: config.Tokens) -> Text?
   if outcome is :valid(name) { name } else { none }
 }
 
-fn respond(client: Str, request: protocol.Request) -> Text {
+fn respond(edit connection: listener.Connection, client: Str, request: protocol.Request) -> Text {
   match request {
     :open(name, plan) => {
       database.change(rules.no_caller(), (state, _) => state.open(name, plan))
@@ -67,6 +68,11 @@ fn respond(client: Str, request: protocol.Request) -> Text {
     :plan(name) => replies.describe_plan(database.state().study(name).plan)
     :done(name, number, losses) => save_report(name, number, Report { worker: client, losses })
     :status(name) => replies.describe_status(database.state(), name)
+    :estimate(name) => replies.describe_estimate(database.state(), name)
+    :wait(name) => {
+      wait_for_end(edit connection, name)
+      replies.describe_estimate(database.state(), name)
+    }
     :flags(name, after) => replies.list_flags(database.state(), name, after)
   }
 }
@@ -78,6 +84,18 @@ fn save_report(name: Name, number: BatchNumber, report: Report) -> Text {
   }
 
   "OK {receipt.name}"
+}
+
+// A shutdown doesn't interrupt `wait_for`, so this looks for one every second, and returns early.
+fn wait_for_end(edit connection: listener.Connection, name: Name) {
+  _ = database.state().study(name)
+  connection.flush()
+  while not database.state().has_ended(name) and not listener.is_draining() {
+    ending = database.watch(state => state.has_ended(name))
+    if connection.wait_for(ending.key, 1s, () => ending.is_due()) is :peer_closed {
+      fail listener.EndReason.closed
+    }
+  }
 }
 
 // The listener calls this when a connection ends, unless handle_connection returned normally.

@@ -86,3 +86,27 @@ fn Tally.spread(self, plan: Plan) -> Integer {
   z = plan.confidence.z
   Integer.from_i128(@squares).mul_int(@scenarios(plan)).sub(total.mul(total)).mul_int(z * z)
 }
+
+// ## Figures to publish
+
+const million = 1_000_000
+
+// The mean loss per scenario in millionths, rounded to the nearest.
+pub fn Tally.mean(self, plan: Plan) -> Integer {
+  Integer.from_i128(@total)
+      .mul_int(million)
+      .div_rounded(Integer.from_int(@scenarios(plan)), :half_even)
+    else panic("a published run has a batch")
+}
+
+// Half the width of the mean's confidence interval, in millionths, rounded up.
+pub fn Tally.margin(self, plan: Plan) -> Integer {
+  n = @scenarios(plan)
+  divisor = Integer.from_int(n).mul_int(n).mul_int(n - 1)
+  square =
+    @spread(plan).div_rounded(divisor, :ceiling) else panic("a published run has two scenarios")
+  if square.negative { panic("every result was checked by is_possible") }
+
+  root = square.magnitude.sqrt().to_integer()
+  if root.mul(root) == square { root } else { root.add_int(1) }
+}

@@ -61,3 +61,15 @@ test "the sums of real losses are never refused" (first: u32, rest: List<u32>) {
 
 expect not Losses { total: 10, squares: 33 }.is_possible(3)
 expect not Losses { total: 10, squares: 101 }.is_possible(3)
+
+test "the mean and the margin are in millionths" {
+  expect sample.mean(plan_with(1)).to_int() == 100_000_000
+  expect sample.margin(plan_with(1)).to_int() == 11_315_858
+
+  thirds = Tally { batches: 3, total: 4, squares: 4 }
+  expect thirds.mean(plan_with(1)).to_int() == 666_667
+
+  // The losses 0 and 2 have a standard error of exactly 1, and 5 and 5 have none.
+  expect Tally { batches: 1, total: 2, squares: 4 }.margin(plan_with(1)).to_int() == 1_959_964
+  expect Tally { batches: 1, total: 10, squares: 50 }.margin(plan_with(1)).is_zero()
+}
