@@ -8,6 +8,7 @@ import tasks
 import server/config
 import server/listener
 import server/saved_state
+import ./dispatch { Dispatch, Dispatcher }
 import ./state { database }
 import ./talk
 
@@ -35,7 +36,7 @@ fn main() {
   options = cli.read<Options>("batchq")
   tokens = config.tokens_from_env("TOKENS")
   data: Path = options.data?.path() else "data"
-  with saved_state.Store = database.open_in(data) {
+  with saved_state.Store = database.open_in(data), Dispatch = Dispatcher.new() {
     database.upkeep().run(() => run_listener(options.listen, tokens))
   }
 }

@@ -1,6 +1,8 @@
 // These tests run the real main on a simulated network, disk and clock.
 import tasks
-import server/scenarios { checkpoint, close, power_loss, send_sigterm, start, wait, write_bytes }
+import server/scenarios {
+  checkpoint, close, power_loss, send_sigterm, set_disk_fault, start, wait, write_bytes,
+}
 
 with scenarios
 
@@ -43,6 +45,13 @@ fn open_motor(settings: Str = "") {
 // Reports that a batch's losses were 90 and 110. Motor is precise after three such batches.
 fn finish(worker: Str, number: Int) -> Text { send(worker, "DONE motor {number} 200 20200") }
 
+// The batch that a reply to NEXT gives, if any.
+fn number_in(reply: Str) -> Int? {
+  (try reply.strip_prefix("OK batch number=")).cut(' ').0.to_int()
+}
+
+fn next(worker: Str) -> Int? { number_in(send(worker, "NEXT motor")) }
+
 const motor_estimate = "OK precise mean=100.000000 margin=8.765226 batches=3 scenarios=6 total=600 squares=60600 flagged=0"
 
 // ## Studies
@@ -77,6 +86,86 @@ test "of two plans that race for a name, one gets it" {
     })
 
     expect replies.sorted() == ["ERR exists", "OK"]
+  })
+}
+
+// ## Issuing batches
+
+// These are SplitMix64's published first outputs for the seed 1234567.
+test "batches are issued in order, each with its own seed, and one to a connection" {
+  with_server(() => {
+    expect send("bo", "NEXT motor") == "ERR missing"
+    open_motor()
+    expect send("bo", "NEXT motor") == "OK batch number=1 seed=6457827717110365317 scenarios=2"
+    expect send("cy", "NEXT motor") == "OK batch number=2 seed=3203168211198807973 scenarios=2"
+    expect send("bo", "NEXT motor") == "ERR busy"
+    expect finish("bo", 1) == "OK recorded"
+    expect send("bo", "NEXT motor") == "OK batch number=3 seed=9817491932198370423 scenarios=2"
+  })
+}
+
+test "workers that ask at once get different batches" {
+  with_server(() => {
+    open_motor()
+    numbers = simulate(only: [], () => tasks.map(clients, client => next(client)))
+    expect numbers.filter_map(number => number).sorted() == [1, 2, 3, 4]
+  })
+}
+
+test "workers wait their turn until the run moves on, or the study ends" {
+  with_server(() => {
+    open_motor("ahead=1 max=2 patience=600")
+    expect next("bo") == 1
+    expect send("cy", "NEXT motor") == "" and send("di", "NEXT motor") == ""
+
+    expect finish("bo", 1) == "OK recorded"
+    expect number_in(receive("cy")) == 2
+    wait(30s)
+    expect receive("di") == "OK none"
+
+    expect send("di", "NEXT motor") == ""
+    expect finish("cy", 2) == "OK recorded"
+    expect receive("di") == "OK ended"
+    expect send("bo", "NEXT motor") == "OK ended"
+  })
+}
+
+test "a batch whose worker leaves is issued again before any new one" {
+  with_server(() => {
+    open_motor()
+    first_issue = send("bo", "NEXT motor")
+    expect next("cy") == 2
+    close("bo")
+    wait(10ms)
+    expect send("di", "NEXT motor") == first_issue
+  })
+}
+
+test "after a restart, just the unfinished batches are issued again" {
+  with_server(() => {
+    open_motor()
+    expect clients.map(client => next(client) else 0) == [1, 2, 3, 4]
+    expect finish("ann", 1) == "OK recorded" and finish("cy", 3) == "OK recorded"
+
+    power_loss()
+    start([])
+    for client in clients { reconnect(client) }
+    expect finish("di", 4) == "OK recorded"
+    expect next("ann") == 2 and next("cy") == 5
+  })
+}
+
+test "a worker keeps its batch while its result can't be saved" {
+  with_server(() => {
+    open_motor()
+    expect next("bo") == 1
+    set_disk_fault(:full)
+    expect finish("bo", 1) == "ERR down"
+    expect next("cy") == 2
+
+    set_disk_fault(:ok)
+    expect finish("bo", 1) == "OK recorded"
+    expect next("bo") == 3
   })
 }
 
@@ -139,7 +228,6 @@ test "an estimate is published when its study ends, and later results don't chan
     expect send("ann", "WAIT motor") == ""
     wait(2m)
 
-    reconnect("bo")
     expect finish("bo", 3) == "OK recorded"
     expect receive("ann") == motor_estimate
     expect send("bo", "DONE motor 4 9000 81000000") == "OK recorded"

@@ -37,6 +37,15 @@ pub fn is_workable(scenarios: Scenarios, least: BatchNumber, most: BatchNumber) 
   least <= most and (least >= 2 or scenarios >= 2)
 }
 
+// Batch n gets the nth output of SplitMix64 from the study's seed. So every run of a batch has the
+// same seed, and studies with neighboring seeds don't share their scenarios.
+pub fn Plan.batch_seed(self, number: BatchNumber) -> u64 {
+  var bits = @seed +% u64(number) *% 0x9E37_79B9_7F4A_7C15
+  bits = (bits ^ (bits >> 30)) *% 0xBF58_476D_1CE4_E5B9
+  bits = (bits ^ (bits >> 27)) *% 0x94D0_49BB_1331_11EB
+  bits ^ (bits >> 31)
+}
+
 fn is_name(text: Str) -> Bool {
   1 <= text.size <= 64 and text.bytes.all(c => c is 'a'..='z' | '0'..='9' | '-' | '_' | '.')
 }

@@ -8,6 +8,7 @@ import ./tallies { Losses, Squares, Total }
 pub type Request =
   | open(name: Name, plan: Plan)
   | plan(name: Name)
+  | next(name: Name)
   | done(name: Name, number: BatchNumber, losses: Losses)
   | status(name: Name)
   | estimate(name: Name)
@@ -32,6 +33,7 @@ pub fn parse(line: [u8]) -> Request {
   match words[..] {
     ["OPEN", name, ..] => :open(parse_name(name), parse_plan(words[2..]))
     ["PLAN", name] => :plan(parse_name(name))
+    ["NEXT", name] => :next(parse_name(name))
     ["DONE", name, number, total, squares] =>
       :done(parse_name(name), parse_number(number), parse_losses(total, squares))
     ["STATUS", name] => :status(parse_name(name))
@@ -39,7 +41,8 @@ pub fn parse(line: [u8]) -> Request {
     ["WAIT", name] => :wait(parse_name(name))
     ["FLAGS", name] => :flags(parse_name(name), 0)
     ["FLAGS", name, after] => :flags(parse_name(name), parse_number(after))
-    ["OPEN" | "PLAN" | "DONE" | "STATUS" | "ESTIMATE" | "WAIT" | "FLAGS", ..] => fail Rejection.args
+    ["OPEN" | "PLAN" | "NEXT" | "DONE" | "STATUS" | "ESTIMATE" | "WAIT" | "FLAGS", ..] =>
+      fail Rejection.args
     else => fail Rejection.unknown
   }
 }

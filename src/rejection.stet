@@ -5,6 +5,7 @@ pub type Rejection =
   | bad         // An argument is malformed or out of range.
   | missing     // There's no such study.
   | exists      // A study with another plan has that name.
+  | busy        // This connection already has a batch.
   | unissued    // The study hasn't got as far as that batch.
   | impossible  // No losses could have that total and that sum of squares.
   | running     // The study has no estimate yet.

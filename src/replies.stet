@@ -1,6 +1,6 @@
 // The replies that describe a study. README.md explains their fields.
 import big
-import ./plans { Plan }
+import ./plans { BatchNumber, Plan }
 import ./rejection { Rejection }
 import ./state { Estimate, Report, State }
 
@@ -12,6 +12,10 @@ pub fn describe_plan(plan: Plan) -> Text {
     + " precision={plan.precision.text().without_trailing_zeros()}%"
     + " confidence={plan.confidence.percent}% min={plan.min_batches} max={plan.max_batches}"
     + " ahead={plan.ahead} patience={plan.patience}"
+}
+
+pub fn describe_batch(plan: Plan, number: BatchNumber) -> Text {
+  "OK batch number={number} seed={plan.batch_seed(number)} scenarios={plan.scenarios}"
 }
 
 pub fn describe_status(saved: State, name: Str) -> Text {

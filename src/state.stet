@@ -95,6 +95,8 @@ pub fn State.has_ended(self, name: Str) -> Bool { @estimates.has(name) }
 // What became of a report.
 pub type Receipt = recorded | repeated | flagged
 
+pub fn State.is_finished(self, name: Str, number: Int) -> Bool { @results.has((name, number)) }
+
 pub fn State.count_finished(self, name: Str) -> Int { @results.count_under(name) }
 
 // Anyone may report a batch that could have been issued, since the worker may have had to connect

@@ -6,11 +6,13 @@ import server/auth_throttle
 import server/config
 import server/listener
 import server/rules
+import ./dispatch { Lease }
+import ./plans { BatchNumber, Name }
 import ./protocol
 import ./rejection { Rejection }
 import ./replies
 import ./state { Report, database }
-import ./plans { BatchNumber, Name }
+import ./tallies { Losses }
 
 const max_line_size = 1_024
 
@@ -19,12 +21,19 @@ pub const options: listener.Options = listener.Options {
   shutdown_timeout: 4s,
 }
 
+// A client that has signed in, and the batch that it's working on.
+type Session { client: Text, lease: Lease? = none }
+
 pub fn handle_connection(edit connection: listener.Connection, tokens: config.Tokens) {
   client = sign_in(edit connection, tokens) else return
+  var session = Session { client }
+
+  // A batch can take any length of time. TCP keepalive drops a worker whose machine has died.
+  connection.idle_timeout = forever
   loop {
     connection.mark_idle()  // A shutdown doesn't wait for a connection that is between requests.
     line = connection.read_line(max_line_size)
-    reply = respond(edit connection, client, protocol.parse(line)) catch e {
+    reply = session.respond(edit connection, protocol.parse(line)) catch e {
       match e {
         // The client may be speaking another protocol, so its later lines mustn't run as commands.
         Rejection(:unknown) => return connection.send("ERR unknown\n")
@@ -59,14 +68,19 @@ fn sign_in(edit connection: listener.Connection, tokens: config.Tokens) -> Text?
   if outcome is :valid(name) { name } else { none }
 }
 
-fn respond(edit connection: listener.Connection, client: Str, request: protocol.Request) -> Text {
+fn Session.respond(
+  edit self,
+  edit connection: listener.Connection,
+  request: protocol.Request,
+) -> Text {
   match request {
     :open(name, plan) => {
       database.change(rules.no_caller(), (state, _) => state.open(name, plan))
       "OK"
     }
     :plan(name) => replies.describe_plan(database.state().study(name).plan)
-    :done(name, number, losses) => save_report(name, number, Report { worker: client, losses })
+    :next(name) => @take_batch(edit connection, name)
+    :done(name, number, losses) => @finish_batch(name, number, losses)
     :status(name) => replies.describe_status(database.state(), name)
     :estimate(name) => replies.describe_estimate(database.state(), name)
     :wait(name) => {
@@ -77,12 +91,26 @@ fn respond(edit connection: listener.Connection, client: Str, request: protocol.
   }
 }
 
-fn save_report(name: Name, number: BatchNumber, report: Report) -> Text {
+fn Session.take_batch(edit self, edit connection: listener.Connection, name: Name) -> Text {
+  plan = database.state().study(name).plan
+  if @lease is not none { fail Rejection.busy }
+
+  offer = dispatch.wait_for_offer(edit connection, name) else return "OK none"
+  :batch(lease) = take offer else return "OK ended"
+  reply = replies.describe_batch(plan, lease.number)
+  @lease = lease
+  reply
+}
+
+fn Session.finish_batch(edit self, name: Name, number: BatchNumber, losses: Losses) -> Text {
+  report = Report { worker: @client, losses }
   receipt = database.change(rules.no_caller(), (state, _) => state.report(name, number, report))
   if receipt is :flagged {
     Log.line("{report.worker} disagrees about batch {number} of {name}")
   }
 
+  // The batch is only let go once its result is saved, or it would look abandoned.
+  if @lease is some(lease) and lease.name == name and lease.number == number { @lease = none }
   "OK {receipt.name}"
 }
 
