@@ -8,47 +8,75 @@ import ./plans { BatchNumber }
 pub type Ticket = distinct Int
 
 // A batch that has been issued. If it has no tickets left and isn't finished, it was abandoned.
-data Issued { number: BatchNumber, tickets: List<Ticket> = [] }
+data Issued {
+  number: BatchNumber,
+  tickets: List<Ticket>,
+  last_issued: MonotonicTime,
+  patience: Duration,  // how long after that it may be copied
+}
+
+fn Issued.is_abandoned(self) -> Bool { @tickets.is_empty() }
+fn Issued.is_overdue(self, now: MonotonicTime) -> Bool { now - @last_issued >= @patience }
 
 pub type Crew {
+  patience: Duration,
   issued: List<Issued> = [],  // in order of number
   next_fresh: Int = 1,        // Each batch below this is finished, or is in `issued`.
 }
 
-pub fn Crew.new() -> Crew { Crew {} }
+pub fn Crew.new(patience: Duration) -> Crew { Crew { patience } }
 
 // What a crew needs to know of its study.
 pub data Progress { counted: Size, horizon: Size } where horizon <= plans.batch_limit
 
-pub type Choice = abandoned(BatchNumber) | fresh(BatchNumber)
+pub type Choice = abandoned(BatchNumber) | fresh(BatchNumber) | straggler(BatchNumber)
 
-// Forgets finished batches, and steps over those that were finished without being issued here, as
-// happens after a restart. Call this before `choose`.
-pub fn Crew.catch_up(edit self, progress: Progress, is_finished: fn(Int) -> Bool) {
-  @issued.retain(batch => not batch.tickets.is_empty() or not is_finished(batch.number))
+// Returns the batch that a free worker should run. A worker is spare, and copies a straggler, only
+// if no batch up to the horizon lacks a worker. Within each kind the lowest number comes first,
+// since the unbroken run is waiting for it.
+pub fn Crew.choose(
+  edit self,
+  progress: Progress,
+  now: MonotonicTime,
+  is_finished: fn(Int) -> Bool,
+) -> Choice? {
+  // Only the batches that could be chosen are looked up, since there may be thousands of others.
+  @issued.retain(batch => {
+    not ((batch.is_abandoned() or batch.is_overdue(now)) and is_finished(batch.number))
+  })
+
+  // After a restart, there are finished batches that this crew never issued.
   @next_fresh = max(@next_fresh, progress.counted + 1)
   while @next_fresh <= progress.horizon and is_finished(@next_fresh) { @next_fresh += 1 }
-}
 
-// Lower numbers come first, since the unbroken run is waiting for them.
-pub fn Crew.choose(self, progress: Progress) -> Choice? {
-  if @issued.first_where(batch => batch.tickets.is_empty()) is some(batch) {
+  if @issued.first_where(batch => batch.is_abandoned()) is some(batch) {
     return :abandoned(batch.number)
   }
 
-  if 1 <= @next_fresh <= progress.horizon { :fresh(@next_fresh) } else { none }
+  if @next_fresh <= progress.horizon { return :fresh(@next_fresh) }
+  :straggler((try @issued.first_where(batch => batch.is_overdue(now))).number)
 }
 
 // Records that a worker has taken what `choose` offered, and returns the batch's number.
-pub fn Crew.issue(edit self, choice: Choice, ticket: Ticket) -> BatchNumber {
+pub fn Crew.issue(edit self, choice: Choice, ticket: Ticket, now: MonotonicTime) -> BatchNumber {
   match choice {
     :fresh(number) => {
-      @issued.push(Issued { number, tickets: [ticket] })
+      @issued.push(Issued { number, tickets: [ticket], last_issued: now, patience: @patience })
       @next_fresh = number + 1
       number
     }
     :abandoned(number) => {
-      @batch(number).tickets = [ticket]
+      @batch(number) = Issued { number, tickets: [ticket], last_issued: now, patience: @patience }
+      number
+    }
+
+    // A limit on copies would let that many hung workers block the study. Doubling the wait sets
+    // none, and still keeps a batch that's just costly from drawing in every worker.
+    :straggler(number) => {
+      edit batch = @batch(number)
+      batch.tickets.push(ticket)
+      batch.last_issued = now
+      batch.patience *= 2
       number
     }
   }

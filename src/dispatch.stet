@@ -1,4 +1,5 @@
-// Hands batches to workers, and keeps the workers that have to wait in line.
+// Hands batches to workers, and keeps the workers that have to wait in line. Nothing has to wake
+// them when a batch becomes overdue, because server/waiters has them look again every second.
 import server/listener
 import server/waiters
 import ./crews { Choice, Crew, Progress, Ticket }
@@ -55,7 +56,7 @@ fn Dispatcher.take_offer(edit self, saved: State, name: Str) -> Offer? {
   choice = try @choose(saved, name)
   @tickets_made += 1
   ticket = Ticket(@tickets_made)
-  :batch(Lease { name, number: @crews[name].issue(choice, ticket), ticket })
+  :batch(Lease { name, number: @crews[name].issue(choice, ticket, Clock.monotonic()), ticket })
 }
 
 fn Dispatcher.release(edit self, saved: State, name: Str, ticket: Ticket) {
@@ -77,7 +78,6 @@ fn Dispatcher.count_offers(edit self, saved: State, name: Str) -> Size {
 fn Dispatcher.choose(edit self, saved: State, name: Str) -> Choice? {
   study = saved.study(name) catch _ { panic("a study is never removed") }
   progress = Progress { counted: study.run.batches, horizon: study.horizon() }
-  edit crew = @crews.get_or_insert(name, Crew.new())
-  crew.catch_up(progress, number => saved.is_finished(name, number))
-  crew.choose(progress)
+  edit crew = @crews.get_or_insert(name, Crew.new(1s * study.plan.patience))
+  crew.choose(progress, Clock.monotonic(), number => saved.is_finished(name, number))
 }

@@ -169,6 +169,36 @@ test "a worker keeps its batch while its result can't be saved" {
   })
 }
 
+// ## Stragglers
+
+test "a spare worker gets a copy of the lowest straggler, once it has run for long enough" {
+  with_server(() => {
+    open_motor("ahead=2 patience=10")
+    first_issue = send("ann", "NEXT motor")
+    expect next("bo") == 2
+    expect send("cy", "NEXT motor") == ""
+    wait(7s)
+    expect receive("cy") == ""
+    wait(2s)
+    expect receive("cy") == first_issue
+    expect next("di") == 2
+
+    expect finish("cy", 1) == "OK recorded"
+    expect finish("ann", 1) == "OK repeated"
+    expect send("ann", "STATUS motor") == "OK running counted=1 finished=1 flagged=0"
+  })
+}
+
+test "a worker isn't spare while there's a new batch to run" {
+  with_server(() => {
+    open_motor("ahead=2")
+    expect next("ann") == 1
+    wait(1h)
+    expect next("bo") == 2
+    expect next("cy") == 1
+  })
+}
+
 // ## Results
 
 test "results wait behind a gap, and those past the stopping point don't count" {
