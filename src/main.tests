@@ -199,6 +199,53 @@ test "a worker isn't spare while there's a new batch to run" {
   })
 }
 
+// ## Canceling
+
+test "when a study ends, its other batches are canceled, and no other study's are" {
+  with_server(() => {
+    open_motor()
+    expect send("ann", "OPEN marine seed=1 scenarios=9 precision=1%") == "OK"
+    expect number_in(send("ann", "NEXT marine")) == 1
+
+    expect next("bo") == 1
+    for number in 2..=3 {
+      expect next("cy") == number and finish("cy", number) == "OK recorded"
+    }
+
+    expect next("cy") == 4 and next("di") == 5
+    expect finish("bo", 1) == "OK recorded"
+
+    expect receive("cy") == "CANCEL motor 4" and receive("di") == "CANCEL motor 5"
+    expect receive("ann") == "" and receive("bo") == ""
+    expect send("cy", "NEXT motor") == "OK ended"
+    expect number_in(send("di", "NEXT marine")) == 2
+  })
+}
+
+test "a worker that asks as a study ends is either told so, or canceled" {
+  with_server(() => {
+    open_motor()
+    for number in 1..=2 { expect finish("bo", number) == "OK recorded" }
+    expect next("bo") == 3
+    (_, reply) = simulate(only: [], () => {
+      tasks.all(() => finish("bo", 3), () => send("cy", "NEXT motor"))
+    })
+
+    heard = "{reply}\n{receive("cy")}".trim_end()
+    expect heard == "OK ended" or (number_in(heard) == 4 and heard.ends_with("\nCANCEL motor 4"))
+  })
+}
+
+test "a shutdown doesn't wait for workers, whether they're busy or waiting" {
+  with_server(() => {
+    open_motor("ahead=1")
+    expect next("bo") == 1 and send("cy", "NEXT motor") == ""
+    since = checkpoint()
+    send_sigterm()
+    expect since.exit_codes() == [0] and checkpoint().at - since.at < 2_000
+  })
+}
+
 // ## Results
 
 test "results wait behind a gap, and those past the stopping point don't count" {

@@ -6,6 +6,7 @@ import server/auth_throttle
 import server/config
 import server/listener
 import server/rules
+import server/saved_state
 import ./dispatch { Lease }
 import ./plans { BatchNumber, Name }
 import ./protocol
@@ -31,8 +32,7 @@ pub fn handle_connection(edit connection: listener.Connection, tokens: config.To
   // A batch can take any length of time. TCP keepalive drops a worker whose machine has died.
   connection.idle_timeout = forever
   loop {
-    connection.mark_idle()  // A shutdown doesn't wait for a connection that is between requests.
-    line = connection.read_line(max_line_size)
+    line = session.read_request(edit connection)
     reply = session.respond(edit connection, protocol.parse(line)) catch e {
       match e {
         // The client may be speaking another protocol, so its later lines mustn't run as commands.
@@ -66,6 +66,29 @@ fn sign_in(edit connection: listener.Connection, tokens: config.Tokens) -> Text?
   })
 
   if outcome is :valid(name) { name } else { none }
+}
+
+// Waits for the next line. If the study of the client's batch ends first, the batch is canceled.
+fn Session.read_request(edit self, edit connection: listener.Connection) -> List<u8> {
+  while @lease is some(lease) {
+    if database.state().has_ended(lease.name) {
+      connection.send("CANCEL {lease.name} {lease.number}\n")
+      @lease = none
+      break
+    }
+
+    ending = watch_for_end(lease.name)
+    connection.mark_idle()
+    return connection.read_line_or(max_line_size, ending.key, () => ending.is_due()) else continue
+  }
+
+  connection.mark_idle()  // A shutdown doesn't wait for a connection that is between requests.
+  connection.read_line(max_line_size)
+}
+
+// This only reads the study's estimate, so saving a result doesn't wake every worker.
+fn watch_for_end(name: Str) -> saved_state.Watch {
+  database.watch(state => state.has_ended(name)) catch _ { fail listener.EndReason.aborted }
 }
 
 fn Session.respond(
@@ -119,7 +142,7 @@ fn wait_for_end(edit connection: listener.Connection, name: Name) {
   _ = database.state().study(name)
   connection.flush()
   while not database.state().has_ended(name) and not listener.is_draining() {
-    ending = database.watch(state => state.has_ended(name))
+    ending = watch_for_end(name)
     if connection.wait_for(ending.key, 1s, () => ending.is_due()) is :peer_closed {
       fail listener.EndReason.closed
     }
