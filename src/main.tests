@@ -394,3 +394,21 @@ test "a line that isn't a command closes the connection, and the lines after it 
     expect send("ann", "PLAN motor") == "ERR missing"
   })
 }
+
+test "a report that's cut off by a disconnect isn't taken for a smaller one" {
+  with_server(() => {
+    open_motor()
+    _ = write_bytes("bo", "DONE motor 1 2 2", 1s)
+    close("bo")
+    wait(1s)
+    expect send("ann", "STATUS motor") == "OK running counted=0 finished=0 flagged=0"
+  })
+}
+
+test "a reply isn't held up by a later request that has to wait" {
+  with_server(() => {
+    open_motor("ahead=2")
+    expect next("bo") == 1 and next("cy") == 2
+    expect send("cy", "DONE motor 2 200 20200\n{each("NEXT", "WAIT")} motor") == "OK recorded"
+  })
+}

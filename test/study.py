@@ -1,0 +1,67 @@
+#!/usr/bin/env python3
+"""Runs a study with the sample workers, a worker that hangs, and a server that's killed partway.
+The estimate has to be the one that a single worker gets by running the batches in order."""
+import os
+import sys
+import time
+from fractions import Fraction
+from pathlib import Path
+
+sys.dont_write_bytecode = True
+HERE = Path(__file__).resolve().parent
+sys.path += [str(HERE / "support"), str(HERE.parent / "demo")]
+from harness import PORT, TOKEN, Client, fields, spawn, start_server, stop_server
+from worker import run_batch
+
+SEED, SCENARIOS, MIN_BATCHES, AHEAD = 2027, 100, 30, 20
+PRECISION, Z = Fraction("0.02"), Fraction("1.959964")
+
+
+def splitmix64(state):
+    while True:
+        bits = state = (state + 0x9E3779B97F4A7C15) % 2**64
+        bits = (bits ^ bits >> 30) * 0xBF58476D1CE4E5B9 % 2**64
+        bits = (bits ^ bits >> 27) * 0x94D049BB133111EB % 2**64
+        yield bits ^ bits >> 31
+
+
+def run_alone():
+    total = squares = 0
+    for batches, seed in enumerate(splitmix64(SEED), 1):
+        sums = run_batch(seed, SCENARIOS)
+        total, squares, n = total + sums[0], squares + sums[1], batches * SCENARIOS
+        mean = Fraction(total, n)
+        variance = (squares - n * mean**2) / (n - 1)
+        if batches >= MIN_BATCHES and Z**2 * variance / n <= (PRECISION * mean) ** 2:
+            return dict(batches=batches, scenarios=n, total=total, squares=squares, flagged=0)
+
+
+server = start_server()
+owner, hung = Client(), Client()
+owner.expect(f"OPEN motor seed={SEED} scenarios={SCENARIOS} precision=2% ahead={AHEAD} patience=600", "OK")
+assert fields(hung.ask("NEXT motor"))["number"] == 1
+
+command = [sys.executable, HERE.parent / "demo/worker.py", "127.0.0.1", str(PORT), "motor"]
+workers = [spawn(command, env={**os.environ, "TOKEN": TOKEN}) for _ in range(3)]
+blocked = f"OK running counted=0 finished={AHEAD - 1} flagged=0"
+deadline = time.monotonic() + 60
+while owner.ask("STATUS motor") != blocked:
+    assert time.monotonic() < deadline, "the workers didn't finish the batches behind the hung one"
+    time.sleep(0.05)
+
+server.kill()
+server.wait()
+server = start_server()
+estimate = Client().ask("WAIT motor")
+assert estimate.startswith("OK precise") and fields(estimate) == run_alone(), estimate
+assert [worker.wait(60) for worker in workers] == [0, 0, 0]
+
+# This time the server stays up, so only a copy can get the study past its hung worker.
+owner, hung = Client(), Client()
+owner.expect(f"OPEN again seed={SEED} scenarios={SCENARIOS} precision=2% ahead=5 patience=1", "OK")
+assert fields(hung.ask("NEXT again"))["number"] == 1
+workers = [spawn(command[:-1] + ["again"], env={**os.environ, "TOKEN": TOKEN}) for _ in range(2)]
+owner.expect("WAIT again", estimate)
+assert hung.receive() == "CANCEL again 1"
+assert [worker.wait(60) for worker in workers] == [0, 0]
+stop_server(server)

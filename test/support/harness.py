@@ -1,0 +1,56 @@
+"""Starts the built server, and talks to it. The test runner sets PROGRAM and PORT."""
+import atexit
+import os
+import socket
+import subprocess
+
+PORT = int(os.environ["PORT"])
+TOKEN = "test-token-0123456789"
+
+
+def spawn(command, **options):
+    process = subprocess.Popen(command, **options)
+    atexit.register(process.kill)
+    return process
+
+
+def start_server():
+    server = spawn(
+        [os.environ["PROGRAM"], "--listen", f"127.0.0.1:{PORT}", "--data", "data"],
+        env={**os.environ, "TOKENS": f"tester:{TOKEN}"},
+        stdout=subprocess.PIPE,
+    )
+    assert server.stdout.readline().startswith(b"listening on"), "the server didn't start"
+    return server
+
+
+def stop_server(server):
+    server.terminate()
+    assert server.wait(30) == 0, "the server didn't stop cleanly"
+
+
+def fields(reply):
+    """The whole numbers among a reply's name=value fields."""
+    pairs = (word.partition("=") for word in reply.split())
+    return {name: int(value) for name, _, value in pairs if value.isdigit()}
+
+
+class Client:
+    def __init__(self):
+        self.socket = socket.create_connection(("127.0.0.1", PORT), timeout=120)
+        self.lines = self.socket.makefile("r")
+        self.expect(f"AUTH {TOKEN}", "OK tester")
+
+    def send(self, request):
+        self.socket.sendall(f"{request}\n".encode())
+
+    def receive(self):
+        return self.lines.readline().strip()
+
+    def ask(self, request):
+        self.send(request)
+        return self.receive()
+
+    def expect(self, request, expected):
+        reply = self.ask(request)
+        assert reply == expected, f"{request} gave {reply!r}, not {expected!r}"
