@@ -19,8 +19,9 @@ def start_server():
         [os.environ["PROGRAM"], "--listen", f"127.0.0.1:{PORT}", "--data", "data"],
         env={**os.environ, "TOKENS": f"tester:{TOKEN}"},
         stdout=subprocess.PIPE,
+        stderr=open("server.log", "a"),
     )
-    assert server.stdout.readline().startswith(b"listening on"), "the server didn't start"
+    assert server.stdout.readline().startswith(b"listening on"), open("server.log").read()
     return server
 
 
