@@ -40,10 +40,8 @@ pub fn Crew.choose(
   now: MonotonicTime,
   is_finished: fn(Int) -> Bool,
 ) -> Choice? {
-  // Only the batches that could be chosen are looked up, since there may be thousands of others.
-  @issued.retain(batch => {
-    not ((batch.is_abandoned() or batch.is_overdue(now)) and is_finished(batch.number))
-  })
+  // A batch is only looked up if it's about to be chosen, since there may be thousands of others.
+  @issued.retain(batch => not (batch.is_abandoned() and is_finished(batch.number)))
 
   // After a restart, there are finished batches that this crew never issued.
   @next_fresh = max(@next_fresh, progress.counted + 1)
@@ -54,7 +52,9 @@ pub fn Crew.choose(
   }
 
   if @next_fresh <= progress.horizon { return :fresh(@next_fresh) }
-  :straggler((try @issued.first_where(batch => batch.is_overdue(now))).number)
+  straggler =
+    try @issued.first_where(batch => batch.is_overdue(now) and not is_finished(batch.number))
+  :straggler(straggler.number)
 }
 
 // Records that a worker has taken what `choose` offered, and returns the batch's number.
