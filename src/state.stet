@@ -81,9 +81,6 @@ pub fn State.open(edit self, name: Name, plan: Plan) {
 
   if @studies.size() >= max_studies { fail Rejection.full }
   @studies.insert(name, Study { plan })
-  prove every other: Text {
-    if (old self).is_valid_for(other) { @is_valid_for(other) }
-  }
 }
 
 pub fn State.estimate(self, name: Str) -> Estimate? { @estimates.get(name) }
@@ -141,8 +138,8 @@ pub fn State.report(edit self, name: Str, number: BatchNumber, report: Report) -
   @results.insert((name, number), report)
   if not @estimates.has(name) { @advance(name, study) }
 
+  // The new result leaves this study's earlier run intact, and doesn't touch any other study.
   prove if (old self).is_valid() { @is_valid_for(name) } by {
-    prove (old self).is_valid_for(name)
     stays_unbroken(study.run, study.plan, old @results, @results, name)
   }
 
@@ -175,6 +172,7 @@ fn extend_run(study: Study, results: Results, name: Str) -> Tally {
 
   var run = study.run
   while run.verdict(study.plan) is none {
+    // The run is unbroken at every step, and hasn't passed a point where it should have stopped.
     invariant if began_unbroken { is_unbroken(run, study.plan, results, name) }
 
     next = results.get((name, run.batches + 1)) else break

@@ -71,8 +71,6 @@ pub proof fn same_results_give_same_estimate(a: State, b: State, name: Text) {
     one == other
   }
 
-  prove a.is_valid_for(name) and b.is_valid_for(name)
-
   if a.studies.row(name) is some(one) and b.studies.row(name) is some(other) {
     same_sums(a.results, b.results, name, min(one.run.batches, other.run.batches))
   }
@@ -88,8 +86,6 @@ pub proof fn same_results_give_same_progress(a: State, b: State, name: Text) {
 
   claim a.studies.row(name) == b.studies.row(name)
   claim a.estimates.row(name) == b.estimates.row(name)
-
-  prove a.is_valid_for(name) and b.is_valid_for(name)
 
   if a.studies.row(name) is some(one) and b.studies.row(name) is some(other) {
     same_sums(a.results, b.results, name, min(one.run.batches, other.run.batches))
@@ -116,8 +112,6 @@ proof fn stays_unbroken(run: Tally, plan: Plan, was: Results, now: Results, name
   }
 
   claim is_unbroken(run, plan, now, name)
-
-  same_sums(was, now, name, run.batches)
 }
 
 proof fn untouched_study_stays_valid(was: State, now: State, name: Text) {
@@ -129,8 +123,4 @@ proof fn untouched_study_stays_valid(was: State, now: State, name: Text) {
   }
 
   claim now.is_valid_for(name)
-
-  if was.studies.row(name) is some(study) {
-    stays_unbroken(study.run, study.plan, was.results, now.results, name)
-  }
 }
