@@ -17,4 +17,22 @@
    when it isn't.
 5. Duplicate runs that disagree are flagged, even after the study has ended.
 6. A result that was acknowledged is never lost, and a published estimate never changes.
-7. A worker that hangs or disappears never holds up a study while another is free to work.
+7. A worker that hangs or disappears can't block a study for good while another is free to work.
+
+## Other rules that a user would notice
+- A batch whose worker has left is issued again at once, before any new one. If it crashes every
+  worker that takes it, the study waits for it, and `counted` in STATUS shows where.
+- Among stragglers, the lowest number is copied first. A copy can come up to a second late.
+- A batch's other runs aren't canceled when one of them finishes, so that they can be compared.
+- Any client may report any batch up to `ahead` past the unbroken run, even without holding it, so a
+  worker's result is still good after it reconnects or the server restarts.
+- Results that arrive after a study has ended are saved and compared, but don't count.
+- `flagged` covers all of a study's batches, even those past the stopping point, and can still go up
+  after the estimate is published. Only the first report that disagrees is kept for each batch.
+- Sums that no losses could have are refused with `ERR impossible`, and neither count nor raise a flag.
+- A plan that could stop after a single scenario is refused, since that has no variance. A `max`
+  under 30 needs a `min` too.
+- A line that isn't a command or is over 1,024 bytes, or a failed AUTH, closes the connection.
+- A client that has signed in may stay silent for any length of time. One that closes its sending
+  side while NEXT or WAIT is waiting is taken to have left.
+- At a shutdown, a waiting NEXT gets `OK none`, and a waiting WAIT gets `ERR running`.

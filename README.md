@@ -1,4 +1,89 @@
 # batchq
 
-A TCP queue that issues numbered simulation batches and stops at a target precision. SPEC.md
-describes it.
+A TCP queue for estimating insurance losses by simulation. It hands numbered, seeded batches to
+workers, gives spare workers copies of the batches that hold up progress, and stops once the
+unbroken run of finished batches is precise enough. It then cancels the rest and publishes the
+estimate. Costly scenarios often take longest, so a batch that returns early waits for all those
+before it, and the answer is the one that a single worker would have got.
+
+## Try it
+Build it with `stet build`, and then, in bash:
+
+    export TOKEN=$(python3 -c 'import secrets; print(secrets.token_hex(16))')
+    TOKENS=ann:$TOKEN tmp/main --listen 127.0.0.1:7000 --data data &
+    sleep 1
+    exec 3<> /dev/tcp/127.0.0.1/7000
+    ask() { echo "$1" >&3; read -r reply <&3; echo "$reply"; }
+
+    ask "AUTH $TOKEN"
+    ask "OPEN motor seed=2027 scenarios=1000 precision=0.5%"
+    for _ in 1 2 3 4; do demo/worker.py 127.0.0.1 7000 motor & done
+    ask "WAIT motor"
+
+The last line prints the estimate, however many workers you start:
+
+    OK precise mean=2391914.008979 margin=11947.176990 batches=188 scenarios=188000 total=449679833688 squares=2388846658379154380 flagged=0
+
+demo/worker.py is a worker to copy. TOKENS is a list of `name:token` pairs, with commas between them.
+Anyone with a token may use every command. Traffic isn't encrypted, so use a private network.
+
+## The protocol
+A request is one line of words, and its reply is `OK …` or `ERR word`. A *study* is one estimate,
+named by up to 64 of `a-z 0-9 - _ .`.
+
+| Request | Reply |
+|-|-|
+| `AUTH token`, which has to come first | `OK name` |
+| `OPEN study setting=value …` | `OK`, also if it already exists with those settings |
+| `PLAN study` | `OK` and the settings |
+| `NEXT study` | `OK batch number=… seed=… scenarios=…`, `OK ended`, or after 30 s without work `OK none`, and you ask again |
+| `DONE study number total squares` | `OK recorded`, `OK repeated`, or `OK flagged` if it disagrees with the first report |
+| `STATUS study` | `OK stage counted=… finished=… flagged=…`, in batches. `counted` is the unbroken run |
+| `ESTIMATE study` | `OK stage mean=… margin=… batches=… scenarios=… total=… squares=… flagged=…`, or `ERR running` |
+| `WAIT study` | The same, once the study has ended |
+| `FLAGS study [after-number]` | `OK n`, and n lines, 1,000 at most: `number`, then `worker total squares` for each of the two reports |
+
+- A connection holds one batch at a time, and gives it up by closing. If the study ends first, the
+  server sends `CANCEL study number`, which can come before any reply.
+- Each scenario's loss is a whole number, 0 or more. `total` is a batch's sum of losses, up to 10^18,
+  and `squares` is the sum of their squares, up to 10^32. The same seed has to give the same sums.
+- The stage is `running`, `precise`, or `exhausted` if `max` batches weren't enough. `mean` is the
+  loss per scenario, and its confidence interval is `mean` ± `margin`.
+- **Check that `flagged` is 0 before you rely on an estimate.** A flagged batch counts as it was first
+  reported.
+- src/rejection.stet explains the errors. There are also `ERR auth` and `ERR later` for a token that's
+  wrong or couldn't be checked, and `ERR down` for a write that may not have been saved. After
+  `ERR down` or a lost reply, it's safe to send OPEN or DONE again.
+
+| Setting | Default | Meaning |
+|-|-|-|
+| `seed` | required | Below 2^64. Batch n's seed is the nth output of SplitMix64 from it |
+| `scenarios` | required | How many are in each batch, up to 10^9 |
+| `precision` | required | The widest margin that will do, from `0.0001%` to `100%` of the mean |
+| `confidence` | `95%` | `90%`, `95%` or `99%` |
+| `min`, `max` | 30, 1000000 | The fewest and the most batches in the estimate, up to 1,000,000 |
+| `ahead` | 100 | How far past the unbroken run batches are issued, up to 10,000. Make it a few times your number of workers, since those beyond it are spare |
+| `patience` | 10 | The seconds that a batch runs before a spare worker may copy it, up to 86,400. The wait doubles with each copy |
+
+A study stops at the first batch, from `min` on, where z × standard error ≤ precision × mean, and
+the mean is above 0. The interval is the normal one, and can't know of a rare loss that hasn't come up
+yet. So for a heavy tail, set `min` high enough to have seen it.
+
+## What's proved
+These hold for the saved data after every change, taking the store's own code on trust.
+- The estimate's sums are those of batches 1 to n, each counted once, with no gap.
+- n is the first batch at which the rule above holds, in exact arithmetic, or else `max`. The estimate
+  is published as soon as those batches are in, and is called precise only if the rule holds.
+- The same batch results give the same stopping point and sums, in any arrival order.
+- A run with one loss, or none, is never called precise.
+- A batch's first result is stored as it was reported. A later one is flagged exactly if it differs.
+- A plan, a result, a flag or a published estimate is never changed or removed.
+
+The rest is only tested: parsing and replies, the printed mean and margin, the three values of z,
+seeds, which batch a worker gets, copies, canceling, sign-in, and that acknowledged results survive a
+crash. The scripts in test/ run the built server, and slow/largest.sh runs a million batches on 5,000
+workers, which takes about 100 s and 130 MB.
+
+## What it leaves out
+A study can't be stopped by hand or deleted. A data folder holds up to 10,000, and keeps all their
+results in memory, so start a new folder when it's full.
