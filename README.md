@@ -82,7 +82,7 @@ These hold for the saved data after every change, taking the store's own code on
 The rest is only tested: parsing and replies, the printed mean and margin, the three values of z,
 seeds, which batch a worker gets, copies, canceling, sign-in, and that acknowledged results survive a
 crash. The scripts in test/ run the built server, and slow/largest.sh runs a million batches on 5,000
-workers, which takes about 100 s and 130 MB.
+workers, which takes about two minutes and 130 MB.
 
 ## What it leaves out
 A study can't be stopped by hand or deleted. A data folder holds up to 10,000, and keeps all their
