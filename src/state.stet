@@ -74,6 +74,28 @@ pub fn State.study(self, name: Str) -> Study { @studies.get(name) else fail Reje
 pub fn State.open(edit self, name: Name, plan: Plan) {
   claim if (old self).is_valid() { @is_valid() }
 
+  // A plan is only refused if another has its name, or there's no room for a new study.
+  spec earlier = (old @studies).row(name)
+
+  claim if earlier is some(known) {
+    if known.plan == plan { succeeds } else { fails Rejection.exists }
+  } else {
+    if (old @studies).size() < 10_000 { succeeds } else { fails Rejection.full }
+  }
+
+  // A new study has the plan as it was given, and nothing counted. Nothing else changes.
+  claim if succeeds and earlier is none {
+    @studies.row(name) == Study { plan, run: Tally { batches: 0, total: 0, squares: 0 } }
+  } else {
+    identical(self, old self)
+  }
+
+  claim every other: Text {
+    other == name or @studies.row(other) == (old @studies).row(other)
+  }
+
+  claim identical(self, State { ..old self, studies: @studies })
+
   if @studies.get(name) is some(study) {
     if study.plan != plan { fail Rejection.exists }
     return
@@ -116,6 +138,21 @@ pub fn State.report(edit self, name: Str, number: BatchNumber, report: Report) -
       result is :repeated and @flags.row(key) == (old @flags).row(key)
     } else {
       result is :flagged and @flags.row(key) == ((old @flags).row(key) else report)
+    }
+  }
+
+  // A first report raises no flag, and no report touches another batch's.
+  claim every other: BatchKey {
+    if other != key or earlier is none { @flags.row(other) == (old @flags).row(other) }
+  }
+
+  // A refused report changes nothing, a later one at most a flag, and none touches another study.
+  claim if fails { identical(self, old self) }
+  claim if earlier is not none { identical(self, State { ..old self, flags: @flags }) }
+  claim every other: Text {
+    if other != name {
+      @studies.row(other) == (old @studies).row(other)
+        and @estimates.row(other) == (old @estimates).row(other)
     }
   }
 
