@@ -8,6 +8,9 @@
 - **What is "precise enough"?** Here: the normal confidence interval of the mean loss per scenario
   is within a given percentage of that mean, after a minimum number of batches.
 - **Can a loss be negative?** Here "whole-number" means 0 or more, for each scenario.
+- **How closely should a report's sums be checked?** Here the sum of squares has to lie between the
+  least and the greatest that its total allows. Some in that range are impossible too, such as an
+  odd one with an even total, and they're accepted. Only a duplicate run would show them up.
 
 ## Rules that must always hold
 1. Each batch counts once, however many workers ran it and however often they report it.
@@ -29,7 +32,8 @@
 - Results that arrive after a study has ended are saved and compared, but don't count.
 - `flagged` covers all of a study's batches, even those past the stopping point, and can still go up
   after the estimate is published. Only the first report that disagrees is kept for each batch.
-- Sums that no losses could have are refused with `ERR impossible`, and neither count nor raise a flag.
+- A sum of squares that's too small or too large for whole losses with that total is refused with
+  `ERR impossible`, and neither counts nor raises a flag.
 - A plan that could stop after a single scenario is refused, since that has no variance. A `max`
   under 30 needs a `min` too.
 - A line that isn't a command or is over 1,024 bytes, or a failed AUTH, closes the connection.

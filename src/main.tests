@@ -269,6 +269,15 @@ test "a report that's refused changes nothing" {
   })
 }
 
+test "sums that only fractional losses could have can't end a study with a margin of 0" {
+  with_server(() => {
+    expect send("ann", "OPEN motor seed=1 scenarios=100 precision=1% min=1") == "OK"
+    expect send("bo", "DONE motor 1 10 1") == "ERR impossible"
+    expect send("bo", "DONE motor 1 10 10") == "OK recorded"
+    expect send("ann", "ESTIMATE motor") == "ERR running"
+  })
+}
+
 test "a batch that three workers report at once counts once" {
   with_server(() => {
     open_motor()

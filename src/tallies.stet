@@ -22,13 +22,48 @@ pub data Tally { batches: Int = 0, total: i128 = 0, squares: i128 = 0 }
 // Why a study ended. It's `exhausted` if its last batch didn't make it precise enough.
 pub type Verdict = precise | exhausted
 
-// Returns false if the sums can't be those of so many losses that are each 0 or more. A sum of
-// squares that's too small would understate the variance, and could end the study early.
+// Returns false if the sum of squares is too small or too large for so many whole losses with that
+// total. One that's too small would understate the variance, and could end the study early.
 pub fn Losses.is_possible(self, scenarios: Scenarios) -> Bool {
-  claim result == (@squares <= @total * @total <= scenarios * @squares)
+  claim result == (even_split_squares(@total, scenarios) <= @squares <= @total * @total)
 
-  squared = @total * @total
-  @squares <= squared and (squared + scenarios - 1) / scenarios <= @squares
+  // The variance of an accepted result is never negative.
+  claim if result { @total * @total <= scenarios * @squares }
+
+  share = @total / scenarios
+  share * @total + (share + 1) * (@total % scenarios) <= @squares <= @total * @total
+}
+
+// The sum of squares when a total is split as evenly as whole losses allow.
+pub spec fn even_split_squares(total: Int, scenarios: Scenarios) -> Int {
+  share = total / scenarios
+  larger = total % scenarios
+  (scenarios - larger) * share * share + larger * (share + 1) * (share + 1)
+}
+
+// A worker that adds up correctly is never refused, which would stall its study.
+pub proof fn real_losses_are_possible(each_loss: [u64], sums: Losses, scenarios: Scenarios) {
+  require each_loss.size == scenarios
+  require sums.total == each_loss.sum()
+  require sums.squares == each_loss.sum(loss => loss * loss)
+
+  claim sums.is_possible(scenarios)
+
+  bounds_on_squares(each_loss, sums.total / scenarios)
+}
+
+// No whole number lies strictly between `share` and `share + 1`, which gives the lower bound.
+proof fn bounds_on_squares(each_loss: [u64], share: Int) {
+  spec total = each_loss.sum()
+  spec squares = each_loss.sum(loss => loss * loss)
+
+  claim (2 * share + 1) * total - each_loss.size * share * (share + 1) <= squares
+  claim squares <= total * total
+
+  if each_loss.last() is some(loss) {
+    bounds_on_squares(each_loss[..each_loss.size - 1], share)
+    prove (loss - share) * (loss - share - 1) >= 0
+  }
 }
 
 pub fn Tally.plus(self, losses: Losses) -> Tally {

@@ -62,6 +62,24 @@ test "the sums of real losses are never refused" (first: u32, rest: List<u32>) {
 expect not Losses { total: 10, squares: 33 }.is_possible(3)
 expect not Losses { total: 10, squares: 101 }.is_possible(3)
 
+// Ten losses of 1 among 100 have squares of 10. These sums would need each loss to be 0.1.
+expect not Losses { total: 10, squares: 1 }.is_possible(100)
+
+test "the sums of squares that are accepted run from the least real one to the greatest" {
+  total = each(0..=12)
+  var real = List<Int>()
+  for first in 0..=total {
+    for second in 0..=total - first {
+      real.push([first, second, total - first - second].sum(loss => loss * loss))
+    }
+  }
+
+  for squares in 0..=150 {
+    is_in_range = real.any(other => other <= squares) and real.any(other => other >= squares)
+    expect Losses { total, squares }.is_possible(3) == is_in_range
+  }
+}
+
 test "the mean and the margin are in millionths" {
   expect sample.mean(plan_with(1)).to_int() == 100_000_000
   expect sample.margin(plan_with(1)).to_int() == 11_315_858
