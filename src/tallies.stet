@@ -128,20 +128,109 @@ const million = 1_000_000
 
 // The mean loss per scenario in millionths, rounded to the nearest.
 pub fn Tally.mean(self, plan: Plan) -> Integer {
+  claim @has_mean(plan, result.value())
+
   Integer.from_i128(@total)
       .mul_int(million)
       .div_rounded(Integer.from_int(@scenarios(plan)), :half_even)
     else panic("a published run has a batch")
 }
 
+// `mean` is within half a millionth of total / n, and a tie goes to the even one.
+pub spec fn Tally.has_mean(self, plan: Plan, mean: Int) -> Bool {
+  n = @batches * plan.scenarios
+  twice_error = 2 * (mean * n - @total * 1_000_000)
+  mean >= 0 and -n <= twice_error <= n and (-n < twice_error < n or mean % 2 == 0)
+}
+
 // Half the width of the mean's confidence interval, in millionths, rounded up.
 pub fn Tally.margin(self, plan: Plan) -> Integer {
+  claim @has_margin(plan, result.value())
+
   n = @scenarios(plan)
   divisor = Integer.from_int(n).mul_int(n).mul_int(n - 1)
   square =
     @spread(plan).div_rounded(divisor, :ceiling) else panic("a published run has two scenarios")
   if square.negative { panic("every result was checked by is_possible") }
 
-  root = square.magnitude.sqrt().to_integer()
-  if root.mul(root) == square { root } else { root.add_int(1) }
+  root = root_rounded_up(square)
+  spec z = plan.confidence.z
+  spec spread = (n * @squares - @total * @total) * (z * z)
+  prove n >= 2
+  prove divisor.value() == n * n * (n - 1) > 0
+  proof rounding_up_twice(spread, n * n * (n - 1), square.value(), root.value())
+  root
+}
+
+// `margin` is the least number of millionths that covers z standard errors.
+pub spec fn Tally.has_margin(self, plan: Plan, margin: Int) -> Bool {
+  @is_covered_by(plan, margin) and not @is_covered_by(plan, margin - 1)
+}
+
+spec fn Tally.is_covered_by(self, plan: Plan, margin: Int) -> Bool {
+  n = @batches * plan.scenarios
+  z = plan.confidence.z
+  margin >= 0 and (n * @squares - @total * @total) * (z * z) <= margin * margin * (n * n * (n - 1))
+}
+
+// The library's square root isn't proved, so it's only a first guess, which the loops correct.
+fn root_rounded_up(square: Integer) -> Integer {
+  claim result.value() >= 0 and square.value() <= result.value() * result.value()
+  claim result.value() == 0 or (result.value() - 1) * (result.value() - 1) < square.value()
+
+  var root = square.magnitude.sqrt().to_integer()
+  while not root.is_zero() and root.mul(root).compare(square) >= 0 { root = root.sub_int(1) }
+  while root.mul(root).compare(square) < 0 { root = root.add_int(1) }
+  root
+}
+
+// An estimate that's called precise never shows a margin that misses its target, but for rounding:
+// a millionth in the margin, and half of one in the mean.
+pub proof fn precise_figures_meet_the_target(run: Tally, plan: Plan, mean: Int, margin: Int) {
+  require is_precise(plan, run.batches, run.total, run.squares)
+  require run.has_mean(plan, mean), run.has_margin(plan, margin)
+
+  claim 2 * (margin - 1) * 1_000_000 < plan.precision.units * (2 * mean + 1)
+
+  n = run.batches * plan.scenarios
+  precision = plan.precision.units
+  prove n >= 2
+  if margin > 0 {
+    prove (margin - 1) * (margin - 1) * (n * n * (n - 1))
+      < run.total * run.total * (n - 1) * (precision * precision)
+    roots_keep_order(margin - 1, n, run.total, precision)
+    mul_monotonic(2_000_000 * run.total, (2 * mean + 1) * n, precision)
+    if 2_000_000 * (margin - 1) >= precision * (2 * mean + 1) {
+      mul_monotonic(precision * (2 * mean + 1), 2_000_000 * (margin - 1), n)
+    }
+  }
+}
+
+// ## Lemmas
+
+// Rounding a quotient up before its root is taken doesn't change the rounded root.
+proof fn rounding_up_twice(dividend: Int, divisor: Int, square: Int, root: Int) {
+  require divisor > 0, (square - 1) * divisor < dividend <= square * divisor
+  require square <= root * root, root == 0 or (root - 1) * (root - 1) < square
+
+  claim dividend <= root * root * divisor
+  claim root == 0 or (root - 1) * (root - 1) * divisor < dividend
+
+  mul_monotonic(square, root * root, divisor)
+  if root != 0 { mul_monotonic((root - 1) * (root - 1), square - 1, divisor) }
+}
+
+proof fn roots_keep_order(margin: Int, n: Int, total: Int, precision: Int) {
+  require n >= 2, total >= 0, precision >= 0
+  require margin * margin * (n * n * (n - 1)) < total * total * (n - 1) * (precision * precision)
+
+  claim margin * n < total * precision
+
+  left = margin * n
+  right = total * precision
+  if right <= left {
+    mul_monotonic(right, left, right)
+    mul_monotonic(right, left, left)
+    mul_monotonic(right * right, left * left, n - 1)
+  }
 }

@@ -91,3 +91,38 @@ test "the mean and the margin are in millionths" {
   expect Tally { batches: 1, total: 2, squares: 4 }.margin(plan_with(1)).to_int() == 1_959_964
   expect Tally { batches: 1, total: 10, squares: 50 }.margin(plan_with(1)).is_zero()
 }
+
+test "a mean that's halfway between two millionths goes to the even one" {
+  expect Tally { batches: batch_limit, total: 1, squares: 1 }.mean(plan_with(1)).to_int() == 0
+  expect Tally { batches: batch_limit, total: 3, squares: 3 }.mean(plan_with(1)).to_int() == 2
+}
+
+test "the mean and the margin are the textbook's, from each scenario's loss" (
+  first: (u16, u16),
+  rest: List<(u16, u16)>,
+) {
+  (confidence, z) = each(
+    (Confidence.ninety, 1.644854),
+    (Confidence.ninety_five, 1.959964),
+    (Confidence.ninety_nine, 2.575830),
+  )
+  var tally = Tally {}, losses = List<F64>()
+  for (one, other) in [first] + rest {
+    tally =
+      tally.plus(Losses { total: Int(one) + other, squares: Int(one) * one + Int(other) * other })
+    losses.extend([F64(one), F64(other)])
+  }
+
+  n = F64(losses.size)
+  mean = losses.sum() / n
+  margin = z * (losses.sum(loss => (loss - mean) * (loss - mean)) / (n - 1.0) / n).sqrt()
+
+  // Floats are allowed a hundredth of a millionth for their own rounding.
+  expect excess(tally.mean(plan_with(1, confidence)), mean).abs() <= 0.51
+  expect -0.01 <= excess(tally.margin(plan_with(1, confidence)), margin) <= 1.01
+}
+
+// How many millionths a figure is above the exact value.
+fn excess(millionths: Integer, exact: F64) -> F64 {
+  (millionths.to_float() else panic("it's far below 10^308")) - exact * 1e6
+}
