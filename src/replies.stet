@@ -26,6 +26,24 @@ pub fn describe_status(saved: State, name: Str) -> Text {
 }
 
 pub fn describe_estimate(saved: State, name: Str) -> Text {
+  // The line that a user reads has each figure of the published run, under its own name.
+  claim if saved.study(name) returns study {
+    if saved.estimate(name) is some(estimate) {
+      succeeds
+        and result
+          == (if estimate.verdict is :precise { "OK precise" } else { "OK exhausted" })
+            + field("mean", with_six_places(estimate.run.mean(study.plan).value()))
+            + field("margin", with_six_places(estimate.run.margin(study.plan).value()))
+            + field("batches", signed_decimal(estimate.run.batches))
+            + field("scenarios", signed_decimal(estimate.run.batches * study.plan.scenarios))
+            + field("total", signed_decimal(estimate.run.total))
+            + field("squares", signed_decimal(estimate.run.squares))
+            + field("flagged", signed_decimal(saved.count_flags(name)))
+    } else {
+      fails Rejection.running
+    }
+  }
+
   plan = saved.study(name).plan
   Estimate { verdict, run } = saved.estimate(name) else fail Rejection.running
   "OK {verdict.name} mean={from_millionths(run.mean(plan))}"
@@ -34,9 +52,18 @@ pub fn describe_estimate(saved: State, name: Str) -> Text {
     + " flagged={saved.count_flags(name)}"
 }
 
+spec fn field(label: [u8], value: [u8]) -> [u8] { " " + label + "=" + value }
+
 fn from_millionths(amount: big.Integer) -> Text {
-  digits = amount.decimal().pad_start(7, '0')
-  "{digits[..digits.size - 6]}.{digits[digits.size - 6..]}"
+  claim if amount.value() >= 0 { result == with_six_places(amount.value()) }
+
+  parts = amount.div_rem_floor(big.Integer.from_int(1_000_000)) else panic("the divisor isn't 0")
+  fraction = parts.remainder.to_int() else panic("the remainder is under a million")
+  "{parts.quotient.decimal()}.{fraction.zero_pad(6)}"
+}
+
+spec fn with_six_places(millionths: Int) -> [u8] {
+  signed_decimal(millionths / 1_000_000) + "." + zero_padded(millionths % 1_000_000, 6)
 }
 
 pub fn list_flags(saved: State, name: Str, after: Int) -> Text {
