@@ -1,5 +1,5 @@
 // The saved data, and the rules that every change to it has to follow.
-part stopping
+part reports, stopping
 
 import server/saved_state
 import server/store
@@ -59,6 +59,7 @@ pub State is saved_state.Stored {
 
     if not tx.skips_proof {
       proved require if before.is_valid() { after.is_valid() }
+      proved require if before.has_sound_reports() { after.has_sound_reports() }
     }
   }
 }
@@ -73,6 +74,7 @@ pub fn State.study(self, name: Str) -> Study { @studies.get(name) else fail Reje
 // Opening a study again with the same plan does nothing, so a client that got no reply can retry.
 pub fn State.open(edit self, name: Name, plan: Plan) {
   claim if (old self).is_valid() { @is_valid() }
+  claim if (old self).has_sound_reports() { @has_sound_reports() }
 
   // A plan is only refused if another has its name, or there's no room for a new study.
   spec earlier = (old @studies).row(name)
@@ -122,6 +124,7 @@ pub fn State.count_finished(self, name: Str) -> Int { @results.count_under(name)
 // again, or the server to restart, while it ran.
 pub fn State.report(edit self, name: Str, number: BatchNumber, report: Report) -> Receipt {
   claim if (old self).is_valid() { @is_valid() }
+  claim if (old self).has_sound_reports() { @has_sound_reports() }
 
   // The first report of a batch is stored as it came, and no other report touches any result.
   spec key = (name, number)

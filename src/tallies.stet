@@ -126,14 +126,23 @@ fn Tally.spread(self, plan: Plan) -> Integer {
 
 const million = 1_000_000
 
+// It takes two scenarios to have a variance, and it can't be negative.
+pub spec fn Tally.has_variance(self, plan: Plan) -> Bool {
+  n = @batches * plan.scenarios
+  n >= 2 and @total * @total <= n * @squares
+}
+
+fn no_variance() -> never { panic("a published run has a variance") }
+
 // The mean loss per scenario in millionths, rounded to the nearest.
 pub fn Tally.mean(self, plan: Plan) -> Integer {
   claim @has_mean(plan, result.value())
+  claim if @has_variance(plan) { no_variance never called }
 
   Integer.from_i128(@total)
       .mul_int(million)
       .div_rounded(Integer.from_int(@scenarios(plan)), :half_even)
-    else panic("a published run has a batch")
+    else no_variance()
 }
 
 // `mean` is within half a millionth of total / n, and a tie goes to the even one.
@@ -146,19 +155,17 @@ pub spec fn Tally.has_mean(self, plan: Plan, mean: Int) -> Bool {
 // Half the width of the mean's confidence interval, in millionths, rounded up.
 pub fn Tally.margin(self, plan: Plan) -> Integer {
   claim @has_margin(plan, result.value())
+  claim if @has_variance(plan) { no_variance never called }
 
   n = @scenarios(plan)
-  divisor = Integer.from_int(n).mul_int(n).mul_int(n - 1)
-  square =
-    @spread(plan).div_rounded(divisor, :ceiling) else panic("a published run has two scenarios")
-  if square.negative { panic("every result was checked by is_possible") }
+  spread = @spread(plan)
+  if n < 2 or spread.sign() < 0 { no_variance() }
 
-  root = root_rounded_up(square)
-  spec z = plan.confidence.z
-  spec spread = (n * @squares - @total * @total) * (z * z)
-  prove n >= 2
+  divisor = Integer.from_int(n).mul_int(n).mul_int(n - 1)
   prove divisor.value() == n * n * (n - 1) > 0
-  proof rounding_up_twice(spread, n * n * (n - 1), square.value(), root.value())
+  square = spread.div_rounded(divisor, :ceiling) else no_variance()
+  root = root_rounded_up(square)
+  proof rounding_up_twice(spread.value(), n * n * (n - 1), square.value(), root.value())
   root
 }
 

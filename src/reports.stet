@@ -1,0 +1,93 @@
+part of state
+
+// What's true of every saved result and flag, and why a published run then always has a mean and a
+// margin. Nothing here runs.
+
+spec fn State.has_sound_reports(self) -> Bool {
+  every key: BatchKey { @is_sound_result(key) and @is_sound_flag(key) }
+}
+
+// A result belongs to a study, and its variance isn't negative.
+spec fn State.is_sound_result(self, key: BatchKey) -> Bool {
+  Losses { total, squares } = @results.row(key)?.losses else return true
+  @studies.row(key.0) is some(study) and total * total <= study.plan.scenarios * squares
+}
+
+// A flag marks a real disagreement.
+spec fn State.is_sound_flag(self, key: BatchKey) -> Bool {
+  other = @flags.row(key) else return true
+  @results.row(key) is some(first) and first.losses != other.losses
+}
+
+// `State.rules` has every change keep this true.
+pub proof fn new_state_has_sound_reports() { claim State.new().has_sound_reports() }
+
+// An estimate never changes, so one that couldn't be printed would be lost for good.
+pub proof fn published_run_has_variance(state: State, name: Text) {
+  require state.is_valid(), state.has_sound_reports()
+
+  claim if state.estimates.row(name) is some(estimate) {
+    state.studies.row(name) is some(study) and estimate.run.has_variance(study.plan)
+  }
+
+  prove state.is_valid_for(name)
+
+  if state.studies.row(name) is some(study) {
+    run_has_variance(state, name, study.plan, study.run.batches)
+  }
+}
+
+proof fn run_has_variance(state: State, name: Text, plan: Plan, last: Int) {
+  require state.has_sound_reports(), state.studies.row(name)?.plan == plan
+  require 0 <= last <= plans.batch_limit
+
+  claim sums_through(state.results, name, plan, last).has_variance()
+
+  if last > 0 {
+    run_has_variance(state, name, plan, last - 1)
+    prove state.is_sound_result((name, last))
+    batch = losses_at(state.results, name, last) else Losses { total: 0, squares: 0 }
+    earlier = sums_through(state.results, name, plan, last - 1)
+    pooling_keeps_variance(earlier, Sums {
+      count: plan.scenarios,
+      total: batch.total,
+      squares: batch.squares,
+    })
+  }
+}
+
+spec data Sums { count: Int, total: Int, squares: Int }
+
+spec fn sums_through(results: Results, name: Text, plan: Plan, last: Int) -> Sums {
+  total = total_through(results, name, last)
+  Sums { count: last * plan.scenarios, total, squares: squares_through(results, name, last) }
+}
+
+spec fn Sums.has_variance(self) -> Bool {
+  @count >= 0 and @squares >= 0 and @total * @total <= @count * @squares
+}
+
+// This is the Cauchy-Schwarz inequality for two groups of losses.
+proof fn pooling_keeps_variance(a: Sums, b: Sums) {
+  require a.has_variance(), b.has_variance(), b.count > 0
+
+  claim (a.total + b.total) * (a.total + b.total) <= (a.count + b.count) * (a.squares + b.squares)
+
+  if a.count == 0 {
+    prove a.total == 0
+  } else {
+    count = a.count + b.count
+    spread_a = a.count * a.squares - a.total * a.total
+    spread_b = b.count * b.squares - b.total * b.total
+    spread = count * (a.squares + b.squares) - (a.total + b.total) * (a.total + b.total)
+    gap = a.total * b.count - b.total * a.count
+    prove a.count * b.count * spread
+      == count * (b.count * spread_a + a.count * spread_b) + gap * gap
+    mul_nonnegative(b.count, spread_a)
+    mul_nonnegative(a.count, spread_b)
+    mul_nonnegative(count, b.count * spread_a + a.count * spread_b)
+    prove gap * gap >= 0
+    prove a.count * b.count > 0
+    if spread < 0 { mul_monotonic(spread, -1, a.count * b.count) }
+  }
+}
