@@ -2,7 +2,10 @@ const ahead = 3
 const last_batch = 8
 
 type Worker = Int where 0 <= it < 5
-type Step = ask(Worker) | finish(Worker) | leave(Worker) | pass_time | restart
+type Number = Int where 1 <= it <= last_batch
+
+// Any client may `report` a batch, whoever holds it, and even if it was never issued.
+type Step = ask(Worker) | finish(Worker) | leave(Worker) | report(Number) | pass_time | restart
 
 data Held { number: Int, ticket: Ticket }
 
@@ -33,7 +36,7 @@ fn World.expected(self) -> Int? {
   none
 }
 
-test "a crew issues what a plain model would" (steps: List<Step>) {
+fn compare_with_model(steps: [Step]) {
   began = Clock.monotonic()
   var crew = Crew.new(1s), world = World {}
   for index, step in steps {
@@ -53,6 +56,7 @@ test "a crew issues what a plain model would" (steps: List<Step>) {
         if step is :finish(_) { world.finished.add(held.number) }
         for _ in 0..2 { crew.release(held.ticket) }
       }
+      :report(number) => if number <= world.progress().horizon { world.finished.add(number) }
       :pass_time => world.seconds += 1
       :restart => {
         crew = Crew.new(1s)
@@ -60,6 +64,14 @@ test "a crew issues what a plain model would" (steps: List<Step>) {
       }
     }
   }
+}
+
+test "a crew issues what a plain model would" (steps: List<Step>) { compare_with_model(steps) }
+
+test "a batch that another client finished isn't issued, be it new, abandoned or overdue" {
+  compare_with_model([:report(2), :ask(0), :ask(1), :ask(2)])
+  compare_with_model([:ask(0), :ask(1), :leave(1), :report(2), :ask(1), :ask(2)])
+  compare_with_model([:ask(0), :ask(1), :ask(2), :report(2), :pass_time, :ask(3), :ask(4)])
 }
 
 test "a batch is copied again and again while its workers hang, at doubling intervals" {
