@@ -18,13 +18,53 @@ data Issued {
 fn Issued.is_abandoned(self) -> Bool { @tickets.is_empty() }
 fn Issued.is_overdue(self, now: MonotonicTime) -> Bool { now - @last_issued >= @patience }
 
-pub type Crew {
-  patience: Duration,
-  issued: List<Issued> = [],  // in order of number
-  next_fresh: Int = 1,        // Each batch below this is finished, or is in `issued`.
-}
+pub type Crew { patience: Duration, issued: List<Issued> = [], next_fresh: Int = 1 }
+  claim @next_fresh >= 1
+  claim every batch in @issued { batch.number < @next_fresh }
+  claim every j in 0..@issued.size {
+    every i in 0..j { @issued[i].number < @issued[j].number }
+  }
 
 pub fn Crew.new(patience: Duration) -> Crew { Crew { patience } }
+
+// ## Terms for the claims
+
+spec fn Crew.has_issued(self, number: Int) -> Bool {
+  any batch in @issued { batch.number == number }
+}
+
+spec fn Crew.has_worker(self, number: Int) -> Bool {
+  any batch in @issued { batch.number == number and batch.tickets.size > 0 }
+}
+
+// A batch is reserved while it has a worker, until the wait since it was last issued runs out.
+pub spec fn Crew.is_reserved(self, number: Int, time: MonotonicTime) -> Bool {
+  any batch in @issued {
+    batch.number == number and batch.tickets.size > 0 and time - batch.last_issued < batch.patience
+  }
+}
+
+// The crew hasn't gone past its study's horizon, or lost track of an unfinished batch.
+pub spec fn Crew.tracks(self, horizon: Int, is_finished: fn(Int) -> Bool) -> Bool {
+  @next_fresh <= horizon + 1
+    and every number in 1..@next_fresh { is_finished(number) or @has_issued(number) }
+}
+
+spec fn Crew.can_issue(self, choice: Choice, now: MonotonicTime) -> Bool {
+  match choice {
+    :fresh(number) => number == @next_fresh
+    :abandoned(number) => @has_issued(number) and not @has_worker(number)
+    :straggler(number) => @has_worker(number) and not @is_reserved(number, now)
+  }
+}
+
+spec fn Choice.number(self) -> Int {
+  match self {
+    :abandoned(number) | :fresh(number) | :straggler(number) => number
+  }
+}
+
+// ## Choosing and issuing
 
 // What a crew needs to know of its study.
 pub data Progress { counted: Size, horizon: Size } where horizon <= plans.batch_limit
@@ -40,6 +80,35 @@ pub fn Crew.choose(
   now: MonotonicTime,
   is_finished: fn(Int) -> Bool,
 ) -> Choice? {
+  claim if result is some(choice) { not is_finished(choice.number()) and @can_issue(choice, now) }
+
+  // Asking neither ends a wait nor prolongs it.
+  claim every number: Int, time: MonotonicTime {
+    @is_reserved(number, time) == (old self).is_reserved(number, time)
+  }
+
+  spec was_tracking = (old self).tracks(progress.horizon, is_finished)
+    and progress.counted <= progress.horizon
+    and every number in 1..=progress.counted { is_finished(number) }
+
+  claim if was_tracking { @tracks(progress.horizon, is_finished) }
+  claim if was_tracking and result is some(choice) { choice.number() <= progress.horizon }
+
+  // A worker only goes without if every unfinished batch up to the horizon is reserved.
+  claim if was_tracking and result is none {
+    every number in 1..=progress.horizon { is_finished(number) or @is_reserved(number, now) }
+  }
+
+  // A batch without a worker is never passed over for a higher one, or for a copy.
+  claim if was_tracking and result is some(choice) {
+    every number in 1..choice.number() { is_finished(number) or @has_worker(number) }
+  }
+
+  claim if was_tracking and result is some(:straggler(copied)) {
+    (every number in 1..=progress.horizon { is_finished(number) or @has_worker(number) })
+      and every number in 1..copied { is_finished(number) or @is_reserved(number, now) }
+  }
+
   // A batch is only looked up if it's about to be chosen, since there may be thousands of others.
   @issued.retain(batch => not (batch.is_abandoned() and is_finished(batch.number)))
 
@@ -59,6 +128,34 @@ pub fn Crew.choose(
 
 // Records that a worker has taken what `choose` offered, and returns the batch's number.
 pub fn Crew.issue(edit self, choice: Choice, ticket: Ticket, now: MonotonicTime) -> BatchNumber {
+  proved require @can_issue(choice, now)
+
+  claim never panics
+  claim result == choice.number()
+  claim @next_fresh == max(old @next_fresh, result + 1)
+  claim every number: Int {
+    @has_issued(number) == (number == result or (old self).has_issued(number))
+  }
+
+  // The batch's wait starts again, and is the crew's patience, or for a copy twice the last one.
+  claim every batch in @issued {
+    if batch.number == result {
+      batch.tickets.has(ticket)
+        and batch.last_issued == now
+        and if choice is :straggler(_) {
+          any earlier in old @issued {
+            earlier.number == result and batch.patience == earlier.patience * 2
+          }
+        } else {
+          batch.patience == @patience
+        }
+    }
+  }
+
+  claim every other: Int, time: MonotonicTime {
+    other == result or @is_reserved(other, time) == (old self).is_reserved(other, time)
+  }
+
   match choice {
     :fresh(number) => {
       @issued.push(Issued { number, tickets: [ticket], last_issued: now, patience: @patience })
@@ -85,6 +182,16 @@ pub fn Crew.issue(edit self, choice: Choice, ticket: Ticket, now: MonotonicTime)
 // Records that a worker has finished its batch, or has left. It's safe to repeat, as a cleanup has
 // to be.
 pub fn Crew.release(edit self, ticket: Ticket) {
+  // No batch is forgotten, no wait gets longer, and no other worker loses its batch.
+  claim every number: Int { @has_issued(number) == (old self).has_issued(number) }
+  claim every number: Int, time: MonotonicTime {
+    if @is_reserved(number, time) { (old self).is_reserved(number, time) }
+  }
+
+  claim every batch in old @issued {
+    if any other in batch.tickets { other != ticket } { @has_worker(batch.number) }
+  }
+
   if edit @issued.first_where(batch => batch.tickets.has(ticket)) is some(held) {
     held.tickets.retain(other => other != ticket)
   }

@@ -53,10 +53,11 @@ fn Dispatcher.answer_waiter(
 
 fn Dispatcher.take_offer(edit self, saved: State, name: Str) -> Offer? {
   if saved.has_ended(name) { return :ended }
-  choice = try @choose(saved, name)
+  now = Clock.monotonic()
+  choice = try @choose(saved, name, now)
   @tickets_made += 1
   ticket = Ticket(@tickets_made)
-  :batch(Lease { name, number: @crews[name].issue(choice, ticket, Clock.monotonic()), ticket })
+  :batch(Lease { name, number: @crews[name].issue(choice, ticket, now), ticket })
 }
 
 fn Dispatcher.release(edit self, saved: State, name: Str, ticket: Ticket) {
@@ -72,12 +73,12 @@ fn Dispatcher.count_offers(edit self, saved: State, name: Str) -> Size {
     return 1
   }
 
-  if @choose(saved, name) is none { 0 } else { 1 }
+  if @choose(saved, name, Clock.monotonic()) is none { 0 } else { 1 }
 }
 
-fn Dispatcher.choose(edit self, saved: State, name: Str) -> Choice? {
+fn Dispatcher.choose(edit self, saved: State, name: Str, now: MonotonicTime) -> Choice? {
   study = saved.study(name) catch _ { panic("a study is never removed") }
   progress = Progress { counted: study.run.batches, horizon: study.horizon() }
   edit crew = @crews.get_or_insert(name, Crew.new(1s * study.plan.patience))
-  crew.choose(progress, Clock.monotonic(), number => saved.is_finished(name, number))
+  crew.choose(progress, now, number => saved.is_finished(name, number))
 }
