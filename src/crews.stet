@@ -18,9 +18,10 @@ data Issued {
 fn Issued.is_abandoned(self) -> Bool { @tickets.is_empty() }
 fn Issued.is_overdue(self, now: MonotonicTime) -> Bool { now - @last_issued >= @patience }
 
-pub type Crew { patience: Duration, issued: List<Issued> = [], next_fresh: Int = 1 }
+pub type Crew { pub readonly patience: Duration, issued: List<Issued> = [], next_fresh: Int = 1 }
   claim @next_fresh >= 1
   claim every batch in @issued { batch.number < @next_fresh }
+  claim every batch in @issued { @patience <= 0s or batch.patience >= @patience }
   claim every j in 0..@issued.size {
     every i in 0..j { @issued[i].number < @issued[j].number }
   }

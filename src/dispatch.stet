@@ -19,6 +19,41 @@ pub type Dispatcher {
 
 pub fn Dispatcher.new() -> Dispatcher { Dispatcher {} }
 
+// Each crew has its study's patience, and tracks its batches. That's true at the start, each
+// operation of the port keeps it so, and so does each change to the saved data.
+spec fn Dispatcher.tracks(self, saved: State) -> Bool {
+  every name: Text {
+    if @crews.get(name) is some(crew) {
+      saved.study_named(name) is some(study)
+        and crew.patience == 1s * study.plan.patience
+        and crew.tracks(study.horizon(), number => saved.is_finished(name, number))
+    }
+  }
+}
+
+pub proof fn new_dispatcher_tracks(saved: State) { claim Dispatcher.new().tracks(saved) }
+
+pub proof fn tracks_later_states(dispatcher: Dispatcher, earlier: State, later: State) {
+  require dispatcher.tracks(earlier), later.follows(earlier)
+
+  claim dispatcher.tracks(later)
+}
+
+spec fn Dispatcher.is_reserved(self, name: Text, number: Int, time: MonotonicTime) -> Bool {
+  @crews.get(name) is some(crew) and crew.is_reserved(number, time)
+}
+
+// The batch that the study's run needs next is reserved.
+spec fn Dispatcher.is_held_up(self, saved: State, name: Text, time: MonotonicTime) -> Bool {
+  saved.study_named(name) is some(study) and @is_reserved(name, study.run.batches + 1, time)
+}
+
+spec fn Dispatcher.prolongs_no_wait(self, earlier: Dispatcher) -> Bool {
+  every name: Text, number: Int, time: MonotonicTime {
+    if @is_reserved(name, number, time) { earlier.is_reserved(name, number, time) }
+  }
+}
+
 // A worker's hold on a batch. However its connection ends, this is dropped, and that frees the
 // batch.
 pub unique type Lease { pub readonly name: Text, pub readonly number: BatchNumber, ticket: Ticket }
@@ -37,7 +72,7 @@ pub fn wait_for_offer(edit connection: listener.Connection, name: Name) -> Offer
     max_wait,
     waiters.WaitOptions {},
     query => Dispatch.answer_waiter(database.state(), name, query),
-    _ => Dispatch.take_offer(database.state(), name),
+    _ => Dispatch.take_offer(database.state(), name, Clock.monotonic()),
   )
 }
 
@@ -47,13 +82,43 @@ fn Dispatcher.answer_waiter(
   name: Str,
   query: waiters.Query,
 ) -> waiters.Reply {
-  offers = @count_offers(saved, name)
+  claim if saved.is_valid() and (old self).tracks(saved) { @tracks(saved) }
+  claim @prolongs_no_wait(old self)
+
+  offers = @count_offers(saved, name, Clock.monotonic())
   @waiting.answer(query, _ => offers)
 }
 
-fn Dispatcher.take_offer(edit self, saved: State, name: Str) -> Offer? {
+fn Dispatcher.take_offer(edit self, saved: State, name: Str, now: MonotonicTime) -> Offer? {
+  spec was_tracking = saved.is_valid() and (old self).tracks(saved)
+
+  claim if was_tracking { @tracks(saved) }
+  claim (result is some(:ended)) == saved.has_ended(name)
+
+  // A worker never gets a batch that's finished, that's reserved, or whose report would be refused.
+  claim if result is some(:batch(lease)) {
+    lease.name == name
+      and not saved.is_finished(name, lease.number)
+      and not (old self).is_reserved(name, lease.number, now)
+  }
+
+  claim if was_tracking and result is some(:batch(lease)) {
+    saved.study_named(name) is some(study)
+      and lease.number <= study.run.batches + study.plan.ahead
+      and lease.number <= study.plan.max_batches
+  }
+
+  // A worker only has to wait while the batch that the run needs is reserved.
+  claim if was_tracking and result is none { (old self).is_held_up(saved, name, now) }
+
+  // The batch that's given out is then reserved, and no other's wait changes.
+  claim if was_tracking and result is some(:batch(lease)) { @is_reserved(name, lease.number, now) }
+  claim every study: Text, number: Int, time: MonotonicTime {
+    (result is some(:batch(lease)) and study == name and number == lease.number)
+      or @is_reserved(study, number, time) == (old self).is_reserved(study, number, time)
+  }
+
   if saved.has_ended(name) { return :ended }
-  now = Clock.monotonic()
   choice = try @choose(saved, name, now)
   @tickets_made += 1
   ticket = Ticket(@tickets_made)
@@ -61,23 +126,45 @@ fn Dispatcher.take_offer(edit self, saved: State, name: Str) -> Offer? {
 }
 
 fn Dispatcher.release(edit self, saved: State, name: Str, ticket: Ticket) {
+  claim if saved.is_valid() and (old self).tracks(saved) { @tracks(saved) }
+  claim @prolongs_no_wait(old self)
+
   if edit @crews.get(name) is some(crew) { crew.release(ticket) }
-  offers = @count_offers(saved, name)
+  offers = @count_offers(saved, name, Clock.monotonic())
   @waiting.wake(name, offers)
 }
 
 // Waiters are served one at a time, so 1 stands for any number.
-fn Dispatcher.count_offers(edit self, saved: State, name: Str) -> Size {
+fn Dispatcher.count_offers(edit self, saved: State, name: Str, now: MonotonicTime) -> Size {
+  spec was_tracking = saved.is_valid() and (old self).tracks(saved)
+
+  claim if was_tracking { @tracks(saved) }
+  claim @prolongs_no_wait(old self)
+  claim if was_tracking and result == 0 {
+    not saved.has_ended(name) and (old self).is_held_up(saved, name, now)
+  }
+
   if saved.has_ended(name) {
     @crews.swap_remove(name)
     return 1
   }
 
-  if @choose(saved, name, Clock.monotonic()) is none { 0 } else { 1 }
+  if @choose(saved, name, now) is none { 0 } else { 1 }
 }
 
 fn Dispatcher.choose(edit self, saved: State, name: Str, now: MonotonicTime) -> Choice? {
+  spec was_tracking = saved.is_valid() and (old self).tracks(saved)
+
+  claim if was_tracking { @tracks(saved) }
+  claim if was_tracking and not saved.has_ended(name) and result is none {
+    (old self).is_held_up(saved, name, now)
+  }
+
   study = saved.study(name) catch _ { panic("a study is never removed") }
+  prove if saved.is_valid() { saved.needs_next_batch(name) } by {
+    state.running_study_needs_next_batch(saved, name)
+  }
+
   progress = Progress { counted: study.run.batches, horizon: study.horizon() }
   edit crew = @crews.get_or_insert(name, Crew.new(1s * study.plan.patience))
   crew.choose(progress, now, number => saved.is_finished(name, number))

@@ -60,6 +60,7 @@ pub State is saved_state.Stored {
     if not tx.skips_proof {
       proved require if before.is_valid() { after.is_valid() }
       proved require if before.has_sound_reports() { after.has_sound_reports() }
+      proved require after.follows(before)
     }
   }
 }
@@ -75,6 +76,7 @@ pub fn State.study(self, name: Str) -> Study { @studies.get(name) else fail Reje
 pub fn State.open(edit self, name: Name, plan: Plan) {
   claim if (old self).is_valid() { @is_valid() }
   claim if (old self).has_sound_reports() { @has_sound_reports() }
+  claim @follows(old self)
 
   // A plan is only refused if another has its name, or there's no room for a new study.
   spec earlier = (old @studies).row(name)
@@ -125,6 +127,7 @@ pub fn State.count_finished(self, name: Str) -> Int { @results.count_under(name)
 pub fn State.report(edit self, name: Str, number: BatchNumber, report: Report) -> Receipt {
   claim if (old self).is_valid() { @is_valid() }
   claim if (old self).has_sound_reports() { @has_sound_reports() }
+  claim @follows(old self)
 
   // The first report of a batch is stored as it came, and no other report touches any result.
   spec key = (name, number)
@@ -206,6 +209,7 @@ fn State.advance(edit self, name: Str, study: Study) {
 fn extend_run(study: Study, results: Results, name: Str) -> Tally {
   spec began_unbroken = is_unbroken(study.run, study.plan, results, name)
 
+  claim result.batches >= study.run.batches
   claim if began_unbroken { is_unbroken(result, study.plan, results, name) }
   claim tallies.should_stop(study.plan, result.batches, result.total, result.squares)
     or losses_at(results, name, result.batches + 1) is none

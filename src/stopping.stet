@@ -47,7 +47,7 @@ spec fn State.is_valid_for(self, name: Text) -> Bool {
     }
 }
 
-spec fn State.is_valid(self) -> Bool {
+pub spec fn State.is_valid(self) -> Bool {
   every name: Text { @is_valid_for(name) }
 }
 
@@ -89,6 +89,45 @@ pub proof fn same_results_give_same_progress(a: State, b: State, name: Text) {
 
   if a.studies.row(name) is some(one) and b.studies.row(name) is some(other) {
     same_sums(a.results, b.results, name, min(one.run.batches, other.run.batches))
+  }
+}
+
+// ## What dispatch relies on
+
+pub spec fn State.study_named(self, name: Text) -> Study? { @studies.row(name) }
+
+// Studies only move forward. `State.rules` has this hold across every change.
+pub spec fn State.follows(self, earlier: State) -> Bool {
+  (every name: Text {
+    if earlier.studies.row(name) is some(was) {
+      @studies.row(name) is some(now)
+        and now.plan == was.plan
+        and now.run.batches >= was.run.batches
+    }
+  })
+    and every key: BatchKey {
+      earlier.results.row(key) is none or @results.row(key) is not none
+    }
+}
+
+// The run's batches are finished. Unless the study has ended, the next isn't, and may be issued.
+pub spec fn State.needs_next_batch(self, name: Text) -> Bool {
+  study = @studies.row(name) else return true
+  counted = study.run.batches
+  counted <= study.horizon()
+    and (every number in 1..=counted { @is_finished(name, number) })
+    and (@has_ended(name) or (counted < study.horizon() and not @is_finished(name, counted + 1)))
+}
+
+pub proof fn running_study_needs_next_batch(state: State, name: Text) {
+  require state.is_valid()
+
+  claim state.needs_next_batch(name)
+
+  prove state.is_valid_for(name)
+
+  if state.study_named(name) is some(study) {
+    prove stops_at(study.plan, state.results, name, study.plan.max_batches)
   }
 }
 
