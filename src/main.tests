@@ -130,6 +130,43 @@ test "workers wait their turn until the run moves on, or the study ends" {
   })
 }
 
+test "a waiting worker gets the next batch when a client that holds none moves the run on" {
+  with_server(() => {
+    open_motor("ahead=1 max=2 patience=600")
+    expect next("bo") == 1
+    expect send("cy", "NEXT motor") == "" and send("di", "NEXT motor") == ""
+    expect finish("ann", 1) == "OK recorded"
+    expect number_in(receive("cy")) == 2
+
+    expect finish("ann", 2) == "OK recorded"
+    expect receive("di") == "OK ended"
+  })
+}
+
+test "a batch that's reported as its holder leaves isn't issued again afterward" {
+  with_server(() => {
+    open_motor()
+    expect next("bo") == 1
+    (_, receipt, number) = simulate(only: [], () => {
+      tasks.all(() => close("bo"), () => finish("ann", 1), () => next("cy"))
+    })
+
+    expect receipt == "OK recorded"
+    expect (number, next("di")) is (some(1), some(2)) | (some(2), some(3))
+  })
+}
+
+test "a worker that leaves while it waits takes no batch with it" {
+  with_server(() => {
+    open_motor("ahead=1 patience=600")
+    expect next("bo") == 1
+    expect send("cy", "NEXT motor") == "" and send("di", "NEXT motor") == ""
+    close("cy")
+    close("bo")
+    expect number_in(receive("di")) == 1
+  })
+}
+
 test "a batch whose worker leaves is issued again before any new one" {
   with_server(() => {
     open_motor()
@@ -380,6 +417,132 @@ test "two runs that disagree are flagged when they arrive together" {
     expect replies.sorted() == ["OK flagged", "OK recorded"]
     expect send("ann", "STATUS motor") == "OK running counted=1 finished=1 flagged=1"
   })
+}
+
+// ## A whole study, against a plain model
+
+const model_ahead = 3
+const model_max = 6
+
+// The last client is kept fresh, to finish the study.
+type Client = Int where 0 <= it < 3
+type Number = Int where 1 <= it <= model_max + 1
+
+type Action =
+  | ask(Client)
+  | finish_own(Client)
+  | report(client: Client, number: Number, is_wrong: Bool)
+  | leave(Client)
+  | lose_power
+
+type Actions = List<Action> where it.size <= 20
+
+// Each batch has one loss and one scenario without, so the study runs to its last batch.
+data Model {
+  losses: Map<Int, Int> = Map(),  // by batch, as first reported
+  flagged: Set<Int> = Set(),
+  held: Map<Int, Int> = Map(),  // each client's batch
+}
+
+fn Model.counted(self) -> Int {
+  var counted = 0
+  while @losses.has(counted + 1) { counted += 1 }
+  counted
+}
+
+fn Model.horizon(self) -> Int { min(@counted() + model_ahead, model_max) }
+
+// However the other clients hang, this one gets a batch before NEXT gives up.
+fn Model.ask(edit self, client: Int) {
+  reply = write_bytes(clients[client], "NEXT motor\n", 40s).bytes().utf8_lossy().trim_end()
+  if @held.has(client) {
+    expect reply == "ERR busy"
+    return
+  }
+
+  number = number_in(reply) else panic("a running study gave no batch")
+  open = List.filled_by(@horizon(), i => i + 1).filter(batch => not @losses.has(batch))
+  expect open.has(number)
+  if open.first_where(batch => not @held.values().has(batch)) is some(lowest_free) {
+    expect number == lowest_free
+  }
+
+  @held[client] = number
+}
+
+fn Model.report(edit self, client: Int, number: Int, is_wrong: Bool = false) {
+  loss = 100 * number + if is_wrong { 1 } else { 0 }
+  reply = send(clients[client], "DONE motor {number} {loss} {loss * loss}")
+  if number > @horizon() {
+    expect reply == "ERR unissued"
+    return
+  }
+
+  receipt = match @losses.get(number) {
+    none => "OK recorded"
+    some(first) => if first == loss { "OK repeated" } else { "OK flagged" }
+  }
+
+  if @losses.get_or_insert(number, loss) != loss { @flagged.add(number) }
+  if @held.get(client) == number { @held.swap_remove(client) }
+  if @counted() == model_max and @held.swap_remove(client) is some(canceled) {
+    expect reply == "{receipt}\nCANCEL motor {canceled}"
+  } else {
+    expect reply == receipt
+  }
+}
+
+fn Model.perform(edit self, action: Action) {
+  match action {
+    :ask(client) => @ask(client)
+    :finish_own(client) => if @held.get(client) is some(number) { @report(client, number) }
+    :report(client, number, is_wrong) => @report(client, number, is_wrong)
+    :leave(client) => {
+      reconnect(clients[client])
+      @held.swap_remove(client)
+    }
+    :lose_power => {
+      power_loss()
+      start([])
+      for client in clients { reconnect(client) }
+      @held.clear()
+    }
+  }
+}
+
+// After the actions, every client that holds a batch hangs, and di has to finish the study alone.
+fn compare_with_model(actions: [Action]) {
+  with_server(() => {
+    open_motor("ahead={model_ahead} max={model_max} patience=1")
+    var model = Model {}
+    for action in actions {
+      model.perform(action)
+      if model.counted() == model_max { break }
+      expect send("di", "STATUS motor")
+        == "OK running counted={model.counted()} finished={model.losses.size} flagged={model.flagged.size}"
+    }
+
+    while model.counted() < model_max {
+      model.ask(3)
+      model.report(3, model.held[3])
+    }
+
+    for client, number in model.held { expect receive(clients[client]) == "CANCEL motor {number}" }
+    losses = model.losses.values()
+    expect send("di", "ESTIMATE motor").ends_with(
+      " total={losses.sum()} squares={losses.sum(loss => loss * loss)} flagged={model.flagged.size}"
+    )
+  })
+}
+
+test "the server agrees with a plain model, and one free worker can always finish" (
+  actions: Actions,
+) {
+  compare_with_model(actions)
+}
+
+test "one free worker finishes a study whose every issued batch hangs" {
+  compare_with_model([:ask(0), :ask(1), :ask(2)])
 }
 
 // ## Connections

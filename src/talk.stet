@@ -26,6 +26,9 @@ pub const options: listener.Options = listener.Options {
 type Session { client: Text, lease: Lease? = none }
 
 pub fn handle_connection(edit connection: listener.Connection, tokens: config.Tokens) {
+  // No command runs until a token has been accepted.
+  claim before Session.respond(_, _, _) { auth_throttle.verify_token_text returned :valid(_) }
+
   client = sign_in(edit connection, tokens) else return
   var session = Session { client }
 
@@ -126,6 +129,9 @@ fn Session.take_batch(edit self, edit connection: listener.Connection, name: Nam
 }
 
 fn Session.finish_batch(edit self, name: Name, number: BatchNumber, losses: Losses) -> Text {
+  // A report is only acknowledged once it has been saved.
+  claim if succeeds { saved_state.Database.change returned _ }
+
   report = Report { worker: @client, losses }
   receipt = database.change(rules.no_caller(), (state, _) => state.report(name, number, report))
   if receipt is :flagged {
