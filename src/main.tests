@@ -341,6 +341,29 @@ test "whatever fails, an acknowledged result is kept, and one that's sent again 
   })
 }
 
+test "a result that isn't on disk yet is neither shown nor acknowledged to a second worker" {
+  with_server(() => {
+    open_motor()
+    set_disk_fault(:slow(4s))
+    expect finish("bo", 1) == "" and finish("cy", 1) == ""
+    expect send("ann", "STATUS motor") == "OK running counted=0 finished=0 flagged=0"
+
+    set_disk_fault(:ok)
+    wait(4s)
+    expect receive("bo") == "OK recorded" and receive("cy") == "OK repeated"
+  })
+}
+
+test "a worker keeps its batch when it reports the same number in another study" {
+  with_server(() => {
+    open_motor()
+    expect send("ann", "OPEN marine seed=1 scenarios=9 precision=1%") == "OK"
+    expect next("bo") == 1
+    expect send("bo", "DONE marine 1 0 0") == "OK recorded"
+    expect send("bo", "NEXT motor") == "ERR busy" and next("cy") == 2
+  })
+}
+
 // ## Estimates
 
 test "an estimate is published when its study ends, and later results don't change it" {
@@ -554,6 +577,16 @@ test "nothing runs without a valid token" {
     expect reply.bytes() == "ERR auth\n"
     expect reply.is_closed()
     expect send("ann", "PLAN motor") == "ERR missing"
+  })
+}
+
+test "a refusal doesn't show how close a token was" {
+  with_server(() => {
+    token = token_of("ann")
+    almost = token[..token.size - 1]
+    guess = each("{almost}", "{almost}0", "{token}0", token.upper_ascii(), "ann:{token}")
+    reply = write_bytes("eve", "AUTH {guess}\n", 5s)
+    expect reply.bytes() == "ERR auth\n" and reply.is_closed()
   })
 }
 

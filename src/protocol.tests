@@ -38,6 +38,13 @@ expect parse("PLAN") fails Rejection.args
 expect parse("PLAN Motor") fails Rejection.bad
 expect parse("PLAN {"x".repeat(65)}") fails Rejection.bad
 expect parse("plan motor") fails Rejection.unknown
+expect parse([0xFF]) fails Rejection.unknown
+expect parse("DONE motor one 1 1") fails Rejection.bad
+
+test "a report is read as it was written" (number: BatchNumber, losses: Losses) {
+  expect parse("DONE motor {number} {losses.total} {losses.squares}")
+    == :done("motor", number, losses)
+}
 
 test "a result is two whole numbers, within their limits" {
   total = "1{"0".repeat(18)}"

@@ -1,6 +1,7 @@
 #!/usr/bin/env python3
 """Runs a study with the sample workers, a worker that hangs, and a server that's killed partway.
 The estimate has to be the one that a single worker gets by running the batches in order."""
+import math
 import os
 import sys
 import time
@@ -36,6 +37,14 @@ def run_alone():
             return dict(batches=batches, scenarios=n, total=total, squares=squares, flagged=0)
 
 
+def figures(scenarios, total, squares, **_):
+    """The mean to the nearest millionth, and the margin rounded up to one."""
+    mean = Fraction(total, scenarios)
+    variance = (squares - scenarios * mean**2) / (scenarios - 1)
+    margin = math.isqrt(math.ceil(Z**2 * variance / scenarios * 10**12) - 1) + 1
+    return "mean=%d.%06d margin=%d.%06d" % (divmod(round(mean * 10**6), 10**6) + divmod(margin, 10**6))
+
+
 server = start_server()
 owner, hung = Client(), Client()
 owner.expect(f"OPEN motor seed={SEED} scenarios={SCENARIOS} precision=2% ahead={AHEAD} patience=600", "OK")
@@ -53,7 +62,8 @@ server.kill()
 server.wait()
 server = start_server()
 estimate = Client().ask("WAIT motor")
-assert estimate.startswith("OK precise") and fields(estimate) == run_alone(), estimate
+alone = run_alone()
+assert estimate.startswith(f"OK precise {figures(**alone)} ") and fields(estimate) == alone, estimate
 assert [worker.wait(60) for worker in workers] == [0, 0, 0]
 
 # This time the server stays up, so only a copy can get the study past its hung worker.
