@@ -161,6 +161,8 @@ fn Dispatcher.choose(edit self, saved: State, name: Str, now: MonotonicTime) -> 
   }
 
   study = saved.study(name) catch _ { panic("a study is never removed") }
+
+  // This is why there's always a batch to give or to wait for.
   prove if saved.is_valid() { saved.needs_next_batch(name) } by {
     state.running_study_needs_next_batch(saved, name)
   }

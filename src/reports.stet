@@ -30,8 +30,6 @@ pub proof fn published_run_has_variance(state: State, name: Text) {
     state.studies.row(name) is some(study) and estimate.run.has_variance(study.plan)
   }
 
-  prove state.is_valid_for(name)
-
   if state.studies.row(name) is some(study) {
     run_has_variance(state, name, study.plan, study.run.batches)
   }
@@ -45,7 +43,6 @@ proof fn run_has_variance(state: State, name: Text, plan: Plan, last: Int) {
 
   if last > 0 {
     run_has_variance(state, name, plan, last - 1)
-    prove state.is_sound_result((name, last))
     batch = losses_at(state.results, name, last) else Losses { total: 0, squares: 0 }
     earlier = sums_through(state.results, name, plan, last - 1)
     pooling_keeps_variance(earlier, Sums {
@@ -73,21 +70,17 @@ proof fn pooling_keeps_variance(a: Sums, b: Sums) {
 
   claim (a.total + b.total) * (a.total + b.total) <= (a.count + b.count) * (a.squares + b.squares)
 
-  if a.count == 0 {
-    prove a.total == 0
-  } else {
+  if a.count > 0 {
     count = a.count + b.count
     spread_a = a.count * a.squares - a.total * a.total
     spread_b = b.count * b.squares - b.total * b.total
     spread = count * (a.squares + b.squares) - (a.total + b.total) * (a.total + b.total)
     gap = a.total * b.count - b.total * a.count
+
+    // The pooled spread comes from each group's own, and from the gap between their means.
     prove a.count * b.count * spread
       == count * (b.count * spread_a + a.count * spread_b) + gap * gap
-    mul_nonnegative(b.count, spread_a)
-    mul_nonnegative(a.count, spread_b)
     mul_nonnegative(count, b.count * spread_a + a.count * spread_b)
     prove gap * gap >= 0
-    prove a.count * b.count > 0
-    if spread < 0 { mul_monotonic(spread, -1, a.count * b.count) }
   }
 }

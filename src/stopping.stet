@@ -123,12 +123,6 @@ pub proof fn running_study_needs_next_batch(state: State, name: Text) {
   require state.is_valid()
 
   claim state.needs_next_batch(name)
-
-  prove state.is_valid_for(name)
-
-  if state.study_named(name) is some(study) {
-    prove stops_at(study.plan, state.results, name, study.plan.max_batches)
-  }
 }
 
 // ## Lemmas

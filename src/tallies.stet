@@ -201,15 +201,9 @@ pub proof fn precise_figures_meet_the_target(run: Tally, plan: Plan, mean: Int, 
 
   n = run.batches * plan.scenarios
   precision = plan.precision.units
-  prove n >= 2
   if margin > 0 {
-    prove (margin - 1) * (margin - 1) * (n * n * (n - 1))
-      < run.total * run.total * (n - 1) * (precision * precision)
     roots_keep_order(margin - 1, n, run.total, precision)
     mul_monotonic(2_000_000 * run.total, (2 * mean + 1) * n, precision)
-    if 2_000_000 * (margin - 1) >= precision * (2 * mean + 1) {
-      mul_monotonic(precision * (2 * mean + 1), 2_000_000 * (margin - 1), n)
-    }
   }
 }
 
@@ -222,9 +216,6 @@ proof fn rounding_up_twice(dividend: Int, divisor: Int, square: Int, root: Int) 
 
   claim dividend <= root * root * divisor
   claim root == 0 or (root - 1) * (root - 1) * divisor < dividend
-
-  mul_monotonic(square, root * root, divisor)
-  if root != 0 { mul_monotonic((root - 1) * (root - 1), square - 1, divisor) }
 }
 
 proof fn roots_keep_order(margin: Int, n: Int, total: Int, precision: Int) {
@@ -235,9 +226,5 @@ proof fn roots_keep_order(margin: Int, n: Int, total: Int, precision: Int) {
 
   left = margin * n
   right = total * precision
-  if right <= left {
-    mul_monotonic(right, left, right)
-    mul_monotonic(right, left, left)
-    mul_monotonic(right * right, left * left, n - 1)
-  }
+  if right <= left { mul_monotonic(right, left, left) }
 }
