@@ -568,6 +568,10 @@ test "one free worker finishes a study whose every issued batch hangs" {
   compare_with_model([:ask(0), :ask(1), :ask(2)])
 }
 
+test "a worker keeps its own batch when it reports another's" {
+  compare_with_model([:ask(0), :ask(1), :report(0, 2, false), :ask(0), :ask(2), :finish_own(1)])
+}
+
 // ## Connections
 
 test "nothing runs without a valid token" {
