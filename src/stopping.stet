@@ -92,7 +92,15 @@ pub proof fn same_results_give_same_progress(a: State, b: State, name: Text) {
   }
 }
 
-// ## What dispatch relies on
+// ## What dispatch and the replies rely on
+
+// Their code and their claims both read the state through these, so a slip here would fool both.
+pub proof fn readers_give_the_saved_rows(state: State, name: Text, number: Int) {
+  claim state.is_finished(name, number) == (losses_at(state.results, name, number) is not none)
+  claim state.has_ended(name) == (state.estimates.row(name) is not none)
+  claim state.estimate(name) == state.estimates.row(name)
+  claim if state.studies.row(name) is some(study) { state.study(name) == study }
+}
 
 pub spec fn State.study_named(self, name: Text) -> Study? { @studies.row(name) }
 
