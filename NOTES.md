@@ -21,6 +21,8 @@
 5. Duplicate runs that disagree are flagged, even after the study has ended.
 6. A result that was acknowledged is never lost, and a published estimate never changes.
 7. A worker that hangs or disappears can't block a study for good while another is free to work.
+8. A worker never gets a batch that's finished, more than `ahead` past the unbroken run, or past `max`.
+9. The printed mean is the run's to the nearest millionth, and the printed margin is never too small.
 
 ## Other rules that a user would notice
 - A batch whose worker has left is issued again at once, before any new one. If it crashes every
@@ -29,6 +31,7 @@
 - A batch's other runs aren't canceled when one of them finishes, so that they can be compared.
 - Any client may report any batch up to `ahead` past the unbroken run, even without holding it, so a
   worker's result is still good after it reconnects or the server restarts.
+- When a client reports a batch that it doesn't hold, waiting workers can hear up to a second late.
 - Results that arrive after a study has ended are saved and compared, but don't count.
 - `flagged` covers all of a study's batches, even those past the stopping point, and can still go up
   after the estimate is published. Only the first report that disagrees is kept for each batch.

@@ -48,7 +48,7 @@ named by up to 64 of `a-z 0-9 - _ .`.
 - Each scenario's loss is a whole number, 0 or more. `total` is a batch's sum of losses, up to 10^18,
   and `squares` is the sum of their squares, up to 10^32. The same seed has to give the same sums.
 - The stage is `running`, `precise`, or `exhausted` if `max` batches weren't enough. `mean` is the
-  loss per scenario, and its confidence interval is `mean` ± `margin`.
+  loss per scenario, and its confidence interval is `mean` ± `margin`. Both have six places.
 - **Check that `flagged` is 0 before you rely on an estimate.** A flagged batch counts as it was first
   reported.
 - src/rejection.stet explains the errors. There are also `ERR auth` and `ERR later` for a token that's
@@ -70,19 +70,52 @@ the mean is above 0. The interval is the normal one, and can't know of a rare lo
 yet. So for a heavy tail, set `min` high enough to have seen it.
 
 ## What's proved
-These hold for the saved data after every change, taking the store's own code on trust.
+The proofs take the store's own code on trust, and are about calls that return. They don't rule out
+every panic.
+
+**Saved data,** after every change, starting from an empty folder:
 - The estimate's sums are those of batches 1 to n, each counted once, with no gap.
 - n is the first batch at which the rule above holds, in exact arithmetic, or else `max`. The estimate
   is published as soon as those batches are in, and is called precise only if the rule holds.
 - The same batch results give the same stopping point and sums, in any arrival order.
 - A run with one loss, or none, is never called precise.
-- A batch's first result is stored as it was reported. A later one is flagged exactly if it differs.
-- A plan, a result, a flag or a published estimate is never changed or removed.
+- A valid plan is saved as it was given, unless another has its name or the folder is full.
+- A report of real losses is accepted for any batch within `ahead` and `max`.
+- A batch's first result is stored as it was reported, and raises no flag. A later one that's accepted
+  is flagged exactly if it differs. No report touches another batch's result or flag, or another study.
+- A refused plan or report changes nothing.
+- A plan, a result, a flag or a published estimate is never changed or removed. This is also checked
+  at each save.
 
-The rest is only tested: parsing and replies, the printed mean and margin, the three values of z,
-seeds, which batch a worker gets, copies, canceling, sign-in, and that acknowledged results survive a
-crash. The scripts in test/ run the built server, and slow/largest.sh runs a million batches on 5,000
-workers, which takes about two minutes and 130 MB.
+**The line that ESTIMATE and WAIT give:**
+- It has the published run's stage, counts and sums, each under its own name.
+- `mean` is the exact mean to the nearest millionth, with a tie going to the even one. `margin` is
+  z standard errors, rounded up to a millionth. Every published run has both.
+- If it says `precise`, the margin is within `precision` of the mean, but for that rounding.
+
+The three values of z and the count in `flagged` are only tested.
+
+**Which batch a worker is offered.** A batch is *reserved* while it has a worker and its wait hasn't
+run out. That wait is `patience`, and doubles with each copy. Nothing else makes it longer.
+- The batch is never finished, reserved, more than `ahead` past the unbroken run, or past `max`.
+- A batch without a worker is never passed over for a higher one or for a copy, and the lowest
+  straggler is copied first.
+- A running study has a batch to give, unless the one that its run needs next is reserved. So a hung
+  worker can only hold that batch back until its wait runs out.
+- A worker is offered `ended` exactly if the study has ended.
+
+These suppose that the store never shows an older state after a newer one. They stop at the offer.
+Waking the workers that wait, freeing a batch at once when its worker leaves, and canceling are only
+tested.
+
+**Connections:** no command runs until the library has accepted a token, and a report is only
+acknowledged once the store has accepted its change. The check of the token itself, and that the
+change then survives a crash, are only tested.
+
+## What else is tested
+Parsing, the other replies and seeds are only tested. src/main.tests runs the whole server in
+simulation, with races, faults and a plain model. The scripts in test/ run the built server, and
+slow/largest.sh runs a million batches on 5,000 workers, which takes one or two minutes and 130 MB.
 
 ## What it leaves out
 A study can't be stopped by hand or deleted. A data folder holds up to 10,000, and keeps all their

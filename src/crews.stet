@@ -18,6 +18,7 @@ data Issued {
 fn Issued.is_abandoned(self) -> Bool { @tickets.is_empty() }
 fn Issued.is_overdue(self, now: MonotonicTime) -> Bool { now - @last_issued >= @patience }
 
+// `issued` is in order of number, and no wait in it is shorter than the crew's patience.
 pub type Crew { pub readonly patience: Duration, issued: List<Issued> = [], next_fresh: Int = 1 }
   claim @next_fresh >= 1
   claim every batch in @issued { batch.number < @next_fresh }

@@ -95,7 +95,7 @@ fn Dispatcher.take_offer(edit self, saved: State, name: Str, now: MonotonicTime)
   claim if was_tracking { @tracks(saved) }
   claim (result is some(:ended)) == saved.has_ended(name)
 
-  // A worker never gets a batch that's finished, that's reserved, or whose report would be refused.
+  // A worker never gets a batch that's finished, reserved or past the horizon.
   claim if result is some(:batch(lease)) {
     lease.name == name
       and not saved.is_finished(name, lease.number)
