@@ -330,6 +330,8 @@ test "whatever fails, an acknowledged result is kept, and one that's sent again 
     for number in [2, 3] { expect finish("bo", number) == "OK recorded" }
     reply = simulate(() => finish("cy", 1))
 
+    // A write can outlast its connection, and STATUS doesn't show it until it's on disk.
+    wait(10s)
     reconnect("bo")
     status = send("bo", "STATUS motor")
     was_saved = status == "OK precise counted=3 finished=3 flagged=0"
@@ -351,6 +353,22 @@ test "a result that isn't on disk yet is neither shown nor acknowledged to a sec
     set_disk_fault(:ok)
     wait(4s)
     expect receive("bo") == "OK recorded" and receive("cy") == "OK repeated"
+  })
+}
+
+test "a report that's still being saved when its connection drops counts once" {
+  with_server(() => {
+    open_motor()
+    set_disk_fault(:slow(4s))
+    expect finish("cy", 1) == ""
+    reconnect("cy")
+    set_disk_fault(:ok)
+    expect send("cy", "STATUS motor") == "OK running counted=0 finished=0 flagged=0"
+    expect finish("cy", 1) == ""
+
+    wait(4s)
+    expect receive("cy") == "OK repeated"
+    expect send("cy", "STATUS motor") == "OK running counted=1 finished=1 flagged=0"
   })
 }
 
