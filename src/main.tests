@@ -460,6 +460,26 @@ test "two runs that disagree are flagged when they arrive together" {
   })
 }
 
+test "a run with impossible sums is flagged, whether it's before or after the one that counts" {
+  with_server(() => {
+    open_motor()
+    if each(true, false) {
+      expect send("cy", "DONE motor 1 200 100") == "ERR impossible"
+      expect send("ann", "FLAGS motor") == "OK 0"
+      power_loss()
+      start([])
+      reconnect("bo")
+      expect finish("bo", 1) == "OK recorded"
+    } else {
+      expect finish("bo", 1) == "OK recorded"
+      expect send("cy", "DONE motor 1 200 100") == "OK flagged"
+    }
+
+    expect send("bo", "STATUS motor") == "OK running counted=1 finished=1 flagged=1"
+    expect send("bo", "FLAGS motor") == "OK 1\n1 bo 200 20200 cy 200 100"
+  })
+}
+
 // ## A whole study, against a plain model
 
 const model_ahead = 3
