@@ -89,6 +89,38 @@ test "studies don't share results" {
   expect state.count_finished("motor") == 1
 }
 
+// ## Flags
+
+type Small = Int where 0 <= it <= 4
+
+// Its sums are small, so that they're often possible, and often the same as another run's.
+data Run { is_second_batch: Bool, total: Small, squares: Small }
+
+fn Run.number(self) -> BatchNumber {
+  if @is_second_batch { 2 } else { 1 }
+}
+
+test "in any order, a finished batch is flagged exactly if two of its runs disagree" (
+  runs: List<Run>,
+) {
+  var state = with_motor()
+  for run in runs {
+    losses = Losses { total: run.total, squares: run.squares }
+    _ = state.report("motor", run.number(), Report { worker: "bo", losses }) catch :impossible {}
+  }
+
+  var disputed = List<Int>()
+  for number in 1..=2 {
+    own = runs.filter(run => run.number() == number)
+    if state.is_finished("motor", number) and own.any(run => run != own[0]) {
+      disputed.push(number)
+    }
+  }
+
+  expect state.flags_after("motor", 0, 10).map(flag => flag.number) == disputed
+  expect state.count_flags("motor") == disputed.size
+}
+
 // ## The rules, which these tests break on purpose
 
 // Returns whether the rules allow this edit to a State in which motor has ended.
