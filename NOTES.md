@@ -35,8 +35,9 @@
 - Results that arrive after a study has ended are saved and compared, but don't count.
 - `flagged` covers all of a study's batches, even those past the stopping point, and can still go up
   after the estimate is published. Only the first report that disagrees is kept for each batch.
-- A sum of squares that's too small or too large for whole losses with that total is refused with
-  `ERR impossible`, and neither counts nor raises a flag.
+- A sum of squares that's too small or too large for whole losses with that total never counts. If
+  its batch has a result, it's flagged like any other that disagrees. Otherwise it gets
+  `ERR impossible`, and is flagged once the batch has a result, even one from the same worker.
 - A plan that could stop after a single scenario is refused, since that has no variance. A `max`
   under 30 needs a `min` too.
 - A line that isn't a command or is over 1,024 bytes, or a failed AUTH, closes the connection.

@@ -37,11 +37,11 @@ named by up to 64 of `a-z 0-9 - _ .`.
 | `OPEN study setting=value …` | `OK`, also if it already exists with those settings |
 | `PLAN study` | `OK` and the settings |
 | `NEXT study` | `OK batch number=… seed=… scenarios=…`, `OK ended`, or after 30 s without work `OK none`, and you ask again |
-| `DONE study number total squares` | `OK recorded`, `OK repeated`, or `OK flagged` if it disagrees with the first report |
+| `DONE study number total squares` | `OK recorded`, `OK repeated`, or `OK flagged` if it disagrees with the recorded one |
 | `STATUS study` | `OK stage counted=… finished=… flagged=…`, in batches. `counted` is the unbroken run |
 | `ESTIMATE study` | `OK stage mean=… margin=… batches=… scenarios=… total=… squares=… flagged=…`, or `ERR running` |
 | `WAIT study` | The same, once the study has ended |
-| `FLAGS study [after-number]` | `OK n`, and n lines, 1,000 at most: `number`, then `worker total squares` for each of the two reports |
+| `FLAGS study [after-number]` | `OK n`, and n lines, 1,000 at most: `number`, then `worker total squares` for the recorded report and for the other |
 
 - A connection holds one batch at a time, and gives it up by closing. If the study ends first, the
   server sends `CANCEL study number`, which can come before any reply.
@@ -50,7 +50,7 @@ named by up to 64 of `a-z 0-9 - _ .`.
 - The stage is `running`, `precise`, or `exhausted` if `max` batches weren't enough. `mean` is the
   loss per scenario, and its confidence interval is `mean` ± `margin`. Both have six places.
 - **Check that `flagged` is 0 before you rely on an estimate.** A flagged batch counts as it was first
-  reported.
+  recorded.
 - src/rejection.stet explains the errors. There are also `ERR auth` and `ERR later` for a token that's
   wrong or couldn't be checked, and `ERR down` for a write that may not have been saved. After
   `ERR down` or a lost reply, it's safe to send OPEN or DONE again.
@@ -81,9 +81,10 @@ every panic.
 - A run with one loss, or none, is never called precise.
 - A valid plan is saved as it was given, unless another has its name or the folder is full.
 - A report of real losses is accepted for any batch within `ahead` and `max`.
-- A batch's first result is stored as it was reported, and raises no flag. A later one that's accepted
-  is flagged exactly if it differs. No report touches another batch's result or flag, or another study.
-- A refused plan or report changes nothing.
+- A batch's result is its first report that isn't refused, and is stored as it was reported. It's
+  flagged exactly if another report differs from it, even one with impossible sums that came earlier.
+- No report touches another batch's result or flag, or another study.
+- A refused plan or report changes nothing, except that impossible sums are kept for that flag.
 - A plan, a result, a flag or a published estimate is never changed or removed. This is also checked
   at each save.
 

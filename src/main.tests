@@ -296,7 +296,7 @@ test "results wait behind a gap, and those past the stopping point don't count" 
   })
 }
 
-test "a report that's refused changes nothing" {
+test "a report that's refused doesn't count" {
   with_server(() => {
     open_motor("ahead=3")
     expect send("bo", "DONE marine 1 200 20200") == "ERR missing"

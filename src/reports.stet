@@ -4,7 +4,9 @@ part of state
 // margin. Nothing here runs.
 
 spec fn State.has_sound_reports(self) -> Bool {
-  every key: BatchKey { @is_sound_result(key) and @is_sound_flag(key) }
+  every key: BatchKey {
+    @is_sound_result(key) and @is_sound_flag(key) and @is_sound_refusal(key)
+  }
 }
 
 // A result belongs to a study, and its variance isn't negative.
@@ -17,6 +19,14 @@ spec fn State.is_sound_result(self, key: BatchKey) -> Bool {
 spec fn State.is_sound_flag(self, key: BatchKey) -> Bool {
   other = @flags.row(key) else return true
   @results.row(key) is some(first) and first.losses != other.losses
+}
+
+// A refused report's sums are impossible, and it's flagged once its batch has a result.
+spec fn State.is_sound_refusal(self, key: BatchKey) -> Bool {
+  report = @refused.row(key) else return true
+  @studies.row(key.0) is some(study)
+    and not report.losses.is_possible(study.plan.scenarios)
+    and (@results.row(key) is none or @flags.row(key) == report)
 }
 
 // `State.rules` has every change keep this true.

@@ -22,8 +22,9 @@ type Results = store.Table<BatchKey, Report>
 
 pub type State {
   studies: store.Table<Text, Study> = store.Table(),
-  results: Results = store.Table(),  // each batch's first report, which is the one that counts
+  results: Results = store.Table(),  // each batch's first possible report, which is what counts
   flags: Results = store.Table(),  // the first report that disagreed with that
+  refused: Results = store.Table(),  // the first impossible report, if it came before the result
   estimates: store.Table<Text, Estimate> = store.Table(),  // only for the studies that have ended
 }
 
@@ -116,7 +117,7 @@ pub fn State.has_ended(self, name: Str) -> Bool { @estimates.has(name) }
 // ## Results
 
 // What became of a report.
-pub type Receipt = recorded | repeated | flagged
+pub type Receipt = recorded | repeated | flagged | impossible
 
 pub fn State.is_finished(self, name: Str, number: Int) -> Bool { @results.has((name, number)) }
 
@@ -129,16 +130,24 @@ pub fn State.report(edit self, name: Str, number: BatchNumber, report: Report) -
   claim if (old self).has_sound_reports() { @has_sound_reports() }
   claim @follows(old self)
 
-  // The first report of a batch is stored as it came, and no other report touches any result.
+  // A report is considered for any batch that could have been issued.
+  claim succeeds
+    == ((old @studies).row(name) is some(known)
+      and number <= min(known.run.batches + known.plan.ahead, known.plan.max_batches))
+
+  // A batch's first possible report is its result, and is stored as it came.
   spec key = (name, number)
   spec earlier = (old @results).row(key)
 
-  claim if succeeds and earlier is none { result is :recorded and @results.row(key) == report }
-  claim every other: BatchKey {
-    if other != key or earlier is not none { @results.row(other) == (old @results).row(other) }
+  claim if succeeds and earlier is none and (old @studies).row(name) is some(known) {
+    if report.losses.is_possible(known.plan.scenarios) {
+      result is :recorded and @results.row(key) == report
+    } else {
+      result is :impossible and @refused.row(key) == ((old @refused).row(key) else report)
+    }
   }
 
-  // **Flags.** A later report is flagged exactly if it disagrees with the first.
+  // **Flags.** A later report is flagged exactly if it disagrees with the result.
   claim if succeeds and earlier is some(first) {
     if first.losses == report.losses {
       result is :repeated and @flags.row(key) == (old @flags).row(key)
@@ -147,14 +156,26 @@ pub fn State.report(edit self, name: Str, number: BatchNumber, report: Report) -
     }
   }
 
-  // A first report raises no flag, and no report touches another batch's.
-  claim every other: BatchKey {
-    if other != key or earlier is none { @flags.row(other) == (old @flags).row(other) }
+  // A new result raises a flag exactly if an impossible report came before it.
+  claim if succeeds and result is :recorded {
+    @flags.row(key) == ((old @flags).row(key) else (old @refused).row(key))
   }
 
-  // A refused report changes nothing, a later one at most a flag, and none touches another study.
+  // Nothing else changes.
   claim if fails { identical(self, old self) }
   claim if earlier is not none { identical(self, State { ..old self, flags: @flags }) }
+  claim if succeeds and result is :impossible {
+    identical(self, State { ..old self, refused: @refused })
+  }
+
+  claim every other: BatchKey {
+    if other != key {
+      @results.row(other) == (old @results).row(other)
+        and @flags.row(other) == (old @flags).row(other)
+        and @refused.row(other) == (old @refused).row(other)
+    }
+  }
+
   claim every other: Text {
     if other != name {
       @studies.row(other) == (old @studies).row(other)
@@ -162,23 +183,23 @@ pub fn State.report(edit self, name: Str, number: BatchNumber, report: Report) -
     }
   }
 
-  // A possible result for a batch that could have been issued is never refused.
-  claim succeeds
-    == ((old @studies).row(name) is some(known)
-      and number <= min(known.run.batches + known.plan.ahead, known.plan.max_batches)
-      and report.losses.is_possible(known.plan.scenarios))
-
   study = @study(name)
   if number > study.horizon() { fail Rejection.unissued }
-  if not report.losses.is_possible(study.plan.scenarios) { fail Rejection.impossible }
 
   if @results.get((name, number)) is some(first) {
     if first.losses == report.losses { return :repeated }
-    if not @flags.has((name, number)) { @flags.insert((name, number), report) }
+    @flag(name, number, report)
     return :flagged
   }
 
+  // This run will disagree with whichever one counts. Failing here would undo the record of it.
+  if not report.losses.is_possible(study.plan.scenarios) {
+    if not @refused.has((name, number)) { @refused.insert((name, number), report) }
+    return :impossible
+  }
+
   @results.insert((name, number), report)
+  if @refused.get((name, number)) is some(other) { @flag(name, number, other) }
   if not @estimates.has(name) { @advance(name, study) }
 
   // The new result leaves this study's earlier run intact, and doesn't touch any other study.
@@ -229,6 +250,10 @@ fn extend_run(study: Study, results: Results, name: Str) -> Tally {
 // ## Flags
 
 pub data Flag { number: Int, first: Report, other: Report }
+
+fn State.flag(edit self, name: Str, number: BatchNumber, other: Report) {
+  if not @flags.has((name, number)) { @flags.insert((name, number), other) }
+}
 
 pub fn State.count_flags(self, name: Str) -> Int { @flags.count_under(name) }
 

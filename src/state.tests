@@ -106,7 +106,7 @@ test "in any order, a finished batch is flagged exactly if two of its runs disag
   var state = with_motor()
   for run in runs {
     losses = Losses { total: run.total, squares: run.squares }
-    _ = state.report("motor", run.number(), Report { worker: "bo", losses }) catch :impossible {}
+    _ = state.report("motor", run.number(), Report { worker: "bo", losses })
   }
 
   var disputed = List<Int>()

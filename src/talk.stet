@@ -134,6 +134,7 @@ fn Session.finish_batch(edit self, name: Name, number: BatchNumber, losses: Loss
 
   report = Report { worker: @client, losses }
   receipt = database.change(rules.no_caller(), (state, _) => state.report(name, number, report))
+  if receipt is :impossible { fail Rejection.impossible }
   if receipt is :flagged {
     Log.line("{report.worker} disagrees about batch {number} of {name}")
   }
