@@ -259,6 +259,20 @@ test "when a study ends, its other batches are canceled, and no other study's ar
   })
 }
 
+test "a worker's batch is canceled while it waits for another study's estimate" {
+  with_server(() => {
+    open_motor()
+    expect send("ann", "OPEN marine seed=1 scenarios=2 precision=1% min=1") == "OK"
+    expect number_in(send("bo", "NEXT marine")) == 1
+    expect send("bo", "WAIT motor") == ""
+
+    expect send("ann", "DONE marine 1 2 2") == "OK recorded"
+    expect receive("bo") == "CANCEL marine 1"
+    for number in 1..=3 { expect finish("ann", number) == "OK recorded" }
+    expect receive("bo") == motor_estimate
+  })
+}
+
 test "a worker that asks as a study ends is either told so, or canceled" {
   with_server(() => {
     open_motor()
