@@ -273,6 +273,27 @@ test "a worker's batch is canceled while it waits for another study's estimate" 
   })
 }
 
+test "whatever a worker last sent, it's canceled once, as soon as its study ends" {
+  with_server(() => {
+    open_motor()
+    expect send("ann", "OPEN marine seed=1 scenarios=2 precision=1%") == "OK"
+    expect next("bo") == 1
+
+    command = each("OPEN", "PLAN", "NEXT", "DONE", "STATUS", "ESTIMATE", "WAIT", "FLAGS")
+    arguments = match command {
+      "OPEN" => "seed=1 scenarios=2 precision=1%"
+      "DONE" => "9 200 20200"
+      else => ""
+    }
+
+    _ = write_bytes("bo", "{command} {each("motor", "marine")} {arguments}{each("\n", "")}", 1s)
+    for number in 1..=3 { expect finish("ann", number) == "OK recorded" }
+    expect write_bytes("bo", "", 10ms).bytes().utf8_lossy().count("CANCEL motor 1\n") == 1
+    wait(5s)
+    expect receive("bo") == ""
+  })
+}
+
 test "a worker that asks as a study ends is either told so, or canceled" {
   with_server(() => {
     open_motor()
