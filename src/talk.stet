@@ -73,14 +73,10 @@ fn sign_in(edit connection: listener.Connection, tokens: config.Tokens) -> Text?
 
 // Waits for the next line. If the study of the client's batch ends first, the batch is canceled.
 fn Session.read_request(edit self, edit connection: listener.Connection) -> List<u8> {
-  while @lease is some(lease) {
-    if database.state().has_ended(lease.name) {
-      connection.send("CANCEL {lease.name} {lease.number}\n")
-      @lease = none
-      break
-    }
-
-    ending = watch_for_end(lease.name)
+  loop {
+    @cancel_if_ended(edit connection)
+    lease = @lease else break
+    ending = watch_for_end([lease.name])
     connection.mark_idle()
     return connection.read_line_or(max_line_size, ending.key, () => ending.is_due()) else continue
   }
@@ -89,9 +85,19 @@ fn Session.read_request(edit self, edit connection: listener.Connection) -> List
   connection.read_line(max_line_size)
 }
 
-// This only reads the study's estimate, so saving a result doesn't wake every worker.
-fn watch_for_end(name: Str) -> saved_state.Watch {
-  database.watch(state => state.has_ended(name)) catch _ { fail listener.EndReason.aborted }
+fn Session.cancel_if_ended(edit self, edit connection: listener.Connection) {
+  if @lease is some(lease) and database.state().has_ended(lease.name) {
+    connection.send("CANCEL {lease.name} {lease.number}\n")
+    @lease = none
+  }
+}
+
+// Is due once any of these studies has ended. It only reads their estimates, so saving a result
+// doesn't wake every worker.
+fn watch_for_end(names: [Text]) -> saved_state.Watch {
+  database.watch(state => names.any(name => state.has_ended(name))) catch _ {
+    fail listener.EndReason.aborted
+  }
 }
 
 fn Session.respond(
@@ -110,7 +116,7 @@ fn Session.respond(
     :status(name) => replies.describe_status(database.state(), name)
     :estimate(name) => replies.describe_estimate(database.state(), name)
     :wait(name) => {
-      wait_for_end(edit connection, name)
+      @wait_for_end(edit connection, name)
       replies.describe_estimate(database.state(), name)
     }
     :flags(name, after) => replies.list_flags(database.state(), name, after)
@@ -145,11 +151,13 @@ fn Session.finish_batch(edit self, name: Name, number: BatchNumber, losses: Loss
 }
 
 // A shutdown doesn't interrupt `wait_for`, so this looks for one every second, and returns early.
-fn wait_for_end(edit connection: listener.Connection, name: Name) {
+fn Session.wait_for_end(edit self, edit connection: listener.Connection, name: Name) {
   _ = database.state().study(name)
-  connection.flush()
   while not database.state().has_ended(name) and not listener.is_draining() {
-    ending = watch_for_end(name)
+    // The client may hold a batch of another study, which can end first.
+    @cancel_if_ended(edit connection)
+    connection.flush()
+    ending = watch_for_end([name, @lease?.name else name])
     if connection.wait_for(ending.key, 1s, () => ending.is_due()) is :peer_closed {
       fail listener.EndReason.closed
     }
