@@ -515,6 +515,22 @@ test "a run with impossible sums is flagged, whether it's before or after the on
   })
 }
 
+test "a flag's line has seven words, whatever its workers are called" {
+  (name, word) = each(
+    ("rack 7", "rack%207"),
+    ("rack\u{A0}7", "rack%C2%A07"),
+    ("rack%207", "rack%25207"),
+    ("ann@rack/7", "ann@rack/7"),
+  )
+  settings: List<Text> = ["--listen", "127.0.0.1:8090", "TOKENS={name}:{token_of("bo")}"]
+  scenarios.run(main, settings: settings, () => {
+    expect send("bo", "AUTH {token_of("bo")}") == "OK {name}"
+    expect send("bo", "OPEN motor seed=1 scenarios=2 precision=1%") == "OK"
+    expect finish("bo", 1) == "OK recorded" and send("bo", "DONE motor 1 0 0") == "OK flagged"
+    expect send("bo", "FLAGS motor") == "OK 1\n1 {word} 200 20200 {word} 0 0"
+  })
+}
+
 // ## A whole study, against a plain model
 
 const model_ahead = 3
