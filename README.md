@@ -51,6 +51,7 @@ named by up to 64 of `a-z 0-9 - _ .`.
   loss per scenario, and its confidence interval is `mean` ± `margin`. Both have six places.
 - **Check that `flagged` is 0 before you rely on an estimate.** A flagged batch counts as it was first
   recorded.
+- In FLAGS, a space, a `%` or anything else in a name that isn't visible ASCII is percent-encoded.
 - src/rejection.stet explains the errors. There are also `ERR auth` and `ERR later` for a token that's
   wrong or couldn't be checked, and `ERR down` for a write that may not have been saved. After
   `ERR down` or a lost reply, it's safe to send OPEN or DONE again.

@@ -6,6 +6,9 @@ import ./state { Estimate, Report, State }
 
 const flags_per_page = 1_000
 
+// A name in TOKENS can have spaces, but it has to be one word in a flag's line.
+const plain_in_name = ascii_set_where(c => c is '!'..='~' and c != '%')
+
 // These are the settings as OPEN takes them, so that a study can be run again.
 pub fn describe_plan(plan: Plan) -> Text {
   "OK seed={plan.seed} scenarios={plan.scenarios}"
@@ -77,5 +80,5 @@ pub fn list_flags(saved: State, name: Str, after: Int) -> Text {
 }
 
 fn describe_report(report: Report) -> Text {
-  "{report.worker} {report.losses.total} {report.losses.squares}"
+  "{report.worker.percent_encode(plain_in_name)} {report.losses.total} {report.losses.squares}"
 }
