@@ -102,8 +102,9 @@ run out. That wait is `patience`, and doubles with each copy. Nothing else makes
 - The batch is never finished, reserved, more than `ahead` past the unbroken run, or past `max`.
 - A batch without a worker is never passed over for a higher one or for a copy, and the lowest
   straggler is copied first.
-- A running study has a batch to give, unless the one that its run needs next is reserved. So a hung
-  worker can only hold that batch back until its wait runs out.
+- A worker only goes without while every unfinished batch within `ahead` and `max` is reserved,
+  including the one that the run needs next. So a hung worker can only hold that back until its wait
+  runs out.
 - A worker is offered `ended` exactly if the study has ended.
 
 These suppose that the store never shows an older state after a newer one. They stop at the offer.

@@ -48,6 +48,18 @@ spec fn Dispatcher.is_held_up(self, saved: State, name: Text, time: MonotonicTim
   saved.study_named(name) is some(study) and @is_reserved(name, study.run.batches + 1, time)
 }
 
+spec fn Dispatcher.has_nothing_to_give(
+  self,
+  saved: State,
+  name: Text,
+  time: MonotonicTime,
+) -> Bool {
+  study = saved.study_named(name) else return false
+  every number in 1..=min(study.run.batches + study.plan.ahead, study.plan.max_batches) {
+    saved.is_finished(name, number) or @is_reserved(name, number, time)
+  }
+}
+
 spec fn Dispatcher.prolongs_no_wait(self, earlier: Dispatcher) -> Bool {
   every name: Text, number: Int, time: MonotonicTime {
     if @is_reserved(name, number, time) { earlier.is_reserved(name, number, time) }
@@ -111,6 +123,9 @@ fn Dispatcher.take_offer(edit self, saved: State, name: Str, now: MonotonicTime)
   // A worker only has to wait while the batch that the run needs is reserved.
   claim if was_tracking and result is none { (old self).is_held_up(saved, name, now) }
 
+  // Nor is a worker left idle behind a straggler while there's another batch that it could run.
+  claim if was_tracking and result is none { (old self).has_nothing_to_give(saved, name, now) }
+
   // The batch that's given out is then reserved, and no other's wait changes.
   claim if was_tracking and result is some(:batch(lease)) { @is_reserved(name, lease.number, now) }
   claim every study: Text, number: Int, time: MonotonicTime {
@@ -141,7 +156,9 @@ fn Dispatcher.count_offers(edit self, saved: State, name: Str, now: MonotonicTim
   claim if was_tracking { @tracks(saved) }
   claim @prolongs_no_wait(old self)
   claim if was_tracking and result == 0 {
-    not saved.has_ended(name) and (old self).is_held_up(saved, name, now)
+    not saved.has_ended(name)
+      and (old self).is_held_up(saved, name, now)
+      and (old self).has_nothing_to_give(saved, name, now)
   }
 
   if saved.has_ended(name) {
@@ -157,7 +174,7 @@ fn Dispatcher.choose(edit self, saved: State, name: Str, now: MonotonicTime) -> 
 
   claim if was_tracking { @tracks(saved) }
   claim if was_tracking and not saved.has_ended(name) and result is none {
-    (old self).is_held_up(saved, name, now)
+    (old self).is_held_up(saved, name, now) and (old self).has_nothing_to_give(saved, name, now)
   }
 
   study = saved.study(name) catch _ { panic("a study is never removed") }
