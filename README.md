@@ -25,7 +25,8 @@ The last line prints the estimate, however many workers you start:
     OK precise mean=2391914.008979 margin=11947.176990 batches=188 scenarios=188000 total=449679833688 squares=2388846658379154380 flagged=0
 
 demo/worker.py is a worker to copy. TOKENS is a list of `name:token` pairs, with commas between them.
-Anyone with a token may use every command. Traffic isn't encrypted, so use a private network.
+A token has to be one word, and anyone with one may use every command. Traffic isn't encrypted, so use a
+private network.
 
 ## The protocol
 A request is one line of words, and its reply is `OK …` or `ERR word`. A *study* is one estimate,
@@ -72,18 +73,20 @@ yet. So for a heavy tail, set `min` high enough to have seen it.
 
 ## What's proved
 The proofs take the store's own code on trust, and are about calls that return. They don't rule out
-every panic.
+every panic. Any write can also get `ERR down`, as when the disk or memory is full.
 
 **Saved data,** after every change, starting from an empty folder:
 - The estimate's sums are those of batches 1 to n, each counted once, with no gap.
 - n is the first batch at which the rule above holds, in exact arithmetic, or else `max`. The estimate
   is published as soon as those batches are in, and is called precise only if the rule holds.
-- The same batch results give the same stopping point and sums, in any arrival order.
+- The same batch results give the same stopping point and sums, in any arrival order. But if two runs
+  of a batch disagree, their order can decide which is its result.
 - A run with one loss, or none, is never called precise.
 - A valid plan is saved as it was given, unless another has its name or the folder is full.
-- A report of real losses is accepted for any batch within `ahead` and `max`.
+- A report of real losses is accepted for any batch within `ahead` and `max`, if its sums are within
+  the limits above.
 - A batch's result is its first report that isn't refused, and is stored as it was reported. It's
-  flagged exactly if another report differs from it, even one with impossible sums that came earlier.
+  flagged exactly if a later report differs from it, or an earlier one got `ERR impossible`.
 - No report touches another batch's result or flag, or another study.
 - A refused plan or report changes nothing, except that impossible sums are kept for that flag.
 - A plan, a result, a flag or a published estimate is never changed or removed. This is also checked
@@ -112,8 +115,8 @@ Waking the workers that wait, freeing a batch at once when its worker leaves, an
 tested.
 
 **Connections:** no command runs until the library has accepted a token, and a report is only
-acknowledged once the store has accepted its change. The check of the token itself, and that the
-change then survives a crash, are only tested.
+acknowledged once the store has accepted its change. The check of the token itself, that the reply to
+DONE says what became of the report, and that the change survives a crash, are only tested.
 
 ## What else is tested
 Parsing, the other replies and seeds are only tested. src/main.tests runs the whole server in
@@ -122,4 +125,6 @@ slow/largest.sh runs a million batches on 5,000 workers, which takes one or two 
 
 ## What it leaves out
 A study can't be stopped by hand or deleted. A data folder holds up to 10,000, and keeps all their
-results in memory, so start a new folder when it's full.
+results in memory, at about 50 MB for each million. Start a new folder before memory is full, since DONE
+then gets `ERR down` in every study. Keep backups: a data file that's been cut short, as by a bad copy,
+can open without warning and without its latest results.
