@@ -79,6 +79,19 @@ test "OPEN can be repeated, but can't change a plan" {
   })
 }
 
+test "confirm is part of a plan, and PLAN only shows it above 0" {
+  with_server(() => {
+    plan = "seed=1 scenarios=2 precision=20%"
+    expect send("ann", "OPEN h {plan}") == "OK" and send("ann", "OPEN h {plan} confirm=0") == "OK"
+    expect send("ann", "OPEN h {plan} confirm=1") == "ERR exists"
+    expect send("ann", "OPEN h {plan} confirm=1000001") == "ERR bad"
+    expect send("ann", "PLAN h").ends_with(" patience=10")
+
+    expect send("ann", "OPEN a {plan} confirm=1000000") == "OK"
+    expect send("ann", "PLAN a").ends_with(" patience=10 confirm=1000000")
+  })
+}
+
 test "of two plans that race for a name, one gets it" {
   with_server(() => {
     replies = simulate(only: [], () => {

@@ -13,6 +13,7 @@ pub type Percent = Decimal(4)
 pub type Precision = Percent where 0 < it <= 100
 pub type Ahead = Int where 1 <= it <= max_ahead
 pub type Patience = Int where 1 <= it <= max_patience
+pub type Confirm = Int where 0 <= it <= batch_limit
 
 // `z` is the two-sided quantile of the normal distribution, in millionths, rounded up.
 pub table Confidence | percent: Int | z: Int {
@@ -28,8 +29,9 @@ pub data Plan {
   confidence: Confidence,
   min_batches: BatchNumber,
   max_batches: BatchNumber,
-  ahead: Ahead,        // how far past the unbroken run batches are issued
-  patience: Patience,  // the seconds that a batch runs before it's first copied
+  ahead: Ahead,          // how far past the unbroken run batches are issued
+  patience: Patience,    // the seconds that a batch runs before it's first copied
+  confirm: Confirm = 0,  // every batch whose number this divides is checked, unless it's 0
 } where is_workable(scenarios, min_batches, max_batches)
 
 // A study can't stop after one scenario, since it takes two to estimate a variance.

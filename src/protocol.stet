@@ -1,6 +1,6 @@
 // Parses a line into a request. README.md lists the commands.
 import ./plans {
-  Ahead, BatchNumber, Confidence, Name, Patience, Percent, Plan, Precision, Scenarios,
+  Ahead, BatchNumber, Confidence, Confirm, Name, Patience, Percent, Plan, Precision, Scenarios,
 }
 import ./rejection { Rejection }
 import ./tallies { Losses, Squares, Total }
@@ -25,6 +25,7 @@ table Setting | default: Str {
   max         | "1000000"
   ahead       | "100"
   patience    | "10"
+  confirm     | "0"
 }
 
 pub fn parse(line: [u8]) -> Request {
@@ -80,6 +81,7 @@ fn plan_of(settings: Map<Setting, Text>) -> Plan? {
     max_batches,
     ahead: try Ahead.of(try settings[:ahead].parse_digits(10)),
     patience: try Patience.of(try settings[:patience].parse_digits(10)),
+    confirm: try Confirm.of(try settings[:confirm].parse_digits(10)),
   }
 }
 

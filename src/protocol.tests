@@ -25,6 +25,8 @@ test "a setting that's out of range is refused" {
     "ahead=10001",
     "patience=0",
     "patience=86401",
+    "confirm=-1",
+    "confirm=1000001",
   )
   expect parse("OPEN motor seed=1 scenarios=9 precision=1% {extra}") fails Rejection.bad
 }

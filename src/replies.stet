@@ -15,6 +15,7 @@ pub fn describe_plan(plan: Plan) -> Text {
     + " precision={plan.precision.text().without_trailing_zeros()}%"
     + " confidence={plan.confidence.percent}% min={plan.min_batches} max={plan.max_batches}"
     + " ahead={plan.ahead} patience={plan.patience}"
+    + if plan.confirm > 0 { " confirm={plan.confirm}" } else { "" }
 }
 
 pub fn describe_batch(plan: Plan, number: BatchNumber) -> Text {
