@@ -19,8 +19,10 @@ fn with_server(scenario: fn()) {
   })
 }
 
-fn connect(client: Str) {
-  expect send(client, "AUTH {token_of(client)}") == "OK {client}"
+// A name such as "ann2" is a further connection of ann's.
+fn connect(connection: Str) {
+  client = connection.trim_suffix("2")
+  expect send(connection, "AUTH {token_of(client)}") == "OK {client}"
 }
 
 fn reconnect(client: Str) {
@@ -541,6 +543,88 @@ test "a flag's line has seven words, whatever its workers are called" {
     expect send("bo", "OPEN motor seed=1 scenarios=2 precision=1%") == "OK"
     expect finish("bo", 1) == "OK recorded" and send("bo", "DONE motor 1 0 0") == "OK flagged"
     expect send("bo", "FLAGS motor") == "OK 1\n1 {word} 200 20200 {word} 0 0"
+  })
+}
+
+// ## Votes
+
+const sums_a = "200 20200"
+const sums_b = "180 16400"
+
+fn open_study(name: Str, settings: Str) {
+  expect send("ann", "OPEN {name} seed=1 scenarios=2 precision=20% {settings}") == "OK"
+}
+
+test "with confirm=2, every second batch takes two workers" {
+  with_server(() => {
+    open_study("a", "min=2 confirm=2")
+    connect("ann2")
+    expect send("ann", "PLAN a").ends_with(" patience=10 confirm=2")
+    expect send("ann", "DONE a 1 {sums_a}") == "OK recorded"
+    for ann in ["ann", "ann2"] { expect send(ann, "DONE a 2 {sums_a}") == "OK pending" }
+    expect send("ann", "STATUS a") == "OK running counted=1 finished=1 flagged=0 pending=1"
+
+    expect send("bo", "DONE a 2 {sums_a}") == "OK recorded"
+    expect send("ann", "ESTIMATE a")
+      == "OK precise mean=100.000000 margin=11.315858 batches=2 scenarios=4 total=400 squares=40400 flagged=0"
+  })
+}
+
+test "a third worker settles a dispute, and the flag then shows who was outvoted" {
+  with_server(() => {
+    open_study("b", "min=1 confirm=1")
+    expect send("di", "DONE b 1 {sums_b}") == "OK pending"
+    expect send("ann", "DONE b 1 {sums_a}") == "OK flagged"
+    expect send("ann", "FLAGS b") == "OK 1\n1 di 180 16400 ann 200 20200"
+    expect send("di", "DONE b 1 {sums_a}") == "OK flagged"
+    expect send("ann", "STATUS b") == "OK running counted=0 finished=0 flagged=1 pending=1"
+
+    expect send("bo", "DONE b 1 {sums_a}") == "OK recorded"
+    for is_late in [false, true] {
+      if is_late { expect send("cy", "DONE b 1 {sums_b}") == "OK flagged" }
+      expect send("ann", "FLAGS b") == "OK 1\n1 ann 200 20200 di 180 16400"
+      expect send("ann", "ESTIMATE b")
+        == "OK precise mean=100.000000 margin=19.599640 batches=1 scenarios=2 total=200 squares=20200 flagged=1"
+    }
+  })
+}
+
+test "impossible sums are no vote, and are flagged once there is one" {
+  with_server(() => {
+    open_study("c", "min=2 confirm=1")
+    expect send("di", "DONE c 1 200 100") == "ERR impossible"
+    expect send("ann", "DONE c 1 {sums_a}") == "OK pending"
+    expect send("ann", "FLAGS c") == "OK 1\n1 ann 200 20200 di 200 100"
+    expect send("di", "DONE c 1 {sums_a}") == "OK recorded"
+    expect send("ann", "STATUS c") == "OK running counted=1 finished=1 flagged=1 pending=0"
+  })
+}
+
+test "of votes that arrive together, two workers' finish a batch, and one worker's don't" {
+  with_server(() => {
+    open_motor("confirm=1")
+    connect("ann2")
+    own = simulate(only: [], () => tasks.all(() => finish("ann", 1), () => finish("ann2", 1)))
+    expect own == ("OK pending", "OK pending")
+
+    replies = simulate(only: [], () => tasks.map_index(3, i => finish(clients[i], 2)))
+    expect replies.sorted() == ["OK pending", "OK recorded", "OK repeated"]
+    expect send("ann", "STATUS motor") == "OK running counted=0 finished=1 flagged=0 pending=1"
+  })
+}
+
+test "whatever fails, an acknowledged vote is kept, and one that's sent again counts once" {
+  with_server(() => {
+    open_motor("confirm=1")
+    reply = simulate(() => finish("cy", 1))
+
+    wait(10s)
+    for client in ["bo", "cy"] { reconnect(client) }
+    status = send("bo", "STATUS motor")
+    was_saved = status == "OK running counted=0 finished=0 flagged=0 pending=1"
+    was_dropped = status == "OK running counted=0 finished=0 flagged=0 pending=0"
+    expect was_saved or (was_dropped and reply != "OK pending")
+    expect finish("cy", 1) == "OK pending" and finish("bo", 1) == "OK recorded"
   })
 }
 

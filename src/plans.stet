@@ -39,6 +39,9 @@ pub fn is_workable(scenarios: Scenarios, least: BatchNumber, most: BatchNumber) 
   least <= most and (least >= 2 or scenarios >= 2)
 }
 
+// A checked batch isn't finished until two workers agree on its sums.
+pub fn Plan.checks(self, number: Int) -> Bool { @confirm > 0 and number % @confirm == 0 }
+
 // Batch n gets the nth output of SplitMix64 from the study's seed. So every run of a batch has the
 // same seed, and studies with neighboring seeds don't share their scenarios.
 pub fn Plan.batch_seed(self, number: BatchNumber) -> u64 {

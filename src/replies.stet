@@ -27,6 +27,7 @@ pub fn describe_status(saved: State, name: Str) -> Text {
   stage = saved.estimate(name)?.verdict.name else "running"
   "OK {stage} counted={study.run.batches} finished={saved.count_finished(name)}"
     + " flagged={saved.count_flags(name)}"
+    + if study.plan.confirm > 0 { " pending={saved.count_pending(name)}" } else { "" }
 }
 
 pub fn describe_estimate(saved: State, name: Str) -> Text {

@@ -1,12 +1,40 @@
 part of state
 
-// What's true of every saved result and flag, and why a published run then always has a mean and a
-// margin. Nothing here runs.
+// What's true of every saved result, vote and flag, and why a published run then always has a mean
+// and a margin. Nothing here runs.
 
 spec fn State.has_sound_reports(self) -> Bool {
   every key: BatchKey {
-    @is_sound_result(key) and @is_sound_flag(key) and @is_sound_refusal(key)
+    @is_sound_result(key)
+      and @has_sound_votes(key)
+      and @is_sound_flag(key)
+      and @is_sound_refusal(key)
   }
+}
+
+spec fn State.is_checked(self, key: BatchKey) -> Bool {
+  @studies.row(key.0) is some(study) and study.plan.confirm > 0 and key.1 % study.plan.confirm == 0
+}
+
+spec fn State.is_possible_in(self, name: Text, losses: Losses) -> Bool {
+  @studies.row(name) is some(study) and losses.is_possible(study.plan.scenarios)
+}
+
+spec fn State.votes_at(self, key: BatchKey) -> [Report] { @votes.row(key) else [] }
+
+// A batch's first possible report.
+spec fn State.first_at(self, key: BatchKey) -> Report? {
+  @votes_at(key).first() else @results.row(key)
+}
+
+// Only a checked batch has votes. Their sums are possible, and no worker has two.
+spec fn State.has_sound_votes(self, key: BatchKey) -> Bool {
+  votes = @votes.row(key) else return true
+  @is_checked(key)
+    and (every vote in votes { @is_possible_in(key.0, vote.losses) })
+    and every j in 0..votes.size {
+      every i in 0..j { votes[i].worker != votes[j].worker }
+    }
 }
 
 // A result belongs to a study, and its variance isn't negative.
@@ -18,15 +46,15 @@ spec fn State.is_sound_result(self, key: BatchKey) -> Bool {
 // A flag marks a real disagreement.
 spec fn State.is_sound_flag(self, key: BatchKey) -> Bool {
   other = @flags.row(key) else return true
-  @results.row(key) is some(first) and first.losses != other.losses
+  @first_at(key) is some(first) and first.losses != other.losses
 }
 
-// A refused report's sums are impossible, and it's flagged once its batch has a result.
+// A refused report's sums are impossible, and it's flagged once its batch has a result or a vote.
 spec fn State.is_sound_refusal(self, key: BatchKey) -> Bool {
   report = @refused.row(key) else return true
   @studies.row(key.0) is some(study)
     and not report.losses.is_possible(study.plan.scenarios)
-    and (@results.row(key) is none or @flags.row(key) == report)
+    and (@first_at(key) is none or @flags.row(key) == report)
 }
 
 // `State.rules` has every change keep this true.

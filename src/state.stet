@@ -22,9 +22,10 @@ type Results = store.Table<BatchKey, Report>
 
 pub type State {
   studies: store.Table<Text, Study> = store.Table(),
-  results: Results = store.Table(),  // each batch's first possible report, which is what counts
-  flags: Results = store.Table(),  // the first report that disagreed with that
-  refused: Results = store.Table(),  // the first impossible report, if it came before the result
+  results: Results = store.Table(),  // what counts. Of two votes that agree, it's the earlier
+  votes: store.Table<BatchKey, List<Report>> = store.Table(),  // on checked batches, as they came
+  flags: Results = store.Table(),  // the earliest report that differs from the first possible one
+  refused: Results = store.Table(),  // the first impossible report, if it came before that one
   estimates: store.Table<Text, Estimate> = store.Table(),  // only for the studies that have ended
 }
 
@@ -48,6 +49,10 @@ pub State is saved_state.Stored {
     kept_results_are_fixed =
       tx.keeps_rule("a batch's result is never changed or removed", results_are_fixed)
     proved require kept_results_are_fixed
+
+    votes_are_fixed = after.votes.all_changes(before.votes, (_, was, now) => keeps_votes(was, now))
+    kept_votes_are_fixed = tx.keeps_rule("a vote is never changed or removed", votes_are_fixed)
+    proved require kept_votes_are_fixed
 
     flags_are_fixed = after.flags.all_old_rows(before.flags, _ => false)
     kept_flags_are_fixed = tx.keeps_rule("a flag is never changed or removed", flags_are_fixed)
@@ -117,7 +122,7 @@ pub fn State.has_ended(self, name: Str) -> Bool { @estimates.has(name) }
 // ## Results
 
 // What became of a report.
-pub type Receipt = recorded | repeated | flagged | impossible
+pub type Receipt = recorded | repeated | pending | flagged | impossible
 
 pub fn State.is_finished(self, name: Str, number: Int) -> Bool { @results.has((name, number)) }
 
@@ -135,15 +140,42 @@ pub fn State.report(edit self, name: Str, number: BatchNumber, report: Report) -
     == ((old @studies).row(name) is some(known)
       and number <= min(known.run.batches + known.plan.ahead, known.plan.max_batches))
 
-  // A batch's first possible report is its result, and is stored as it came.
   spec key = (name, number)
   spec earlier = (old @results).row(key)
+  spec earlier_votes = (old self).votes_at(key)
+  spec is_checked = (old self).is_checked(key)
+  spec has_possible_sums = (old self).is_possible_in(name, report.losses)
 
-  claim if succeeds and earlier is none and (old @studies).row(name) is some(known) {
-    if report.losses.is_possible(known.plan.scenarios) {
-      result is :recorded and @results.row(key) == report
+  // An unchecked batch's first possible report is its result, and is stored as it came.
+  claim if succeeds and earlier is none and has_possible_sums and not is_checked {
+    result is :recorded and @results.row(key) == report
+  }
+
+  claim if succeeds and earlier is none and not has_possible_sums {
+    result is :impossible
+      and if earlier_votes.size == 0 { @refused.row(key) == ((old @refused).row(key) else report) }
+  }
+
+  // **Votes.** A worker's first possible report of a checked batch is its vote, however late it is.
+  spec is_new_vote = is_checked
+    and has_possible_sums
+    and every vote in earlier_votes { vote.worker != report.worker }
+
+  claim if succeeds {
+    @votes_at(key) == if is_new_vote { earlier_votes + [report] } else { earlier_votes }
+  }
+
+  // The batch is finished by a vote that agrees with an earlier one, which becomes its result.
+  claim if succeeds and earlier is none and has_possible_sums and is_checked {
+    if is_new_vote and any vote in earlier_votes { vote.losses == report.losses } {
+      result is :recorded
+        and @results.row(key) is some(counted)
+        and counted.losses == report.losses
+        and earlier_votes.has(counted)
+    } else if any vote in earlier_votes { vote.losses != report.losses } {
+      result is :flagged
     } else {
-      result is :impossible and @refused.row(key) == ((old @refused).row(key) else report)
+      result is :pending
     }
   }
 
@@ -156,21 +188,37 @@ pub fn State.report(edit self, name: Str, number: BatchNumber, report: Report) -
     }
   }
 
-  // A new result raises a flag exactly if an impossible report came before it.
-  claim if succeeds and result is :recorded {
-    @flags.row(key) == ((old @flags).row(key) else (old @refused).row(key))
+  // Until there's a result, a report raises a flag exactly if it differs from the first vote, or
+  // it's the first possible one and an impossible one came before it.
+  claim if succeeds and earlier is none {
+    if earlier_votes.size > 0 and earlier_votes[0].losses != report.losses {
+      @flags.row(key) == ((old @flags).row(key) else report)
+    } else if earlier_votes.size == 0 and has_possible_sums {
+      @flags.row(key) == ((old @flags).row(key) else (old @refused).row(key))
+    } else {
+      @flags.row(key) == (old @flags).row(key)
+    }
   }
 
   // Nothing else changes.
   claim if fails { identical(self, old self) }
-  claim if earlier is not none { identical(self, State { ..old self, flags: @flags }) }
-  claim if succeeds and result is :impossible {
-    identical(self, State { ..old self, refused: @refused })
+  claim if succeeds and result is not :recorded {
+    identical(self, State { ..old self, votes: @votes, flags: @flags, refused: @refused })
+  }
+
+  claim if not is_new_vote { identical(@votes, old @votes) }
+  claim if earlier is not none or earlier_votes.size > 0 or has_possible_sums {
+    identical(@refused, old @refused)
+  }
+
+  claim if earlier is none and earlier_votes.size == 0 and not has_possible_sums {
+    identical(@flags, old @flags)
   }
 
   claim every other: BatchKey {
     if other != key {
       @results.row(other) == (old @results).row(other)
+        and @votes.row(other) == (old @votes).row(other)
         and @flags.row(other) == (old @flags).row(other)
         and @refused.row(other) == (old @refused).row(other)
     }
@@ -186,21 +234,36 @@ pub fn State.report(edit self, name: Str, number: BatchNumber, report: Report) -
   study = @study(name)
   if number > study.horizon() { fail Rejection.unissued }
 
+  is_possible = report.losses.is_possible(study.plan.scenarios)
+  votes = @votes_on(name, number)
+  is_vote =
+    study.plan.checks(number) and is_possible and votes.all(vote => vote.worker != report.worker)
+  if is_vote { @votes.put((name, number), votes + [report]) }
+
   if @results.get((name, number)) is some(first) {
     if first.losses == report.losses { return :repeated }
     @flag(name, number, report)
     return :flagged
   }
 
-  // This run will disagree with whichever one counts. Failing here would undo the record of it.
-  if not report.losses.is_possible(study.plan.scenarios) {
-    if not @refused.has((name, number)) { @refused.insert((name, number), report) }
-    return :impossible
+  if votes.first() is some(first) {
+    if first.losses != report.losses { @flag(name, number, report) }
+  } else if @refused.get((name, number)) is some(other) {
+    if is_possible { @flag(name, number, other) }
+  } else if not is_possible {
+    @refused.insert((name, number), report)  // It will disagree with the first possible report.
   }
 
-  @results.insert((name, number), report)
-  if @refused.get((name, number)) is some(other) { @flag(name, number, other) }
-  if not @estimates.has(name) { @advance(name, study) }
+  // Failing here would undo the record of it.
+  if not is_possible { return :impossible }
+
+  if not study.plan.checks(number) {
+    @record(name, study, number, report)
+  } else if is_vote and votes.first_where(vote => vote.losses == report.losses) is some(seconded) {
+    @record(name, study, number, seconded)
+  } else {
+    return if votes.any(vote => vote.losses != report.losses) { :flagged } else { :pending }
+  }
 
   // The new result leaves this study's earlier run intact, and doesn't touch any other study.
   prove if (old self).is_valid() { @is_valid_for(name) } by {
@@ -218,7 +281,10 @@ pub fn State.report(edit self, name: Str, number: BatchNumber, report: Report) -
   :recorded
 }
 
-fn State.advance(edit self, name: Str, study: Study) {
+fn State.record(edit self, name: Str, study: Study, number: BatchNumber, report: Report) {
+  @results.insert((name, number), report)
+  if @estimates.has(name) { return }
+
   run = extend_run(study, @results, name)
   @studies.put(name, Study { ..study, run })
   if run.verdict(study.plan) is some(verdict) { @estimates.insert(name, Estimate { verdict, run }) }
@@ -247,6 +313,23 @@ fn extend_run(study: Study, results: Results, name: Str) -> Tally {
   run
 }
 
+// ## Votes
+
+fn State.votes_on(self, name: Str, number: Int) -> List<Report> {
+  @votes.get((name, number)) else []
+}
+
+fn keeps_votes(was: List<Report>?, now: List<Report>?) -> Bool {
+  earlier = was else return true
+  now is some(later) and later.first_items(earlier.size) == earlier
+}
+
+// How many unfinished batches have a vote. They all lie within `ahead` of the run.
+pub fn State.count_pending(self, name: Str) -> Int {
+  past_run = @votes.all().under(name).after((name, @study(name).run.batches)).keys()
+  past_run.count(key => not @results.has(key))
+}
+
 // ## Flags
 
 pub data Flag { number: Int, first: Report, other: Report }
@@ -259,7 +342,19 @@ pub fn State.count_flags(self, name: Str) -> Int { @flags.count_under(name) }
 
 pub fn State.flags_after(self, name: Str, after: Int, limit: Size) -> List<Flag> {
   _ = @study(name)
-  @flags.all().under(name).after((name, after)).limit(limit).to_list().map(((key, other)) => {
-    Flag { number: key.1, first: @results.get(key) else panic("a flag has a result"), other }
-  })
+  rows = @flags.all().under(name).after((name, after)).limit(limit).to_list()
+  rows.map(((key, other)) => @shown_flag(name, key.1, other))
+}
+
+// `other` differs from the batch's first possible report. If that was outvoted, the result is shown
+// against it instead.
+fn State.shown_flag(self, name: Str, number: Int, other: Report) -> Flag {
+  counted = @results.get((name, number))
+  votes = @votes_on(name, number)
+  first = votes.first() else counted else panic("a flag has a vote or a result")
+  if counted is some(winner) and winner.losses != first.losses {
+    return Flag { number, first: winner, other: first }
+  }
+
+  Flag { number, first, other }
 }

@@ -123,11 +123,14 @@ test "in any order, a finished batch is flagged exactly if two of its runs disag
 
 // ## The rules, which these tests break on purpose
 
-// Returns whether the rules allow this edit to a State in which motor has ended.
+// Returns whether the rules allow this edit to a State in which motor has ended, and fire has a
+// vote.
 fn is_allowed(make_edit: fn(edit State) fails Rejection) -> Bool {
   var before = with_motor()
   for number in 1..=2 { _ = before.report("motor", number, report_of(10, 10)) }
   _ = before.report("motor", 2, report_of(9, 9))
+  before.open("fire", Plan { ..plan, confirm: 1 })
+  _ = before.report("fire", 1, report_of(10, 10))
 
   var after = copy before, tx = saved_state.fake_tx("", Moment.epoch())
   tx.skip_proof()
@@ -146,4 +149,15 @@ test "plans, results, flags and estimates can be added, but not changed" {
   expect not is_allowed(state => state.results.put(("motor", 1), report_of(1, 2)))
   expect not is_allowed(state => state.flags.remove(("motor", 2)))
   expect not is_allowed(state => state.estimates.remove("motor"))
+}
+
+test "a vote can be added after the others, but not changed" {
+  key: BatchKey = ("fire", 1)
+  vote = report_of(10, 10)
+  other = Report { ..report_of(1, 2), worker: "cy" }
+  expect is_allowed(state => state.votes.put(key, [vote, other]))
+  expect not is_allowed(state => state.votes.put(key, [other, vote]))
+  expect not is_allowed(state => state.votes.put(key, [report_of(1, 2)]))
+  expect not is_allowed(state => state.votes.put(key, []))
+  expect not is_allowed(state => state.votes.remove(key))
 }

@@ -145,7 +145,7 @@ fn Session.finish_batch(edit self, name: Name, number: BatchNumber, losses: Loss
     Log.line("{report.worker} disagrees about batch {number} of {name}")
   }
 
-  // The batch is only let go once its result is saved, or it would look abandoned.
+  // The batch is only let go once its report is saved, or it would look abandoned.
   if @lease is some(lease) and lease.name == name and lease.number == number { @lease = none }
   "OK {receipt.name}"
 }
