@@ -294,7 +294,7 @@ test "whatever a worker last sent, it's canceled once, as soon as its study ends
     expect send("ann", "OPEN marine seed=1 scenarios=2 precision=1%") == "OK"
     expect next("bo") == 1
 
-    command = each("OPEN", "PLAN", "NEXT", "DONE", "STATUS", "ESTIMATE", "WAIT", "FLAGS")
+    command = each("OPEN", "PLAN", "NEXT", "DONE", "STATUS", "ESTIMATE", "WAIT", "FLAGS", "WORKERS")
     arguments = match command {
       "OPEN" => "seed=1 scenarios=2 precision=1%"
       "DONE" => "9 200 20200"
@@ -567,6 +567,11 @@ test "with confirm=2, every second batch takes two workers" {
     expect send("bo", "DONE a 2 {sums_a}") == "OK recorded"
     expect send("ann", "ESTIMATE a")
       == "OK precise mean=100.000000 margin=11.315858 batches=2 scenarios=4 total=400 squares=40400 flagged=0"
+    expect send("ann", "WORKERS a").lines() == [
+      "OK 2",
+      "ann agreed=1 outvoted=0 pending=0 alone=1",
+      "bo agreed=1 outvoted=0 pending=0 alone=0",
+    ]
   })
 }
 
@@ -586,6 +591,14 @@ test "a third worker settles a dispute, and the flag then shows who was outvoted
       expect send("ann", "ESTIMATE b")
         == "OK precise mean=100.000000 margin=19.599640 batches=1 scenarios=2 total=200 squares=20200 flagged=1"
     }
+
+    expect send("ann", "WORKERS b").lines() == [
+      "OK 4",
+      "ann agreed=1 outvoted=0 pending=0 alone=0",
+      "bo agreed=1 outvoted=0 pending=0 alone=0",
+      "cy agreed=0 outvoted=1 pending=0 alone=0",
+      "di agreed=0 outvoted=1 pending=0 alone=0",
+    ]
   })
 }
 
@@ -593,6 +606,7 @@ test "impossible sums are no vote, and are flagged once there is one" {
   with_server(() => {
     open_study("c", "min=2 confirm=1")
     expect send("di", "DONE c 1 200 100") == "ERR impossible"
+    expect send("ann", "WORKERS c") == "OK 0"
     expect send("ann", "DONE c 1 {sums_a}") == "OK pending"
     expect send("ann", "FLAGS c") == "OK 1\n1 ann 200 20200 di 200 100"
     expect send("di", "DONE c 1 {sums_a}") == "OK recorded"
@@ -625,6 +639,41 @@ test "whatever fails, an acknowledged vote is kept, and one that's sent again co
     was_dropped = status == "OK running counted=0 finished=0 flagged=0 pending=0"
     expect was_saved or (was_dropped and reply != "OK pending")
     expect finish("cy", 1) == "OK pending" and finish("bo", 1) == "OK recorded"
+  })
+}
+
+// ## Workers
+
+test "without confirming, WORKERS counts just the results in the unbroken run" {
+  with_server(() => {
+    open_study("h", "min=2")
+    expect send("ann", "DONE h 1 {sums_a}") == "OK recorded"
+    expect send("bo", "DONE h 1 {sums_b}") == "OK flagged"
+    expect send("bo", "DONE h 3 {sums_a}") == "OK recorded"
+    expect send("ann", "STATUS h") == "OK running counted=1 finished=2 flagged=1"
+    expect send("ann", "WORKERS h") == "OK 1\nann agreed=0 outvoted=0 pending=0 alone=1"
+    expect send("ann", "WORKERS nosuch") == "ERR missing"
+
+    // This ends the study, and bo's batch is past the stopping point.
+    expect send("ann", "DONE h 2 {sums_a}") == "OK recorded"
+    expect send("ann", "WORKERS h") == "OK 1\nann agreed=0 outvoted=0 pending=0 alone=2"
+  })
+}
+
+test "WORKERS sorts names by their bytes, and then encodes them" {
+  names: List<Text> = ["\u{E9}", "a!", "a b", "Z"]
+  tokens = List.filled_by(4, i => "{names[i]}:{token_of(clients[i])}").join(",")
+  scenarios.run(main, settings: ["--listen", "127.0.0.1:8090", "TOKENS={tokens}"], () => {
+    for i, client in clients {
+      expect send(client, "AUTH {token_of(client)}") == "OK {names[i]}"
+    }
+
+    open_motor("confirm=1")
+    for i, client in clients { expect finish(client, i + 1) == "OK pending" }
+
+    words = ["Z", "a%20b", "a!", "%C3%A9"]
+    lines = words.map(word => "\n{word} agreed=0 outvoted=0 pending=1 alone=0")
+    expect send("ann", "WORKERS motor") == "OK 4{lines.join("")}"
   })
 }
 

@@ -14,6 +14,7 @@ pub type Request =
   | estimate(name: Name)
   | wait(name: Name)
   | flags(name: Name, after: Int)
+  | workers(name: Name)
 
 // An empty default means that the setting is required.
 table Setting | default: Str {
@@ -42,8 +43,11 @@ pub fn parse(line: [u8]) -> Request {
     ["WAIT", name] => :wait(parse_name(name))
     ["FLAGS", name] => :flags(parse_name(name), 0)
     ["FLAGS", name, after] => :flags(parse_name(name), parse_number(after))
-    ["OPEN" | "PLAN" | "NEXT" | "DONE" | "STATUS" | "ESTIMATE" | "WAIT" | "FLAGS", ..] =>
-      fail Rejection.args
+    ["WORKERS", name] => :workers(parse_name(name))
+    [
+      "OPEN" | "PLAN" | "NEXT" | "DONE" | "STATUS" | "ESTIMATE" | "WAIT" | "FLAGS" | "WORKERS",
+      ..,
+    ] => fail Rejection.args
     else => fail Rejection.unknown
   }
 }

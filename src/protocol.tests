@@ -39,6 +39,9 @@ test "a study can't be allowed to stop after one scenario" {
 expect parse("PLAN") fails Rejection.args
 expect parse("PLAN Motor") fails Rejection.bad
 expect parse("PLAN {"x".repeat(65)}") fails Rejection.bad
+expect parse("WORKERS") fails Rejection.args
+expect parse("WORKERS motor 1") fails Rejection.args
+expect parse("WORKERS Motor") fails Rejection.bad
 expect parse("plan motor") fails Rejection.unknown
 expect parse([0xFF]) fails Rejection.unknown
 expect parse("DONE motor one 1 1") fails Rejection.bad

@@ -6,7 +6,7 @@ import ./state { Estimate, Report, State }
 
 const flags_per_page = 1_000
 
-// A name in TOKENS can have spaces, but it has to be one word in a flag's line.
+// A name in TOKENS can have spaces, but it has to be one word in FLAGS and WORKERS.
 const plain_in_name = ascii_set_where(c => c is '!'..='~' and c != '%')
 
 // These are the settings as OPEN takes them, so that a study can be run again.
@@ -83,4 +83,16 @@ pub fn list_flags(saved: State, name: Str, after: Int) -> Text {
 
 fn describe_report(report: Report) -> Text {
   "{report.worker.percent_encode(plain_in_name)} {report.losses.total} {report.losses.squares}"
+}
+
+pub fn list_workers(saved: State, name: Str) -> Text {
+  standings = saved.standings(name)
+  var reply = "OK {standings.size}"
+  for worker in standings.keys().sorted() {
+    standing = standings[worker]
+    reply.add("\n{worker.percent_encode(plain_in_name)} agreed={standing.agreed}")
+    reply.add(" outvoted={standing.outvoted} pending={standing.pending} alone={standing.alone}")
+  }
+
+  reply
 }

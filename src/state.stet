@@ -330,6 +330,34 @@ pub fn State.count_pending(self, name: Str) -> Int {
   past_run.count(key => not @results.has(key))
 }
 
+// How a worker's votes turned out, and how many batches in the run rest on its word alone.
+pub data Standing { agreed: Int = 0, outvoted: Int = 0, pending: Int = 0, alone: Int = 0 }
+
+// Has only the workers with something to count.
+pub fn State.standings(self, name: Str) -> Map<Text, Standing> {
+  Study { plan, run } = @study(name)
+  var standings = Map<Text, Standing>()
+  for row in @votes.all().under(name) {
+    counted = @results.get(row.key())?.losses
+    for vote in row.value() {
+      edit standing = standings.get_or_insert(vote.worker, Standing {})
+      match counted {
+        none => standing.pending += 1
+        some(losses) if losses == vote.losses => standing.agreed += 1
+        some(_) => standing.outvoted += 1
+      }
+    }
+  }
+
+  for row in @results.all().under(name).through((name, run.batches)) {
+    if not plan.checks(row.key().1) {
+      standings.get_or_insert(row.value().worker, Standing {}).alone += 1
+    }
+  }
+
+  standings
+}
+
 // ## Flags
 
 pub data Flag { number: Int, first: Report, other: Report }

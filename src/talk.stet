@@ -120,6 +120,7 @@ fn Session.respond(
       replies.describe_estimate(database.state(), name)
     }
     :flags(name, after) => replies.list_flags(database.state(), name, after)
+    :workers(name) => replies.list_workers(database.state(), name)
   }
 }
 
