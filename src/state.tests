@@ -121,6 +121,118 @@ test "in any order, a finished batch is flagged exactly if two of its runs disag
   expect state.count_flags("motor") == disputed.size
 }
 
+// ## Votes, against a plain model
+
+const workers: List<Text> = ["ann", "bo", "cy", "di"]
+
+// The last of these is impossible.
+const sums: List<Losses> = [
+  Losses { total: 200, squares: 20_200 },
+  Losses { total: 180, squares: 16_400 },
+  Losses { total: 0, squares: 0 },
+  Losses { total: 200, squares: 100 },
+]
+
+type Choice = Int where 0 <= it < 4
+type Number = Int where 1 <= it <= 3
+data Done { number: Number, worker: Choice, sums: Choice }
+
+// All the reports of one checked batch, from which the model works everything out afresh.
+data History { reports: List<Report> = [] }
+
+fn History.votes(self) -> List<Report> {
+  var votes = List<Report>()
+  for report in @reports {
+    if report.losses != sums[3] and not votes.any(vote => vote.worker == report.worker) {
+      votes.push(report)
+    }
+  }
+
+  votes
+}
+
+fn History.winner(self) -> Report? {
+  votes = @votes()
+  for later in 0..votes.size {
+    for earlier in 0..later {
+      if votes[earlier].losses == votes[later].losses { return votes[earlier] }
+    }
+  }
+
+  none
+}
+
+fn History.add(edit self, report: Report) -> Receipt {
+  settled = @winner()
+  @reports.push(report)
+  if settled is some(winner) {
+    return if winner.losses == report.losses { :repeated } else { :flagged }
+  }
+
+  if report.losses == sums[3] { return :impossible }
+  if @winner() is not none { return :recorded }
+  if @votes().any(vote => vote.losses != report.losses) { :flagged } else { :pending }
+}
+
+fn History.flag(self, number: Int) -> Flag? {
+  votes = @votes()
+  first = try votes.first()
+  other = try @reports.first_where(report => report.losses != first.losses)
+  if @winner() is some(winner) and winner.losses != first.losses {
+    Flag { number, first: winner, other: first }
+  } else {
+    Flag { number, first, other }
+  }
+}
+
+test "receipts, flags and standings are a plain model's, before and after the end" (
+  arrivals: List<Done>,
+) {
+  var state = State.new(), histories = List.filled(4, History {}), expected = Map<Text, Standing>()
+  state.open("motor", Plan { ..plan, min_batches: 1, confirm: 1 })
+  for done in arrivals {
+    report = Report { worker: workers[done.worker], losses: sums[done.sums] }
+    expect state.report("motor", done.number, report) == histories[done.number].add(report)
+    expect state.flags_after("motor", 0, 10) == [1, 2, 3].filter_map(n => histories[n].flag(n))
+    expect state.count_pending("motor")
+      == histories.count(history => history.winner() is none and not history.votes().is_empty())
+  }
+
+  for history in histories {
+    winner = history.winner()
+    for vote in history.votes() {
+      edit standing = expected.get_or_insert(vote.worker, Standing {})
+      if winner is none { standing.pending += 1 }
+      if winner?.losses == vote.losses { standing.agreed += 1 }
+      if winner is some(counted) and counted.losses != vote.losses { standing.outvoted += 1 }
+    }
+  }
+
+  expect state.standings("motor") == expected
+}
+
+test "with confirm=1, one wrong worker doesn't change the estimate, in any order" (
+  batches: [(u8, u8); 8],
+  lies: [(u8, u8); 8],
+  shuffle_seed: u64,
+) {
+  var honest = with_motor(), state = State.new(), arrivals = List<(BatchNumber, Report)>()
+  state.open("motor", Plan { ..plan, confirm: 1 })
+  for index, (first, second) in batches {
+    truth = report_of(first, second)
+    lie = Report { ..report_of(lies[index].0, lies[index].1), worker: "di" }
+    _ = honest.report("motor", index + 1, truth)
+    for report in [truth, Report { ..truth, worker: "cy" }, lie, lie] {
+      arrivals.push((index + 1, report))
+    }
+  }
+
+  var rng = random.new(shuffle_seed)
+  rng.shuffle(edit arrivals)
+  for (number, report) in arrivals { _ = state.report("motor", number, report) }
+  expect state.estimate("motor") == honest.estimate("motor")
+}
+
 // ## The rules, which these tests break on purpose
 
 // Returns whether the rules allow this edit to a State in which motor has ended, and fire has a
