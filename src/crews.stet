@@ -4,7 +4,7 @@ must only panic explicitly
 
 import ./plans { BatchNumber }
 
-// Identifies one issue of a batch to a worker.
+// Identifies one issue of a batch to a worker, or one wait for a batch.
 pub type Ticket = distinct Int
 
 // A batch that has been issued. If it has no tickets left and isn't finished, it was abandoned.

@@ -9,13 +9,21 @@ import ./state { State, database }
 // How long NEXT waits before it tells the worker to ask again.
 const max_wait = 30s
 
-pub shared port Dispatch = Dispatcher { answer_waiter, take_offer, release }
+pub shared port Dispatch = Dispatcher { join, leave, answer_waiter, take_offer, release }
 
 pub type Dispatcher {
   crews: Map<Text, Crew> = Map(),  // only for running studies
+  lines: Map<Text, Line> = Map(),  // only while someone waits
   waiting: waiters.Waiters = waiters.Waiters.new(),
   tickets_made: Int = 0,
 }
+
+// The connections that wait for one study, in the order they came. server/waiters only serves a
+// queue from its front, so each has a queue to itself there, and `turn` says which may go ahead.
+data Line { waiters: List<Waiter> = [], turn: Ticket? = none }
+data Waiter { ticket: Ticket }
+
+fn queue_of(ticket: Ticket) -> Text { "{Int(ticket)}" }
 
 pub fn Dispatcher.new() -> Dispatcher { Dispatcher {} }
 
@@ -73,31 +81,66 @@ pub unique type Lease { pub readonly name: Text, pub readonly number: BatchNumbe
 
 fn give_back(name: Str, ticket: Ticket) { Dispatch.release(database.state(), name, ticket) }
 
+// A connection's place in line, which it gives up however its wait ends.
+pub unique type Place { name: Text, ticket: Ticket } cleanup leave_line(name, ticket)
+
+fn leave_line(name: Str, ticket: Ticket) { Dispatch.leave(database.state(), name, ticket) }
+
 pub type Offer = batch(Lease) | ended
 
 // Returns none if there was nothing to do for `max_wait`, or the server is stopping. The study has
 // to exist.
 pub fn wait_for_offer(edit connection: listener.Connection, name: Name) -> Offer? {
+  connection.flush()  // A client that isn't reading mustn't get stuck on its turn.
+  place = Dispatch.join(database.state(), name)
   waiters.wait_in_queue(
     edit connection,
-    [name],
+    [queue_of(place.ticket)],
     max_wait,
     waiters.WaitOptions {},
-    query => Dispatch.answer_waiter(database.state(), name, query),
+    query => Dispatch.answer_waiter(database.state(), name, place.ticket, query),
     _ => Dispatch.take_offer(database.state(), name, Clock.monotonic()),
   )
+}
+
+fn Dispatcher.join(edit self, saved: State, name: Str) -> Place {
+  claim if saved.is_valid() and (old self).tracks(saved) { @tracks(saved) }
+  claim @prolongs_no_wait(old self)
+
+  @tickets_made += 1
+  ticket = Ticket(@tickets_made)
+  @lines.get_or_insert(name, Line {}).waiters.push(Waiter { ticket })
+  @call_next(saved, name)
+  Place { name, ticket }
+}
+
+fn Dispatcher.leave(edit self, saved: State, name: Str, ticket: Ticket) {
+  claim if saved.is_valid() and (old self).tracks(saved) { @tracks(saved) }
+  claim @prolongs_no_wait(old self)
+
+  edit line = @lines.get(name) else return
+  line.waiters.retain(waiter => waiter.ticket != ticket)
+  if line.waiters.is_empty() { @lines.swap_remove(name) }
+  @call_next(saved, name)
 }
 
 fn Dispatcher.answer_waiter(
   edit self,
   saved: State,
   name: Str,
+  ticket: Ticket,
   query: waiters.Query,
 ) -> waiters.Reply {
   claim if saved.is_valid() and (old self).tracks(saved) { @tracks(saved) }
   claim @prolongs_no_wait(old self)
 
-  offers = @count_offers(saved, name, Clock.monotonic())
+  // The first in line looks on behalf of all, since there may be thousands.
+  if @lines.get(name) is some(line)
+      and (line.turn == ticket or line.waiters.first()?.ticket == ticket) {
+    @call_next(saved, name)
+  }
+
+  offers: Size = if @lines.get(name)?.turn == ticket { 1 } else { 0 }
   @waiting.answer(query, _ => offers)
 }
 
@@ -145,17 +188,25 @@ fn Dispatcher.release(edit self, saved: State, name: Str, ticket: Ticket) {
   claim @prolongs_no_wait(old self)
 
   if edit @crews.get(name) is some(crew) { crew.release(ticket) }
-  offers = @count_offers(saved, name, Clock.monotonic())
-  @waiting.wake(name, offers)
+  @call_next(saved, name)
 }
 
-// Waiters are served one at a time, so 1 stands for any number.
-fn Dispatcher.count_offers(edit self, saved: State, name: Str, now: MonotonicTime) -> Size {
+fn Dispatcher.call_next(edit self, saved: State, name: Str) {
+  claim if saved.is_valid() and (old self).tracks(saved) { @tracks(saved) }
+  claim @prolongs_no_wait(old self)
+
+  turn = @whose_turn(saved, name, Clock.monotonic())
+  if edit @lines.get(name) is some(line) { line.turn = turn }
+  if turn is some(ticket) { @waiting.wake(queue_of(ticket), 1) }
+}
+
+// Waiters are served one at a time.
+fn Dispatcher.whose_turn(edit self, saved: State, name: Str, now: MonotonicTime) -> Ticket? {
   spec was_tracking = saved.is_valid() and (old self).tracks(saved)
 
   claim if was_tracking { @tracks(saved) }
   claim @prolongs_no_wait(old self)
-  claim if was_tracking and result == 0 {
+  claim if was_tracking and result is none and @lines.get(name)?.waiters.first() is not none {
     not saved.has_ended(name)
       and (old self).is_held_up(saved, name, now)
       and (old self).has_nothing_to_give(saved, name, now)
@@ -163,10 +214,11 @@ fn Dispatcher.count_offers(edit self, saved: State, name: Str, now: MonotonicTim
 
   if saved.has_ended(name) {
     @crews.swap_remove(name)
-    return 1
+  } else if not @lines.has(name) or @choose(saved, name, now) is none {
+    return none
   }
 
-  if @choose(saved, name, now) is none { 0 } else { 1 }
+  @lines.get(name)?.waiters.first()?.ticket
 }
 
 fn Dispatcher.choose(edit self, saved: State, name: Str, now: MonotonicTime) -> Choice? {

@@ -182,6 +182,22 @@ test "a worker that leaves while it waits takes no batch with it" {
   })
 }
 
+test "waiting connections are served in the order they came, whoever they belong to" {
+  with_server(() => {
+    open_motor("ahead=1 patience=600")
+    for connection in ["bo2", "cy2"] { connect(connection) }
+    expect next("ann") == 1
+    line = ["cy", "bo", "cy2", "di", "bo2"]
+    for waiter in line { expect send(waiter, "NEXT motor") == "" }
+
+    close("ann")
+    for waiter in line {
+      expect number_in(write_bytes(waiter, "", 10ms).bytes().utf8_lossy()) == 1
+      close(waiter)
+    }
+  })
+}
+
 test "a batch whose worker leaves is issued again before any new one" {
   with_server(() => {
     open_motor()
