@@ -7,15 +7,22 @@ import ./plans { BatchNumber }
 // Identifies one issue of a batch to a worker, or one wait for a batch.
 pub type Ticket = distinct Int
 
-// A batch that has been issued. If it has no tickets left and isn't finished, it was abandoned.
+pub data Hold { ticket: Ticket, worker: Text }
+
+// A batch that has been issued or voted on. If it has no holds and isn't finished, it was
+// abandoned.
 data Issued {
   number: BatchNumber,
-  tickets: List<Ticket>,
+  holds: List<Hold>,
   last_issued: MonotonicTime,
   patience: Duration,  // how long after that it may be copied
+
+  // Thousands of batches may wait for a second vote, and this saves looking each one up. It can lag
+  // behind the saved votes, so it only ever rules a worker out.
+  voters: List<Text> = [],
 }
 
-fn Issued.is_abandoned(self) -> Bool { @tickets.is_empty() }
+fn Issued.is_abandoned(self) -> Bool { @holds.is_empty() }
 fn Issued.is_overdue(self, now: MonotonicTime) -> Bool { now - @last_issued >= @patience }
 
 // `issued` is in order of number, and no wait in it is shorter than the crew's patience.
@@ -36,20 +43,29 @@ spec fn Crew.has_issued(self, number: Int) -> Bool {
 }
 
 spec fn Crew.has_worker(self, number: Int) -> Bool {
-  any batch in @issued { batch.number == number and batch.tickets.size > 0 }
+  any batch in @issued { batch.number == number and batch.holds.size > 0 }
 }
 
 // A batch is reserved while it has a worker, until the wait since it was last issued runs out.
 pub spec fn Crew.is_reserved(self, number: Int, time: MonotonicTime) -> Bool {
   any batch in @issued {
-    batch.number == number and batch.tickets.size > 0 and time - batch.last_issued < batch.patience
+    batch.number == number and batch.holds.size > 0 and time - batch.last_issued < batch.patience
   }
 }
 
-// The crew hasn't gone past its study's horizon, or lost track of an unfinished batch.
-pub spec fn Crew.tracks(self, horizon: Int, is_finished: fn(Int) -> Bool) -> Bool {
+// The crew hasn't gone past its study's horizon, lost track of an unfinished batch, or taken a
+// worker for a voter that isn't one.
+pub spec fn Crew.tracks(
+  self,
+  horizon: Int,
+  is_finished: fn(Int) -> Bool,
+  voters_on: fn(Int) -> List<Text>,
+) -> Bool {
   @next_fresh <= horizon + 1
-    and every number in 1..@next_fresh { is_finished(number) or @has_issued(number) }
+    and (every number in 1..@next_fresh { is_finished(number) or @has_issued(number) })
+    and every batch in @issued {
+      every voter in batch.voters { voters_on(batch.number).has(voter) }
+    }
 }
 
 spec fn Crew.can_issue(self, choice: Choice, now: MonotonicTime) -> Bool {
@@ -60,12 +76,6 @@ spec fn Crew.can_issue(self, choice: Choice, now: MonotonicTime) -> Bool {
   }
 }
 
-spec fn Choice.number(self) -> Int {
-  match self {
-    :abandoned(number) | :fresh(number) | :straggler(number) => number
-  }
-}
-
 // ## Choosing and issuing
 
 // What a crew needs to know of its study.
@@ -73,63 +83,109 @@ pub data Progress { counted: Size, horizon: Size } where horizon <= plans.batch_
 
 pub type Choice = abandoned(BatchNumber) | fresh(BatchNumber) | straggler(BatchNumber)
 
+pub fn Choice.number(self) -> Int {
+  match self {
+    :abandoned(number) | :fresh(number) | :straggler(number) => number
+  }
+}
+
 // Returns the batch that a free worker should run. A worker is spare, and copies a straggler, only
 // if no batch up to the horizon lacks a worker. Within each kind the lowest number comes first,
-// since the unbroken run is waiting for it.
+// since the unbroken run is waiting for it. A batch that `worker` has voted on is as good as
+// finished. With no `worker`, this is the batch for one that has never voted.
 pub fn Crew.choose(
   edit self,
+  worker: Text?,
   progress: Progress,
   now: MonotonicTime,
   is_finished: fn(Int) -> Bool,
+  voters_on: fn(Int) -> List<Text>,
 ) -> Choice? {
-  claim if result is some(choice) { not is_finished(choice.number()) and @can_issue(choice, now) }
+  claim if result is some(choice) {
+    not is_finished(choice.number())
+      and not is_among(worker, voters_on(choice.number()))
+      and @can_issue(choice, now)
+  }
 
   // Asking neither ends a wait nor prolongs it.
   claim every number: Int, time: MonotonicTime {
     @is_reserved(number, time) == (old self).is_reserved(number, time)
   }
 
-  spec was_tracking = (old self).tracks(progress.horizon, is_finished)
+  spec was_tracking = (old self).tracks(progress.horizon, is_finished, voters_on)
     and progress.counted <= progress.horizon
     and every number in 1..=progress.counted { is_finished(number) }
 
-  claim if was_tracking { @tracks(progress.horizon, is_finished) }
+  claim if was_tracking { @tracks(progress.horizon, is_finished, voters_on) }
   claim if was_tracking and result is some(choice) { choice.number() <= progress.horizon }
 
-  // A worker only goes without if every unfinished batch up to the horizon is reserved.
+  // A worker only goes without if every batch up to the horizon that it could run is reserved.
   claim if was_tracking and result is none {
-    every number in 1..=progress.horizon { is_finished(number) or @is_reserved(number, now) }
+    every number in 1..=progress.horizon {
+      is_finished(number) or is_among(worker, voters_on(number)) or @is_reserved(number, now)
+    }
   }
 
   // A batch without a worker is never passed over for a higher one, or for a copy.
   claim if was_tracking and result is some(choice) {
-    every number in 1..choice.number() { is_finished(number) or @has_worker(number) }
+    every number in 1..choice.number() {
+      is_finished(number) or is_among(worker, voters_on(number)) or @has_worker(number)
+    }
   }
 
   claim if was_tracking and result is some(:straggler(copied)) {
-    (every number in 1..=progress.horizon { is_finished(number) or @has_worker(number) })
-      and every number in 1..copied { is_finished(number) or @is_reserved(number, now) }
+    (every number in 1..=progress.horizon {
+      is_finished(number) or is_among(worker, voters_on(number)) or @has_worker(number)
+    })
+      and every number in 1..copied {
+        is_finished(number) or is_among(worker, voters_on(number)) or @is_reserved(number, now)
+      }
   }
 
   // A batch is only looked up if it's about to be chosen, since there may be thousands of others.
-  @issued.retain(batch => not (batch.is_abandoned() and is_finished(batch.number)))
+  @issued.retain(batch => {
+    not (batch.is_abandoned() and batch.voters.is_empty() and is_finished(batch.number))
+  })
 
-  // After a restart, there are finished batches that this crew never issued.
+  // After a restart, there are results and votes for batches that this crew never issued.
   @next_fresh = max(@next_fresh, progress.counted + 1)
-  while @next_fresh <= progress.horizon and is_finished(@next_fresh) { @next_fresh += 1 }
+  while @next_fresh <= progress.horizon {
+    number = @next_fresh
+    if not is_finished(number) {
+      voters = voters_on(number)
+      if voters.is_empty() { break }
+      @issued.push(Issued { number, holds: [], last_issued: now, patience: @patience, voters })
+    }
 
-  if @issued.first_where(batch => batch.is_abandoned()) is some(batch) {
-    return :abandoned(batch.number)
+    @next_fresh += 1
   }
 
+  abandoned = @issued.first_where(
+    batch => batch.is_abandoned() and batch.needs(worker, is_finished, voters_on)
+  )
+  if abandoned is some(batch) { return :abandoned(batch.number) }
+
   if @next_fresh <= progress.horizon { return :fresh(@next_fresh) }
-  straggler =
-    try @issued.first_where(batch => batch.is_overdue(now) and not is_finished(batch.number))
+  straggler = try @issued.first_where(batch => {
+    batch.is_overdue(now) and batch.needs(worker, is_finished, voters_on)
+  })
+
   :straggler(straggler.number)
 }
 
+fn Issued.needs(
+  self,
+  worker: Text?,
+  is_finished: fn(Int) -> Bool,
+  voters_on: fn(Int) -> List<Text>,
+) -> Bool {
+  not (is_among(worker, @voters) or is_finished(@number) or is_among(worker, voters_on(@number)))
+}
+
+fn is_among(worker: Text?, voters: [Text]) -> Bool { worker is some(name) and voters.has(name) }
+
 // Records that a worker has taken what `choose` offered, and returns the batch's number.
-pub fn Crew.issue(edit self, choice: Choice, ticket: Ticket, now: MonotonicTime) -> BatchNumber {
+pub fn Crew.issue(edit self, choice: Choice, hold: Hold, now: MonotonicTime) -> BatchNumber {
   proved require @can_issue(choice, now)
 
   claim never panics
@@ -142,7 +198,7 @@ pub fn Crew.issue(edit self, choice: Choice, ticket: Ticket, now: MonotonicTime)
   // The batch's wait starts again, and is the crew's patience, or for a copy twice the last one.
   claim every batch in @issued {
     if batch.number == result {
-      batch.tickets.has(ticket)
+      batch.holds.has(hold)
         and batch.last_issued == now
         and if choice is :straggler(_) {
           any earlier in old @issued {
@@ -160,12 +216,16 @@ pub fn Crew.issue(edit self, choice: Choice, ticket: Ticket, now: MonotonicTime)
 
   match choice {
     :fresh(number) => {
-      @issued.push(Issued { number, tickets: [ticket], last_issued: now, patience: @patience })
+      @issued.push(Issued { number, holds: [hold], last_issued: now, patience: @patience })
       @next_fresh = number + 1
       number
     }
     :abandoned(number) => {
-      @batch(number) = Issued { number, tickets: [ticket], last_issued: now, patience: @patience }
+      patience = @patience
+      edit batch = @batch(number)
+      batch.holds = [hold]
+      batch.last_issued = now
+      batch.patience = patience
       number
     }
 
@@ -173,7 +233,7 @@ pub fn Crew.issue(edit self, choice: Choice, ticket: Ticket, now: MonotonicTime)
     // none, and still keeps a batch that's just costly from drawing in every worker.
     :straggler(number) => {
       edit batch = @batch(number)
-      batch.tickets.push(ticket)
+      batch.holds.push(hold)
       batch.last_issued = now
       batch.patience *= 2
       number
@@ -191,11 +251,31 @@ pub fn Crew.release(edit self, ticket: Ticket) {
   }
 
   claim every batch in old @issued {
-    if any other in batch.tickets { other != ticket } { @has_worker(batch.number) }
+    if any other in batch.holds { other.ticket != ticket } { @has_worker(batch.number) }
   }
 
-  if edit @issued.first_where(batch => batch.tickets.has(ticket)) is some(held) {
-    held.tickets.retain(other => other != ticket)
+  if edit @issued.first_where(batch => batch.holds.any(it => it.ticket == ticket)) is some(held) {
+    held.holds.retain(other => other.ticket != ticket)
+  }
+}
+
+// Records who has voted on a batch, whose connections then no longer hold it. Once it's finished,
+// pass no voters, so that `choose` looks it up and forgets it.
+pub fn Crew.note_voters(edit self, number: BatchNumber, voters: List<Text>) {
+  // No batch is forgotten, no wait gets longer, and only the voters lose this batch.
+  claim every other: Int { @has_issued(other) == (old self).has_issued(other) }
+  claim every other: Int, time: MonotonicTime {
+    if @is_reserved(other, time) { (old self).is_reserved(other, time) }
+  }
+
+  claim every batch in old @issued {
+    @has_worker(batch.number)
+      == any hold in batch.holds { batch.number != number or not voters.has(hold.worker) }
+  }
+
+  if edit @issued.first_where(batch => batch.number == number) is some(voted) {
+    voted.holds.retain(hold => not voters.has(hold.worker))
+    voted.voters = voters
   }
 }
 

@@ -4,14 +4,26 @@ const last_batch = 8
 type Worker = Int where 0 <= it < 5
 type Number = Int where 1 <= it <= last_batch
 
-// Any client may `report` a batch, whoever holds it, and even if it was never issued.
-type Step = ask(Worker) | finish(Worker) | leave(Worker) | report(Number) | pass_time | restart
+// A Worker is one connection, and some of them share a name.
+fn name_of(worker: Int) -> Text { "{worker % 3}" }
+
+// Any client may `report` or `vote` on a batch, whoever holds it, and even if it was never issued.
+// A vote leaves it unfinished.
+type Step =
+  | ask(Worker)
+  | finish(Worker)
+  | leave(Worker)
+  | report(Number)
+  | vote(worker: Worker, number: Number)
+  | pass_time
+  | restart
 
 data Held { number: Int, ticket: Ticket }
 
 // The model works everything out afresh from what has happened.
 data World {
   finished: Set<Int> = Set(),
+  voters: Map<Int, List<Text>> = Map(),      // by batch
   held: Map<Int, Held> = Map(),              // by worker
   issue_times: Map<Int, List<Int>> = Map(),  // by batch, since it last had no worker
   seconds: Int = 0,
@@ -23,10 +35,20 @@ fn World.progress(self) -> Progress {
   Progress { counted, horizon: min(counted + ahead, last_batch) }
 }
 
-fn World.has_worker(self, number: Int) -> Bool { @held.any((_, held) => held.number == number) }
+fn World.voters_on(self, number: Int) -> List<Text> { @voters.get(number) else [] }
 
-fn World.expected(self) -> Int? {
-  open = List.filled_by(@progress().horizon, i => i + 1).filter(number => not @finished.has(number))
+fn World.has_voted(self, worker: Int, number: Int) -> Bool {
+  @voters_on(number).has(name_of(worker))
+}
+
+fn World.has_worker(self, number: Int) -> Bool {
+  @held.any((worker, held) => held.number == number and not @has_voted(worker, number))
+}
+
+fn World.expected(self, worker: Int) -> Int? {
+  open = List
+    .filled_by(@progress().horizon, i => i + 1)
+    .filter(number => not @finished.has(number) and not @has_voted(worker, number))
   if open.first_where(number => not @has_worker(number)) is some(number) { return number }
   for number in open {
     times = @issue_times[number]
@@ -43,11 +65,21 @@ fn compare_with_model(steps: [Step]) {
     now = began + 1s * world.seconds
     match step {
       :ask(worker) => if not world.held.has(worker) {
-        choice = crew.choose(world.progress(), now, number => world.finished.has(number))
-        expect (choice is none) == (world.expected() is none)
+        choice = crew.choose(
+          name_of(worker),
+          world.progress(),
+          now,
+          number => world.finished.has(number),
+          number => world.voters_on(number),
+        )
+        expect (choice is none) == (world.expected(worker) is none)
 
-        number = crew.issue(choice else continue, Ticket(index), now)
-        expect world.expected() == number
+        number = crew.issue(
+          choice else continue,
+          Hold { ticket: Ticket(index), worker: name_of(worker) },
+          now,
+        )
+        expect world.expected(worker) == number
         if not world.has_worker(number) { world.issue_times[number] = [] }
         world.issue_times[number].push(world.seconds)
         world.held[worker] = Held { number, ticket: Ticket(index) }
@@ -57,6 +89,10 @@ fn compare_with_model(steps: [Step]) {
         for _ in 0..2 { crew.release(held.ticket) }
       }
       :report(number) => if number <= world.progress().horizon { world.finished.add(number) }
+      :vote(worker, number) => if number <= world.progress().horizon {
+        world.voters.get_or_insert(number, []).push_unique(name_of(worker))
+        crew.note_voters(number, if world.finished.has(number) { [] } else { world.voters[number] })
+      }
       :pass_time => world.seconds += 1
       :restart => {
         crew = Crew.new(1s)
@@ -79,10 +115,22 @@ test "a batch is copied again and again while its workers hang, at doubling inte
   var crew = Crew.new(10s), issued_at = List<Int>()
   for second in 0..1_000 {
     now = began + 1s * second
-    choice = crew.choose(Progress { counted: 0, horizon: 1 }, now, _ => false) else continue
-    expect crew.issue(choice, Ticket(second), now) == 1
+    choice =
+      crew.choose("bo", Progress { counted: 0, horizon: 1 }, now, _ => false, _ => []) else continue
+    expect crew.issue(choice, Hold { ticket: Ticket(second), worker: "bo" }, now) == 1
     issued_at.push(second)
   }
 
   expect issued_at == [0, 10, 30, 70, 150, 310, 630]
+}
+
+test "a voter doesn't get its batch back, even before the crew has heard of its vote" {
+  now = Clock.monotonic()
+  progress = Progress { counted: 0, horizon: 1 }
+  var crew = Crew.new(1s)
+  choice = crew.choose("bo", progress, now, _ => false, _ => []) else panic("batch 1 is free")
+  _ = crew.issue(choice, Hold { ticket: Ticket(1), worker: "bo" }, now)
+  if each(true, false) { crew.release(Ticket(1)) }
+  expect crew.choose("bo", progress, now + 1h, _ => false, _ => ["bo"]) is none
+  expect crew.choose("cy", progress, now + 1h, _ => false, _ => ["bo"])?.number() == 1
 }

@@ -2,14 +2,21 @@
 // them when a batch becomes overdue, because server/waiters has them look again every second.
 import server/listener
 import server/waiters
-import ./crews { Choice, Crew, Progress, Ticket }
+import ./crews { Choice, Crew, Hold, Progress, Ticket }
 import ./plans { BatchNumber, Name }
 import ./state { State, database }
 
 // How long NEXT waits before it tells the worker to ask again.
 const max_wait = 30s
 
-pub shared port Dispatch = Dispatcher { join, leave, answer_waiter, take_offer, release }
+pub shared port Dispatch = Dispatcher {
+  join,
+  leave,
+  answer_waiter,
+  take_offer,
+  release,
+  note_votes,
+}
 
 pub type Dispatcher {
   crews: Map<Text, Crew> = Map(),  // only for running studies
@@ -21,7 +28,7 @@ pub type Dispatcher {
 // The connections that wait for one study, in the order they came. server/waiters only serves a
 // queue from its front, so each has a queue to itself there, and `turn` says which may go ahead.
 data Line { waiters: List<Waiter> = [], turn: Ticket? = none }
-data Waiter { ticket: Ticket }
+data Waiter { ticket: Ticket, worker: Text }
 
 fn queue_of(ticket: Ticket) -> Text { "{Int(ticket)}" }
 
@@ -34,7 +41,11 @@ spec fn Dispatcher.tracks(self, saved: State) -> Bool {
     if @crews.get(name) is some(crew) {
       saved.study_named(name) is some(study)
         and crew.patience == 1s * study.plan.patience
-        and crew.tracks(study.horizon(), number => saved.is_finished(name, number))
+        and crew.tracks(
+          study.horizon(),
+          number => saved.is_finished(name, number),
+          number => saved.voters_on(name, number),
+        )
     }
   }
 }
@@ -51,20 +62,31 @@ spec fn Dispatcher.is_reserved(self, name: Text, number: Int, time: MonotonicTim
   @crews.get(name) is some(crew) and crew.is_reserved(number, time)
 }
 
-// The batch that the study's run needs next is reserved.
-spec fn Dispatcher.is_held_up(self, saved: State, name: Text, time: MonotonicTime) -> Bool {
-  saved.study_named(name) is some(study) and @is_reserved(name, study.run.batches + 1, time)
+// The batch that the study's run needs next is reserved, or this worker has voted on it.
+spec fn Dispatcher.is_held_up(
+  self,
+  saved: State,
+  name: Text,
+  worker: Text?,
+  time: MonotonicTime,
+) -> Bool {
+  study = saved.study_named(name) else return false
+  @is_reserved(name, study.run.batches + 1, time)
+    or (worker is some(voter) and saved.has_voted(name, study.run.batches + 1, voter))
 }
 
 spec fn Dispatcher.has_nothing_to_give(
   self,
   saved: State,
   name: Text,
+  worker: Text?,
   time: MonotonicTime,
 ) -> Bool {
   study = saved.study_named(name) else return false
   every number in 1..=min(study.run.batches + study.plan.ahead, study.plan.max_batches) {
-    saved.is_finished(name, number) or @is_reserved(name, number, time)
+    saved.is_finished(name, number)
+      or (worker is some(voter) and saved.has_voted(name, number, voter))
+      or @is_reserved(name, number, time)
   }
 }
 
@@ -90,26 +112,32 @@ pub type Offer = batch(Lease) | ended
 
 // Returns none if there was nothing to do for `max_wait`, or the server is stopping. The study has
 // to exist.
-pub fn wait_for_offer(edit connection: listener.Connection, name: Name) -> Offer? {
+pub fn wait_for_offer(edit connection: listener.Connection, name: Name, worker: Str) -> Offer? {
   connection.flush()  // A client that isn't reading mustn't get stuck on its turn.
-  place = Dispatch.join(database.state(), name)
+  place = Dispatch.join(database.state(), name, worker)
   waiters.wait_in_queue(
     edit connection,
     [queue_of(place.ticket)],
     max_wait,
     waiters.WaitOptions {},
     query => Dispatch.answer_waiter(database.state(), name, place.ticket, query),
-    _ => Dispatch.take_offer(database.state(), name, Clock.monotonic()),
+    _ => Dispatch.take_offer(database.state(), name, worker, Clock.monotonic()),
   )
 }
 
-fn Dispatcher.join(edit self, saved: State, name: Str) -> Place {
+// Call this once a report is saved, and before its lease is dropped.
+pub fn note_report(name: Str, number: BatchNumber) {
+  saved = database.state()
+  if saved.study(name).plan.checks(number) { Dispatch.note_votes(saved, name, number) }
+}
+
+fn Dispatcher.join(edit self, saved: State, name: Str, worker: Str) -> Place {
   claim if saved.is_valid() and (old self).tracks(saved) { @tracks(saved) }
   claim @prolongs_no_wait(old self)
 
   @tickets_made += 1
   ticket = Ticket(@tickets_made)
-  @lines.get_or_insert(name, Line {}).waiters.push(Waiter { ticket })
+  @lines.get_or_insert(name, Line {}).waiters.push(Waiter { ticket, worker })
   @call_next(saved, name)
   Place { name, ticket }
 }
@@ -144,16 +172,24 @@ fn Dispatcher.answer_waiter(
   @waiting.answer(query, _ => offers)
 }
 
-fn Dispatcher.take_offer(edit self, saved: State, name: Str, now: MonotonicTime) -> Offer? {
+fn Dispatcher.take_offer(
+  edit self,
+  saved: State,
+  name: Str,
+  worker: Str,
+  now: MonotonicTime,
+) -> Offer? {
   spec was_tracking = saved.is_valid() and (old self).tracks(saved)
 
   claim if was_tracking { @tracks(saved) }
   claim (result is some(:ended)) == saved.has_ended(name)
 
-  // A worker never gets a batch that's finished, reserved or past the horizon.
+  // A worker never gets a batch that's finished, reserved or past the horizon, or that it has
+  // voted on.
   claim if result is some(:batch(lease)) {
     lease.name == name
       and not saved.is_finished(name, lease.number)
+      and not saved.has_voted(name, lease.number, worker)
       and not (old self).is_reserved(name, lease.number, now)
   }
 
@@ -163,11 +199,13 @@ fn Dispatcher.take_offer(edit self, saved: State, name: Str, now: MonotonicTime)
       and lease.number <= study.plan.max_batches
   }
 
-  // A worker only has to wait while the batch that the run needs is reserved.
-  claim if was_tracking and result is none { (old self).is_held_up(saved, name, now) }
+  // A worker only has to wait while the batch that the run needs is reserved, or has its vote.
+  claim if was_tracking and result is none { (old self).is_held_up(saved, name, worker, now) }
 
   // Nor is a worker left idle behind a straggler while there's another batch that it could run.
-  claim if was_tracking and result is none { (old self).has_nothing_to_give(saved, name, now) }
+  claim if was_tracking and result is none {
+    (old self).has_nothing_to_give(saved, name, worker, now)
+  }
 
   // The batch that's given out is then reserved, and no other's wait changes.
   claim if was_tracking and result is some(:batch(lease)) { @is_reserved(name, lease.number, now) }
@@ -177,10 +215,10 @@ fn Dispatcher.take_offer(edit self, saved: State, name: Str, now: MonotonicTime)
   }
 
   if saved.has_ended(name) { return :ended }
-  choice = try @choose(saved, name, now)
+  choice = try @choose(saved, name, worker, now)
   @tickets_made += 1
   ticket = Ticket(@tickets_made)
-  :batch(Lease { name, number: @crews[name].issue(choice, ticket, now), ticket })
+  :batch(Lease { name, number: @crews[name].issue(choice, Hold { ticket, worker }, now), ticket })
 }
 
 fn Dispatcher.release(edit self, saved: State, name: Str, ticket: Ticket) {
@@ -188,6 +226,20 @@ fn Dispatcher.release(edit self, saved: State, name: Str, ticket: Ticket) {
   claim @prolongs_no_wait(old self)
 
   if edit @crews.get(name) is some(crew) { crew.release(ticket) }
+  @call_next(saved, name)
+}
+
+fn Dispatcher.note_votes(edit self, saved: State, name: Str, number: BatchNumber) {
+  claim if saved.is_valid() and (old self).tracks(saved) { @tracks(saved) }
+  claim @prolongs_no_wait(old self)
+
+  voters: List<Text> = if saved.is_finished(name, number) {
+    []
+  } else {
+    saved.voters_on(name, number)
+  }
+
+  if edit @crews.get(name) is some(crew) { crew.note_voters(number, voters) }
   @call_next(saved, name)
 }
 
@@ -200,33 +252,46 @@ fn Dispatcher.call_next(edit self, saved: State, name: Str) {
   if turn is some(ticket) { @waiting.wake(queue_of(ticket), 1) }
 }
 
-// Waiters are served one at a time.
+// Waiters are served one at a time, and the turn is the first one's that has something to take.
 fn Dispatcher.whose_turn(edit self, saved: State, name: Str, now: MonotonicTime) -> Ticket? {
   spec was_tracking = saved.is_valid() and (old self).tracks(saved)
 
   claim if was_tracking { @tracks(saved) }
   claim @prolongs_no_wait(old self)
-  claim if was_tracking and result is none and @lines.get(name)?.waiters.first() is not none {
-    not saved.has_ended(name)
-      and (old self).is_held_up(saved, name, now)
-      and (old self).has_nothing_to_give(saved, name, now)
-  }
 
   if saved.has_ended(name) {
     @crews.swap_remove(name)
-  } else if not @lines.has(name) or @choose(saved, name, now) is none {
-    return none
+    return @lines.get(name)?.waiters.first()?.ticket
   }
 
-  @lines.get(name)?.waiters.first()?.ticket
+  // Only those that have voted on the most wanted batch may have nothing to take.
+  if not @lines.has(name) { return none }
+  wanted = try @choose(saved, name, none, now)
+  voters = saved.voters_on(name, wanted.number())
+  var passed_over = Set<Text>()
+  for at in 0..@lines[name].waiters.size {
+    if passed_over.has(@lines[name].waiters[at].worker) { continue }
+    Waiter { ticket, worker } = copy @lines[name].waiters[at]
+    if not voters.has(worker) or @choose(saved, name, worker, now) is not none { return ticket }
+    passed_over.add(worker)
+  }
+
+  none
 }
 
-fn Dispatcher.choose(edit self, saved: State, name: Str, now: MonotonicTime) -> Choice? {
+fn Dispatcher.choose(
+  edit self,
+  saved: State,
+  name: Str,
+  worker: Text?,
+  now: MonotonicTime,
+) -> Choice? {
   spec was_tracking = saved.is_valid() and (old self).tracks(saved)
 
   claim if was_tracking { @tracks(saved) }
   claim if was_tracking and not saved.has_ended(name) and result is none {
-    (old self).is_held_up(saved, name, now) and (old self).has_nothing_to_give(saved, name, now)
+    (old self).is_held_up(saved, name, worker, now)
+      and (old self).has_nothing_to_give(saved, name, worker, now)
   }
 
   study = saved.study(name) catch _ { panic("a study is never removed") }
@@ -238,5 +303,11 @@ fn Dispatcher.choose(edit self, saved: State, name: Str, now: MonotonicTime) -> 
 
   progress = Progress { counted: study.run.batches, horizon: study.horizon() }
   edit crew = @crews.get_or_insert(name, Crew.new(1s * study.plan.patience))
-  crew.choose(progress, now, number => saved.is_finished(name, number))
+  crew.choose(
+    worker,
+    progress,
+    now,
+    number => saved.is_finished(name, number),
+    number => saved.voters_on(name, number),
+  )
 }

@@ -658,6 +658,97 @@ test "whatever fails, an acknowledged vote is kept, and one that's sent again co
   })
 }
 
+// ## Issuing checked batches
+
+// Only listens for long enough to hear what was sent at once, and not on a later look.
+fn hear(connection: Str) -> Text { write_bytes(connection, "", 10ms).bytes().utf8_lossy() }
+
+test "a batch goes to workers that haven't voted on it, before any new one" {
+  with_server(() => {
+    open_study("d", "confirm=1 patience=600")
+    connect("ann2")
+    first_issue = send("ann", "NEXT d")
+    expect number_in(first_issue) == 1 and send("ann", "DONE d 1 {sums_a}") == "OK pending"
+    expect number_in(send("ann", "NEXT d")) == 2 and number_in(send("ann2", "NEXT d")) == 3
+    expect send("bo", "NEXT d") == first_issue and send("bo", "DONE d 1 {sums_b}") == "OK flagged"
+    expect number_in(send("bo", "NEXT d")) == 4 and number_in(send("cy", "NEXT d")) == 1
+  })
+}
+
+test "a waiting voter doesn't delay another worker, and keeps its place" {
+  with_server(() => {
+    open_study("e", "confirm=1 ahead=1 patience=600")
+    connect("ann2")
+    expect number_in(send("ann", "NEXT e")) == 1
+    for waiter in ["ann2", "bo", "cy"] { expect send(waiter, "NEXT e") == "" }
+    expect send("ann", "DONE e 1 {sums_a}") == "OK pending"
+    expect number_in(hear("bo")) == 1 and receive("ann2") == ""
+    expect send("bo", "DONE e 1 {sums_a}") == "OK recorded"
+    expect number_in(hear("ann2")) == 2 and receive("cy") == ""
+  })
+}
+
+test "a voter's copy doesn't hold a batch, though its connection is still busy" {
+  with_server(() => {
+    open_study("f", "confirm=1 ahead=1 patience=2 min=1")
+    connect("ann2")
+    expect number_in(send("ann", "NEXT f")) == 1 and send("ann2", "NEXT f") == ""
+    wait(2s)
+    expect number_in(receive("ann2")) == 1
+    expect send("ann", "DONE f 1 {sums_a}") == "OK pending"
+    expect number_in(send("bo", "NEXT f")) == 1
+
+    expect send("ann2", "NEXT f") == "ERR busy"
+    expect send("bo", "DONE f 1 {sums_a}") == "OK recorded"
+    expect receive("ann2") == "CANCEL f 1"
+  })
+}
+
+test "after a crash, a vote still counts, and its batch goes to another worker" {
+  with_server(() => {
+    open_study("g", "confirm=1")
+    expect send("ann", "DONE g 1 {sums_a}") == "OK pending"
+    power_loss()
+    start([])
+    for client in clients { reconnect(client) }
+    expect send("ann", "STATUS g") == "OK running counted=0 finished=0 flagged=0 pending=1"
+    expect number_in(send("ann", "NEXT g")) == 2 and number_in(send("bo", "NEXT g")) == 1
+    expect send("bo", "DONE g 1 {sums_a}") == "OK recorded"
+  })
+}
+
+test "a vote frees its batch even if the connection that sent it drops while it's saved" {
+  with_server(() => {
+    open_motor("confirm=1 ahead=1 patience=600")
+    connect("ann2")
+    expect next("ann") == 1 and send("bo", "NEXT motor") == ""
+    set_disk_fault(:slow(4s))
+    expect finish("ann2", 1) == ""
+    close("ann2")
+    expect receive("bo") == ""
+    wait(3s)
+    expect number_in(hear("bo")) == 1
+  })
+}
+
+test "a batch on which every worker disagrees waits for a new name" {
+  with_server(() => {
+    open_motor("confirm=1 ahead=1 patience=1")
+    for i, client in clients {
+      expect send(client, "DONE motor 1 {i} {i * i}").starts_with("OK")
+    }
+
+    for client in clients { expect send(client, "NEXT motor") == "" }
+    wait(30s)
+    for client in clients { expect receive(client) == "OK none" }
+
+    power_loss()
+    start(["TOKENS=eve:{token_of("eve")}"])
+    connect("eve")
+    expect next("eve") == 1 and send("eve", "DONE motor 1 2 4") == "OK recorded"
+  })
+}
+
 // ## Workers
 
 test "without confirming, WORKERS counts just the results in the unbroken run" {

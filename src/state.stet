@@ -319,6 +319,10 @@ fn State.votes_on(self, name: Str, number: Int) -> List<Report> {
   @votes.get((name, number)) else []
 }
 
+pub fn State.voters_on(self, name: Str, number: Int) -> List<Text> {
+  @votes_on(name, number).map(vote => vote.worker)
+}
+
 fn keeps_votes(was: List<Report>?, now: List<Report>?) -> Bool {
   earlier = was else return true
   now is some(later) and later.first_items(earlier.size) == earlier

@@ -104,6 +104,10 @@ pub proof fn readers_give_the_saved_rows(state: State, name: Text, number: Int) 
 
 pub spec fn State.study_named(self, name: Text) -> Study? { @studies.row(name) }
 
+pub spec fn State.has_voted(self, name: Text, number: Int, worker: Text) -> Bool {
+  any vote in @votes_at((name, number)) { vote.worker == worker }
+}
+
 // Studies only move forward. `State.rules` has this hold across every change.
 pub spec fn State.follows(self, earlier: State) -> Bool {
   (every name: Text {

@@ -128,7 +128,7 @@ fn Session.take_batch(edit self, edit connection: listener.Connection, name: Nam
   plan = database.state().study(name).plan
   if @lease is not none { fail Rejection.busy }
 
-  offer = dispatch.wait_for_offer(edit connection, name) else return "OK none"
+  offer = dispatch.wait_for_offer(edit connection, name, @client) else return "OK none"
   :batch(lease) = take offer else return "OK ended"
   reply = replies.describe_batch(plan, lease.number)
   @lease = lease
@@ -147,6 +147,7 @@ fn Session.finish_batch(edit self, name: Name, number: BatchNumber, losses: Loss
   }
 
   // The batch is only let go once its report is saved, or it would look abandoned.
+  dispatch.note_report(name, number)
   if @lease is some(lease) and lease.name == name and lease.number == number { @lease = none }
   "OK {receipt.name}"
 }
