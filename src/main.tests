@@ -914,6 +914,153 @@ test "a worker keeps its own batch when it reports another's" {
   compare_with_model([:ask(0), :ask(1), :report(0, 2, false), :ask(0), :ask(2), :finish_own(1)])
 }
 
+// ## A study that confirms, against a plain model
+
+const connections: List<Text> = ["ann", "ann2", "bo", "bo2", "cy"]
+
+type Seat = Int where 0 <= it < 5
+type Move = ask(Seat) | finish_own(seat: Seat, is_wrong: Bool) | vote(Seat) | leave(Seat) | restart
+type Moves = List<Move> where it.size <= 30
+
+// No batch becomes overdue here, and the study doesn't end.
+data Floor {
+  confirm: Int,
+  votes: Map<(Int, Text), Int> = Map(),  // a loss, by batch and worker
+  finished: Set<Int> = Set(),
+  held: Map<Text, Int> = Map(),  // by connection
+  line: List<Text> = [],
+}
+
+fn Floor.counted(self) -> Int {
+  var counted = 0
+  while @finished.has(counted + 1) { counted += 1 }
+  counted
+}
+
+fn Floor.has_voted(self, connection: Str, number: Int) -> Bool {
+  @votes.has((number, connection.trim_suffix("2")))
+}
+
+fn Floor.batch_for(self, connection: Str) -> Int? {
+  for number in 1..=@counted() + 2 {
+    is_held = @held.any((holder, batch) => batch == number and not @has_voted(holder, number))
+    if not (@finished.has(number) or is_held or @has_voted(connection, number)) { return number }
+  }
+
+  none
+}
+
+// A wrong worker's loss is its own, so two of them never agree.
+fn Floor.report(edit self, connection: Str, number: Int, is_wrong: Bool) {
+  worker = connection.trim_suffix("2")
+  loss = if is_wrong { Int(worker[0]) } else { 0 }
+  expect send(connection, "DONE motor {number} {loss} {loss * loss}").starts_with("OK ")
+  if @held.get(connection) == number { @held.swap_remove(connection) }
+
+  is_checked = number % @confirm == 0
+  if is_checked { _ = @votes.get_or_insert((number, worker), loss) }
+  if not is_checked or @votes.count(((batch, _), vote) => batch == number and vote == 0) >= 2 {
+    @finished.add(number)
+  }
+}
+
+fn Floor.perform(edit self, move: Move) {
+  match move {
+    :ask(seat) => {
+      connection = connections[seat]
+      if @held.has(connection) or @line.has(connection) { return }
+      number = @batch_for(connection)
+      reply = write_bytes(connection, "NEXT motor\n", 10ms).bytes().utf8_lossy()
+      expect number_in(reply) == number
+      if number is some(given) { @held[connection] = given } else { @line.push(connection) }
+    }
+    :finish_own(seat, is_wrong) => if @held.get(connections[seat]) is some(number) {
+      @report(connections[seat], number, is_wrong)
+    }
+    :vote(seat) => if not @line.has(connections[seat]) {
+      @report(connections[seat], (@counted() + 1).round_up(@confirm), false)
+    }
+    :leave(seat) => {
+      reconnect(connections[seat])
+      @held.swap_remove(connections[seat])
+      @line.retain(waiter => waiter != connections[seat])
+    }
+    :restart => {
+      power_loss()
+      start([])
+      for connection in connections { reconnect(connection) }
+      @held.clear()
+      @line.clear()
+    }
+  }
+}
+
+fn Floor.serve_line(edit self) {
+  for waiter in copy @line {
+    number = @batch_for(waiter)
+    expect number_in(hear(waiter)) == number
+    @held[waiter] = number else continue
+    @line.retain(other => other != waiter)
+  }
+}
+
+fn compare_with_floor(confirm: Int, moves: [Move]) {
+  with_server(() => {
+    expect send(
+      "di",
+      "OPEN motor seed=1 scenarios=2 precision=1% min=99 ahead=2 patience=600 confirm={confirm}",
+    ) == "OK"
+    for connection in ["ann2", "bo2"] { connect(connection) }
+    var floor = Floor { confirm }
+    for move in moves {
+      floor.perform(move)
+      floor.serve_line()
+    }
+  })
+}
+
+test "each batch goes at once to the first in line that could take it" (
+  checks_all: Bool,
+  moves: Moves,
+) {
+  compare_with_floor(if checks_all { 1 } else { 2 }, moves)
+}
+
+test "a dispute goes down the line, past both voters' connections" {
+  compare_with_floor(1, [
+    :ask(0),
+    :ask(2),
+    :ask(1),
+    :ask(3),
+    :ask(4),
+    :finish_own(0, true),
+    :finish_own(2, false),
+    :finish_own(3, false),
+    :ask(0),
+    :leave(4),
+    :ask(4),
+    :finish_own(4, false),
+    :finish_own(1, false),
+  ])
+}
+
+test "two free workers finish a study whose other workers hang or have voted" {
+  with_server(() => {
+    open_motor("confirm=1 ahead=3 patience=1")
+    connect("ann2")
+    expect next("ann") == 1 and next("bo") == 2 and next("ann2") == 3
+    expect send("ann", "DONE motor 3 0 0") == "OK pending"
+    _ = tasks.map(["cy", "di"], worker => {
+      while number_in(write_bytes(worker, "NEXT motor\n", 40s).bytes().utf8_lossy())
+          is some(number) {
+        _ = finish(worker, number)
+      }
+    })
+
+    expect send("cy", "ESTIMATE motor") == motor_estimate.replace("flagged=0", "flagged=1")
+  })
+}
+
 // ## Connections
 
 test "nothing runs without a valid token" {
