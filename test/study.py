@@ -1,6 +1,7 @@
 #!/usr/bin/env python3
 """Runs a study with the sample workers, a worker that hangs, and a server that's killed partway.
-The estimate has to be the one that a single worker gets by running the batches in order."""
+The estimate has to be the one that a single worker gets by running the batches in order. With
+confirm=1, that holds even if one worker is wrong."""
 import math
 import os
 import sys
@@ -11,7 +12,7 @@ from pathlib import Path
 sys.dont_write_bytecode = True
 HERE = Path(__file__).resolve().parent
 sys.path += [str(HERE / "support"), str(HERE.parent / "demo")]
-from harness import PORT, TOKEN, Client, fields, spawn, start_server, stop_server
+from harness import PORT, TOKEN, Client, fields, spawn, start_server, stop_server, token_of
 from worker import run_batch
 
 SEED, SCENARIOS, MIN_BATCHES, AHEAD = 2027, 100, 30, 20
@@ -74,4 +75,25 @@ workers = [spawn(command[:-1] + ["again"], env={**os.environ, "TOKEN": TOKEN}) f
 owner.expect("WAIT again", estimate)
 assert hung.receive() == "CANCEL again 1"
 assert [worker.wait(60) for worker in workers] == [0, 0]
+stop_server(server)
+
+# di is 10% too low, and gets to the first batches before anyone else.
+server = start_server(["ann", "bo", "cy", "di"])
+owner, wrong = Client("ann"), Client("di")
+owner.expect(f"OPEN checked seed={SEED} scenarios={SCENARIOS} precision=2% ahead={AHEAD} confirm=1", "OK")
+for _ in range(AHEAD):
+    batch = fields(wrong.ask("NEXT checked"))
+    total, squares = run_batch(batch["seed"], SCENARIOS)
+    wrong.expect(f"DONE checked {batch['number']} {total * 9 // 10} {squares * 81 // 100}", "OK pending")
+
+server.kill()
+server.wait()
+server = start_server(["ann", "bo", "cy", "di"])
+owner = Client("ann")
+owner.expect("STATUS checked", f"OK running counted=0 finished=0 flagged=0 pending={AHEAD}")
+workers = [spawn(command[:-1] + ["checked"], env={**os.environ, "TOKEN": token_of(name)}) for name in ("ann", "bo", "cy")]
+owner.expect("WAIT checked", estimate.replace("flagged=0", f"flagged={AHEAD}"))
+assert [worker.wait(60) for worker in workers] == [0, 0, 0]
+standings = [owner.receive() for _ in range(int(owner.ask("WORKERS checked").split()[1]))]
+assert standings[-1] == f"di agreed=0 outvoted={AHEAD} pending=0 alone=0", standings
 stop_server(server)

@@ -5,7 +5,13 @@ import socket
 import subprocess
 
 PORT = int(os.environ["PORT"])
-TOKEN = "test-token-0123456789"
+
+
+def token_of(name):
+    return f"{name}-token-0123456789"
+
+
+TOKEN = token_of("tester")
 
 
 def spawn(command, **options):
@@ -14,10 +20,10 @@ def spawn(command, **options):
     return process
 
 
-def start_server():
+def start_server(names=("tester",)):
     server = spawn(
         [os.environ["PROGRAM"], "--listen", f"127.0.0.1:{PORT}", "--data", "data"],
-        env={**os.environ, "TOKENS": f"tester:{TOKEN}"},
+        env={**os.environ, "TOKENS": ",".join(f"{name}:{token_of(name)}" for name in names)},
         stdout=subprocess.PIPE,
         stderr=open("server.log", "a"),
     )
@@ -37,10 +43,10 @@ def fields(reply):
 
 
 class Client:
-    def __init__(self):
+    def __init__(self, name="tester"):
         self.socket = socket.create_connection(("127.0.0.1", PORT), timeout=120)
         self.lines = self.socket.makefile("r")
-        self.expect(f"AUTH {TOKEN}", "OK tester")
+        self.expect(f"AUTH {token_of(name)}", f"OK {name}")
 
     def send(self, request):
         self.socket.sendall(f"{request}\n".encode())
