@@ -1,5 +1,5 @@
 #!/bin/sh
-# Runs the longest study that's allowed, on 5,000 workers.
+# Runs the longest study that's allowed, on 5,000 workers, and then a shorter one with confirm=1.
 #
 #     PROGRAM=$PWD/tmp/main PORT=7070 slow/largest.sh
 set -e
@@ -8,3 +8,5 @@ folder=$(mktemp -d)
 trap 'rm -r "$folder"' EXIT
 cd "$folder"
 "$project/test/limits.py" 1000000 5000
+rm -r data
+"$project/test/backlog.py" 30000 5000

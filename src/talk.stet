@@ -1,5 +1,6 @@
 // Handles one connection. A write gets its reply only once it's on disk, and a read sees only
 // what's on disk.
+import cores
 import error
 import net
 import server/auth_throttle
@@ -120,8 +121,14 @@ fn Session.respond(
       replies.describe_estimate(database.state(), name)
     }
     :flags(name, after) => replies.list_flags(database.state(), name, after)
-    :workers(name) => replies.list_workers(database.state(), name)
+    :workers(name) => list_workers(name)
   }
+}
+
+// This may read a million batches, so other connections get their turns meanwhile.
+fn list_workers(name: Name) -> Text {
+  saved = database.state()
+  cores.compute(() => replies.list_workers(saved, name)) else fail listener.EndReason.aborted
 }
 
 fn Session.take_batch(edit self, edit connection: listener.Connection, name: Name) -> Text {
