@@ -259,6 +259,23 @@ fn Dispatcher.whose_turn(edit self, saved: State, name: Str, now: MonotonicTime)
   claim if was_tracking { @tracks(saved) }
   claim @prolongs_no_wait(old self)
 
+  // A waiter is only passed over, or left waiting, if there's nothing that it could take.
+  claim if was_tracking and (old @lines).get(name) is some(line) {
+    every at in 0..line.waiters.size {
+      (any ahead in 0..=at { result == line.waiters[ahead].ticket })
+        or (not saved.has_ended(name)
+          and (old self).is_held_up(saved, name, line.waiters[at].worker, now)
+          and (old self).has_nothing_to_give(saved, name, line.waiters[at].worker, now))
+    }
+  }
+
+  // Nor does the turn go to one with nothing to take, which would hold up all the others.
+  claim if was_tracking and not saved.has_ended(name) and result is some(turn) {
+    (old @lines).get(name) is some(line) and any waiter in line.waiters {
+      waiter.ticket == turn and not (old self).has_nothing_to_give(saved, name, waiter.worker, now)
+    }
+  }
+
   if saved.has_ended(name) {
     @crews.swap_remove(name)
     return @lines.get(name)?.waiters.first()?.ticket
@@ -270,9 +287,26 @@ fn Dispatcher.whose_turn(edit self, saved: State, name: Str, now: MonotonicTime)
   voters = saved.voters_on(name, wanted.number())
   var passed_over = Set<Text>()
   for at in 0..@lines[name].waiters.size {
+    invariant identical(@lines, old @lines) and (if was_tracking { @tracks(saved) })
+    invariant every study: Text, number: Int, time: MonotonicTime {
+      @is_reserved(study, number, time) == (old self).is_reserved(study, number, time)
+    }
+
+    invariant every ahead in 0..at { passed_over.has(@lines[name].waiters[ahead].worker) }
+    invariant every voter: Text {
+      if was_tracking and passed_over.has(voter) {
+        (old self).is_held_up(saved, name, voter, now)
+          and (old self).has_nothing_to_give(saved, name, voter, now)
+      }
+    }
+
     if passed_over.has(@lines[name].waiters[at].worker) { continue }
     Waiter { ticket, worker } = copy @lines[name].waiters[at]
-    if not voters.has(worker) or @choose(saved, name, worker, now) is not none { return ticket }
+    if not voters.has(worker) or @choose(saved, name, worker, now) is not none {
+      prove if was_tracking { not (old self).has_nothing_to_give(saved, name, worker, now) }
+      return ticket
+    }
+
     passed_over.add(worker)
   }
 
@@ -292,6 +326,14 @@ fn Dispatcher.choose(
   claim if was_tracking and not saved.has_ended(name) and result is none {
     (old self).is_held_up(saved, name, worker, now)
       and (old self).has_nothing_to_give(saved, name, worker, now)
+  }
+
+  claim if was_tracking and result is some(choice) {
+    every taker: Text {
+      if worker == taker or not saved.has_voted(name, choice.number(), taker) {
+        not (old self).has_nothing_to_give(saved, name, taker, now)
+      }
+    }
   }
 
   study = saved.study(name) catch _ { panic("a study is never removed") }

@@ -7,6 +7,7 @@ spec fn State.has_sound_reports(self) -> Bool {
   every key: BatchKey {
     @is_sound_result(key)
       and @has_sound_votes(key)
+      and @is_confirmed(key)
       and @is_sound_flag(key)
       and @is_sound_refusal(key)
   }
@@ -37,15 +38,32 @@ spec fn State.has_sound_votes(self, key: BatchKey) -> Bool {
     }
 }
 
+// A checked batch has a result exactly if two different workers voted for the same sums, and those
+// are its result's.
+spec fn State.is_confirmed(self, key: BatchKey) -> Bool {
+  if not @is_checked(key) { return true }
+  votes = @votes_at(key)
+  if @results.row(key) is some(counted) {
+    votes.has(counted) and any vote in votes {
+      vote.worker != counted.worker and vote.losses == counted.losses
+    }
+  } else {
+    every j in 0..votes.size {
+      every i in 0..j { votes[i].losses != votes[j].losses }
+    }
+  }
+}
+
 // A result belongs to a study, and its variance isn't negative.
 spec fn State.is_sound_result(self, key: BatchKey) -> Bool {
   Losses { total, squares } = @results.row(key)?.losses else return true
   @studies.row(key.0) is some(study) and total * total <= study.plan.scenarios * squares
 }
 
-// A flag marks a real disagreement.
+// A flag marks a real disagreement, and votes that disagree always have one.
 spec fn State.is_sound_flag(self, key: BatchKey) -> Bool {
-  other = @flags.row(key) else return true
+  votes = @votes_at(key)
+  other = @flags.row(key) else return every vote in votes { vote.losses == votes[0].losses }
   @first_at(key) is some(first) and first.losses != other.losses
 }
 

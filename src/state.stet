@@ -320,6 +320,8 @@ fn State.votes_on(self, name: Str, number: Int) -> List<Report> {
 }
 
 pub fn State.voters_on(self, name: Str, number: Int) -> List<Text> {
+  claim every worker: Text { result.has(worker) == @has_voted(name, number, worker) }
+
   @votes_on(name, number).map(vote => vote.worker)
 }
 

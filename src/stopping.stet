@@ -92,6 +92,29 @@ pub proof fn same_results_give_same_progress(a: State, b: State, name: Text) {
   }
 }
 
+// **One wrong worker.** Take a study with confirm=1, and one with the same rule for stopping that
+// has only right results, such as a single worker's. If all votes but one worker's are right too,
+// then whatever that one reported, and whenever, they publish the same estimate.
+pub proof fn one_wrong_worker_changes_nothing(real: State, right: State, name: Text, wrong: Text) {
+  require real.is_valid(), real.has_sound_reports(), right.is_valid()
+  require real.studies.row(name) is some(study)
+    and right.studies.row(name) is some(model)
+    and study.plan == Plan { ..model.plan, confirm: 1 }
+  require every number: Int {
+    if losses_at(right.results, name, number) is some(truth) {
+      every vote in real.votes_at((name, number)) { vote.worker == wrong or vote.losses == truth }
+    }
+  }
+
+  claim if real.estimates.row(name) is some(one) and right.estimates.row(name) is some(other) {
+    one == other
+  }
+
+  if real.studies.row(name) is some(one) and right.studies.row(name) is some(other) {
+    same_sums(real.results, right.results, name, min(one.run.batches, other.run.batches))
+  }
+}
+
 // ## What dispatch and the replies rely on
 
 // Their code and their claims both read the state through these, so a slip here would fool both.
@@ -117,8 +140,11 @@ pub spec fn State.follows(self, earlier: State) -> Bool {
         and now.run.batches >= was.run.batches
     }
   })
-    and every key: BatchKey {
+    and (every key: BatchKey {
       earlier.results.row(key) is none or @results.row(key) is not none
+    })
+    and every key: BatchKey {
+      every vote in earlier.votes_at(key) { @votes_at(key).has(vote) }
     }
 }
 
