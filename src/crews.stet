@@ -182,7 +182,11 @@ fn Issued.needs(
   not (is_among(worker, @voters) or is_finished(@number) or is_among(worker, voters_on(@number)))
 }
 
-fn is_among(worker: Text?, voters: [Text]) -> Bool { worker is some(name) and voters.has(name) }
+fn is_among(worker: Text?, voters: [Text]) -> Bool {
+  claim result == any voter in voters { worker == voter }
+
+  worker is some(name) and voters.has(name)
+}
 
 // Records that a worker has taken what `choose` offered, and returns the batch's number.
 pub fn Crew.issue(edit self, choice: Choice, hold: Hold, now: MonotonicTime) -> BatchNumber {

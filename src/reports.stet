@@ -136,6 +136,8 @@ proof fn pooling_keeps_variance(a: Sums, b: Sums) {
     // The pooled spread comes from each group's own, and from the gap between their means.
     prove a.count * b.count * spread
       == count * (b.count * spread_a + a.count * spread_b) + gap * gap
+
+    // Neither part is negative.
     mul_nonnegative(count, b.count * spread_a + a.count * spread_b)
     prove gap * gap >= 0
   }
