@@ -36,13 +36,14 @@ named by up to 64 of `a-z 0-9 - _ .`.
 |-|-|
 | `AUTH token`, which has to come first | `OK name` |
 | `OPEN study setting=value …` | `OK`, also if it already exists with those settings |
-| `PLAN study` | `OK` and the settings |
+| `PLAN study` | `OK` and the settings, with `confirm` only if it's above 0 |
 | `NEXT study` | `OK batch number=… seed=… scenarios=…`, `OK ended`, or after 30 s without work `OK none`, and you ask again |
-| `DONE study number total squares` | `OK recorded`, `OK repeated`, or `OK flagged` if it disagrees with the recorded one |
-| `STATUS study` | `OK stage counted=… finished=… flagged=…`, in batches. `counted` is the unbroken run |
+| `DONE study number total squares` | `OK recorded`, `OK repeated`, `OK flagged` if it disagrees, or `OK pending` if it has yet to be [confirmed](#confirming-batches) |
+| `STATUS study` | `OK stage counted=… finished=… flagged=…`, in batches. `counted` is the unbroken run. If `confirm` is above 0, it ends with `pending=…`, the unfinished batches that have a vote |
 | `ESTIMATE study` | `OK stage mean=… margin=… batches=… scenarios=… total=… squares=… flagged=…`, or `ERR running` |
 | `WAIT study` | The same, once the study has ended |
 | `FLAGS study [after-number]` | `OK n`, and n lines, 1,000 at most: `number`, then `worker total squares` for the recorded report and for the other |
+| `WORKERS study` | `OK n`, and n lines, in the order of the names' bytes: `name agreed=… outvoted=… pending=… alone=…` |
 
 - A connection holds one batch at a time, and gives it up by closing. If the study ends first, the
   server sends `CANCEL study number`, which can come before any reply.
@@ -50,9 +51,10 @@ named by up to 64 of `a-z 0-9 - _ .`.
   and `squares` is the sum of their squares, up to 10^32. The same seed has to give the same sums.
 - The stage is `running`, `precise`, or `exhausted` if `max` batches weren't enough. `mean` is the
   loss per scenario, and its confidence interval is `mean` ± `margin`. Both have six places.
-- **Check that `flagged` is 0 before you rely on an estimate.** A flagged batch counts as it was first
-  recorded.
-- In FLAGS, a space, a `%` or anything else in a name that isn't visible ASCII is percent-encoded.
+- **Check `flagged` before you rely on an estimate.** An unchecked batch counts as it was first
+  recorded, flagged or not. The next section says when a flagged estimate is still good.
+- In FLAGS and WORKERS, a space, a `%` or anything else in a name that isn't visible ASCII is
+  percent-encoded.
 - src/rejection.stet explains the errors. There are also `ERR auth` and `ERR later` for a token that's
   wrong or couldn't be checked, and `ERR down` for a write that may not have been saved. After
   `ERR down` or a lost reply, it's safe to send OPEN or DONE again.
@@ -66,10 +68,37 @@ named by up to 64 of `a-z 0-9 - _ .`.
 | `min`, `max` | 30, 1000000 | The fewest and the most batches in the estimate, up to 1,000,000 |
 | `ahead` | 100 | How far past the unbroken run batches are issued, up to 10,000. Make it a few times your number of workers, since those beyond it are spare |
 | `patience` | 10 | The seconds that a batch runs before a spare worker may copy it, up to 86,400. The wait doubles with each copy |
+| `confirm` | 0 | Above 0, each batch whose number it divides is *checked* by a second worker. Up to 1,000,000 |
 
 A study stops at the first batch, from `min` on, where z × standard error ≤ precision × mean, and
 the mean is above 0. The interval is the normal one, and can't know of a rare loss that hasn't come up
 yet. So for a heavy tail, set `min` high enough to have seen it.
+
+## Confirming batches
+Otherwise only stragglers are run twice, so a fast, wrong worker can leave `flagged` at 0. With
+`confirm=1` every batch is checked, for twice the work, and with `confirm=10` every tenth.
+
+**Confirming takes two names in TOKENS, and settling a dispute takes three.** A worker is a name,
+however many connections it has, so workers that share a token can't confirm each other. If every name
+has voted on a batch and no two agree, the study waits until you restart the server with a new one.
+
+- A worker's first possible report of a checked batch is its *vote*, and never changes. The batch is
+  finished once two votes have the same sums, and NEXT only gives it to workers that haven't voted.
+- Until then, DONE gives the first that applies: `ERR impossible`, `OK recorded` if this vote finishes
+  the batch, `OK flagged` if the report differs from any vote, or `OK pending`. Any OK gives up the batch.
+- The batch is flagged, for good, once any report differs from its first vote. FLAGS shows that vote
+  and then the earliest such report. If the first vote is outvoted, it shows the result, under its
+  earlier voter's name, and then the first vote.
+- In WORKERS, `agreed`, `outvoted` and `pending` count a worker's votes that match their batch's result,
+  differ from it, or have none yet. `alone` counts the unchecked batches in the unbroken run whose
+  result is that worker's. A worker with four zeros is left out.
+
+**When can a flagged estimate be relied on?** With `confirm=1`, whenever no two names are wrong in the
+same way, as they would be if they ran the same faulty build. Every batch in it has two workers behind
+it, and the flags only show who disagreed. With any other `confirm`, it also rests on unchecked batches.
+Then rely on it only if no unchecked batch in the run is flagged, and WORKERS shows `alone=0` for each
+worker that was outvoted, or that FLAGS shows against a result. Otherwise, run the study again without
+those workers.
 
 ## What's proved
 The proofs take the store's own code on trust, and are about calls that return. They don't rule out
@@ -85,12 +114,17 @@ every panic. Any write can also get `ERR down`, as when the disk or memory is fu
 - A valid plan is saved as it was given, unless another has its name or the folder is full.
 - A report of real losses is accepted for any batch within `ahead` and `max`, if its sums are within
   the limits above.
-- A batch's result is its first report that isn't refused, and is stored as it was reported. It's
-  flagged exactly if a later report differs from it, or an earlier one got `ERR impossible`.
-- No report touches another batch's result or flag, or another study.
-- A refused plan or report changes nothing, except that impossible sums are kept for that flag.
-- A plan, a result, a flag or a published estimate is never changed or removed. This is also checked
-  at each save.
+- An unchecked batch's result is its first report that isn't refused, and is stored as it was reported.
+  It's flagged exactly if a later report differs from it, or an earlier one got `ERR impossible`.
+- A worker's first possible report of a checked batch is saved as its vote, and it never has a second.
+  The batch has a result exactly if two workers voted for the same sums, and it's those sums.
+- A checked batch with a vote is flagged if two votes differ, and only if a report differs from the first.
+- With `confirm=1`, if all votes but one worker's are right, a published estimate has the stopping point
+  and sums that right results alone would give, in any arrival order.
+- No report touches another batch's result, votes or flag, or another study.
+- A refused plan or report changes nothing, except that impossible sums are kept for a flag.
+- A plan, a result, a vote, a flag or a published estimate is never changed or removed. This is also
+  checked at each save. Which two reports FLAGS shows is only tested.
 
 **The line that ESTIMATE and WAIT give:**
 - It has the published run's stage, counts and sums, each under its own name.
@@ -102,29 +136,36 @@ The three values of z and the count in `flagged` are only tested.
 
 **Which batch a worker is offered.** A batch is *reserved* while it has a worker and its wait hasn't
 run out. That wait is `patience`, and doubles with each copy. Nothing else makes it longer.
-- The batch is never finished, reserved, more than `ahead` past the unbroken run, or past `max`.
-- A batch without a worker is never passed over for a higher one or for a copy, and the lowest
-  straggler is copied first.
-- A worker only goes without while every unfinished batch within `ahead` and `max` is reserved,
-  including the one that the run needs next. So a hung worker can only hold that back until its wait
-  runs out.
+- The batch is never finished, reserved, more than `ahead` past the unbroken run, or past `max`, and
+  the worker has no saved vote on it.
+- Of the batches that it hasn't voted on, one without a worker is never passed over for a higher one or
+  for a copy, and the lowest straggler is copied first.
+- A worker only goes without while every unfinished batch within `ahead` and `max` is reserved or has
+  its vote, including the one that the run needs next. So a hung worker can only hold that back from
+  one that hasn't voted until its wait runs out.
+- Whenever the line of waiting connections is looked at, the turn goes to the first that has something
+  to take.
 - A worker is offered `ended` exactly if the study has ended.
 
 These suppose that the store never shows an older state after a newer one. They stop at the offer.
-Waking the workers that wait, freeing a batch at once when its worker leaves, and canceling are only
-tested.
+Keeping the line in order, waking those in it, freeing a batch at once when its worker leaves or votes,
+and canceling are only tested.
 
 **Connections:** no command runs until the library has accepted a token, and a report is only
-acknowledged once the store has accepted its change. The check of the token itself, that the reply to
-DONE says what became of the report, and that the change survives a crash, are only tested.
+acknowledged once the store has accepted its change. The check of the token itself, that a vote or a
+NEXT goes under that token's name, that the reply to DONE says what became of the report, and that the
+change survives a crash, are only tested.
 
 ## What else is tested
-Parsing, the other replies and seeds are only tested. src/main.tests runs the whole server in
-simulation, with races, faults and a plain model. The scripts in test/ run the built server, and
-slow/largest.sh runs a million batches on 5,000 workers, which takes one or two minutes and 130 MB.
+Parsing, seeds and the other replies, such as WORKERS and `pending`, are only tested. src/main.tests
+runs the whole server in simulation, with races, faults and plain models. The scripts in test/ run the
+built server. slow/largest.sh runs a million batches on 5,000 workers, and then a study in which 10,000
+batches wait for a second vote, which slows the server to about 1,500 votes a second. It takes about
+two minutes.
 
 ## What it leaves out
 A study can't be stopped by hand or deleted. A data folder holds up to 10,000, and keeps all their
-results in memory, at about 50 MB for each million. Start a new folder before memory is full, since DONE
-then gets `ERR down` in every study. Keep backups: a data file that's been cut short, as by a bad copy,
-can open without warning and without its latest results.
+results in memory, at about 50 MB for each million, or 150 MB if they're checked. Start a new folder
+before memory is full, since DONE then gets `ERR down` in every study. Keep backups: a data file that's
+been cut short, as by a bad copy, can open without warning and without its latest results. A folder
+from before `confirm` still opens, but a build from before it may then refuse that folder.
