@@ -1,17 +1,18 @@
 # Notes
 
 ## Open questions about the spec
-- **Is a voter's other connection still busy?** It no longer counts as holding the batch, which is
-  taken here to be about who is issued that batch. The connection is still running it, so as with a
-  batch that someone else finished, its NEXT gets `ERR busy` until it reports, and it gets CANCEL if
-  the study ends first.
+- **Which batches are in the estimate when a looser precision ends a study?** The run may already be
+  past the first batch that meets the new precision. Rules 3 and 4 are taken to settle it: the study
+  stops at that batch, as if it had been opened with that precision. So the estimate can have fewer
+  batches than were counted, and a wider margin than all of them would give. Using them all would make
+  it depend on how far the workers had got when PRECISION arrived.
 
 ## Rules that must always hold
 1. Each batch counts once, however many workers ran it and however often they report it.
 2. The estimate uses only an unbroken run from the first batch. A slow batch is never skipped.
 3. The same batch results give the same stopping point and estimate, in any arrival order.
-4. A study stops at the first batch where its run is precise enough, and is never called precise
-   when it isn't.
+4. A study stops at the first batch where its run is precise enough, by the precision that PLAN shows,
+   and is never called precise when it isn't.
 5. Duplicate runs that disagree are flagged, even after the study has ended.
 6. A result or a vote that was acknowledged is never lost or changed, and a published estimate never
    changes.
@@ -23,10 +24,16 @@
 10. A checked batch counts only with sums that two different workers voted for.
 11. With `confirm=1`, one wrong worker can't change the stopping point, mean or margin, in any arrival
     order.
+12. A plan never changes, but for its precision while the study runs. Such a change survives a crash
+    once it has got `OK`, and changes nothing if it's refused.
+13. A change of precision loses no result, vote or flag, and touches no other study.
 
 ## Other rules that a user would notice
 - "Precise enough" means that the normal confidence interval of the mean loss per scenario is within
   `precision` of that mean, after `min` batches. No loss is negative.
+- When a looser precision ends a study at an earlier batch, `counted` in STATUS and `alone` in WORKERS
+  go back to that batch, even if a costly one after it had made the run less precise again. Every batch
+  that could be reported before still can be.
 - When runs of an unchecked batch disagree, the first counts, and the study goes on.
 - A report's sums are checked for range alone. Some in range are impossible too, such as an odd sum of
   squares with an even total, and they're accepted, since a worker may add its squares in floats.
@@ -44,6 +51,8 @@
 - An unfinished batch whose holders have all left or voted is issued again at once, before any new one.
   If it crashes every worker that takes it, or every worker has voted and no two agree, the study
   waits for it, and `counted` in STATUS shows where.
+- Once a worker has voted on a batch, its other connections don't keep it from being issued. But one
+  that's running it gets `ERR busy` from NEXT until it reports, and CANCEL if the study ends first.
 - Among batches without a holder, the lowest number is issued first, whether or not it has a vote.
 - Of the waiting connections that could take a batch, the one that has waited longest is served first.
   One that's passed over keeps its place.
