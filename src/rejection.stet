@@ -9,4 +9,5 @@ pub type Rejection =
   | unissued    // The study hasn't got as far as that batch.
   | impossible  // No losses could have that total and that sum of squares.
   | running     // The study has no estimate yet.
+  | ended       // The study has ended, so its precision can't change.
   | full        // The server has no room for another study.

@@ -25,7 +25,7 @@ pub fn describe_batch(plan: Plan, number: BatchNumber) -> Text {
 pub fn describe_status(saved: State, name: Str) -> Text {
   study = saved.study(name)
   stage = saved.estimate(name)?.verdict.name else "running"
-  "OK {stage} counted={study.run.batches} finished={saved.count_finished(name)}"
+  "OK {stage} counted={saved.counted(name)} finished={saved.count_finished(name)}"
     + " flagged={saved.count_flags(name)}"
     + if study.plan.confirm > 0 { " pending={saved.count_pending(name)}" } else { "" }
 }

@@ -3,13 +3,14 @@ part reports, stopping
 
 import server/saved_state
 import server/store
-import ./plans { BatchNumber, Name, Plan }
+import ./plans { BatchNumber, Name, Plan, Precision }
 import ./rejection { Rejection }
 import ./tallies { Losses, Tally, Verdict }
 
 const max_studies = 10_000
 
-// `run` adds up the unbroken run of finished batches, from the first to the stopping point at most.
+// `run` adds up the unbroken run of finished batches, from the first to where it was when the study
+// ended. That's the stopping point, unless a looser precision put that at an earlier batch.
 pub data Study { plan: Plan, run: Tally = Tally {} }
 
 pub data Estimate { verdict: Verdict, run: Tally }
@@ -40,9 +41,10 @@ pub State is saved_state.Stored {
   fn rules(before: State, after: State, edit tx: saved_state.Tx) {
     plans_are_fixed = after.studies.all_changes(
       before.studies,
-      (_, was, now) => was is none or was?.plan == now?.plan,
+      (name, was, now) => keeps_plan(was?.plan, now?.plan, before.has_ended(name)),
     )
-    kept_plans_are_fixed = tx.keeps_rule("a study's plan never changes", plans_are_fixed)
+    kept_plans_are_fixed =
+      tx.keeps_rule("only a running study's precision changes in a plan", plans_are_fixed)
     proved require kept_plans_are_fixed
 
     results_are_fixed = after.results.all_old_rows(before.results, _ => false)
@@ -113,6 +115,30 @@ pub fn State.open(edit self, name: Name, plan: Plan) {
 
   if @studies.size() >= max_studies { fail Rejection.full }
   @studies.insert(name, Study { plan })
+}
+
+fn keeps_plan(was: Plan?, now: Plan?, had_ended: Bool) -> Bool {
+  earlier = was else return true
+  later = now else return false
+  later == if had_ended { earlier } else { Plan { ..earlier, precision: later.precision } }
+}
+
+// A study stops where it would have if it had been opened with this precision, which may be at a
+// batch that its run has passed. The run is left as it is, so that the horizon doesn't go down.
+pub fn State.set_precision(edit self, name: Str, precision: Precision) {
+  study = @study(name)
+  if study.plan.precision == precision { return }
+  if @has_ended(name) { fail Rejection.ended }
+
+  plan = Plan { ..study.plan, precision }
+  @studies.put(name, Study { ..study, plan })
+  run = extend_run(Study { plan }, @results, name)
+  if run.verdict(plan) is some(verdict) { @estimates.insert(name, Estimate { verdict, run }) }
+}
+
+// How many batches count: the unbroken run, as far as the stopping point.
+pub fn State.counted(self, name: Str) -> Int {
+  @estimates.get(name)?.run.batches else @study(name).run.batches
 }
 
 pub fn State.estimate(self, name: Str) -> Estimate? { @estimates.get(name) }
@@ -341,7 +367,7 @@ pub data Standing { agreed: Int = 0, outvoted: Int = 0, pending: Int = 0, alone:
 
 // Has only the workers with something to count.
 pub fn State.standings(self, name: Str) -> Map<Text, Standing> {
-  Study { plan, run } = @study(name)
+  plan = @study(name).plan
   var standings = Map<Text, Standing>()
   for row in @votes.all().under(name) {
     counted = @results.get(row.key())?.losses
@@ -355,7 +381,7 @@ pub fn State.standings(self, name: Str) -> Map<Text, Standing> {
     }
   }
 
-  for row in @results.all().under(name).through((name, run.batches)) {
+  for row in @results.all().under(name).through((name, @counted(name))) {
     if not plan.checks(row.key().1) {
       standings.get_or_insert(row.value().worker, Standing {}).alone += 1
     }

@@ -89,6 +89,69 @@ test "studies don't share results" {
   expect state.count_finished("motor") == 1
 }
 
+// ## Changing the precision
+
+// What a study comes to if it has this precision from the start.
+fn opened_with(precision: Precision, batches: [(u8, u8)], arrivals: [Int]) -> State {
+  var state = State.new()
+  state.open("motor", Plan { ..plan, precision })
+  for number in arrivals {
+    (first, second) = batches[number - 1]
+    _ = state.report("motor", number, report_of(first, second))
+  }
+
+  state
+}
+
+type Target = Int where 1 <= it <= 100
+type Turn = Int where 0 <= it < 8
+
+test "whenever its precision changes, a study is where it would be if opened with the last one" (
+  batches: [(u8, u8); 8],
+  changes: List<(Turn, Target)>,
+  shuffle_seed: u64,
+) {
+  var arrivals = List.filled_by(8, i => i + 1), precision: Precision = 1
+  var state = opened_with(precision, batches, [])
+  var rng = random.new(shuffle_seed)
+  if rng.below(2) == 0 { rng.shuffle(edit arrivals) }
+  for turn, number in arrivals {
+    for (_, percent) in changes.filter(change => change.0 == turn) {
+      target = plans.Percent(percent)
+      if state.has_ended("motor") and target != precision {
+        expect state.set_precision("motor", target) fails Rejection.ended
+      } else {
+        state.set_precision("motor", target)
+        precision = target
+      }
+
+      model = opened_with(precision, batches, arrivals[..turn])
+      expect state.study("motor").plan == model.study("motor").plan
+      expect state.estimate("motor") == model.estimate("motor")
+      expect state.counted("motor") == model.study("motor").run.batches
+      expect state.standings("motor") == model.standings("motor")
+    }
+
+    (first, second) = batches[number - 1]
+    expect state.report("motor", number, report_of(first, second)) == :recorded
+  }
+
+  expect state.estimate("motor") == opened_with(precision, batches, arrivals).estimate("motor")
+}
+
+test "a looser precision stops a study at the first batch that meets it, whatever came after" {
+  var state = opened_with(1, [(90, 110), (90, 110), (0, each(200, 255)), (90, 110)], [1, 2, 3, 4])
+  state.set_precision("motor", 12)
+  expect state.estimate("motor")
+    == Estimate { verdict: :precise, run: Tally { batches: 2, total: 400, squares: 40_400 } }
+}
+
+test "a looser precision doesn't end a study before min, or across a gap" {
+  var state = opened_with(1, List.filled(8, (u8(90), u8(110))), [1, 3, 4])
+  state.set_precision("motor", 100)
+  expect state.estimate("motor") is none and state.counted("motor") == 1
+}
+
 // ## Flags
 
 type Small = Int where 0 <= it <= 4
@@ -251,7 +314,7 @@ fn is_allowed(make_edit: fn(edit State) fails Rejection) -> Bool {
   tx.broken_rule is none
 }
 
-test "plans, results, flags and estimates can be added, but not changed" {
+test "results, flags, estimates and an ended study's plan can be added, but not changed" {
   expect is_allowed(state => state.open("marine", plan))
   expect is_allowed(state => { _ = state.report("motor", 3, report_of(1, 2)) })
   expect not is_allowed(state => {
@@ -261,6 +324,19 @@ test "plans, results, flags and estimates can be added, but not changed" {
   expect not is_allowed(state => state.results.put(("motor", 1), report_of(1, 2)))
   expect not is_allowed(state => state.flags.remove(("motor", 2)))
   expect not is_allowed(state => state.estimates.remove("motor"))
+}
+
+test "a plan's precision can change while its study runs, and nothing else in it can" {
+  expect is_allowed(state => state.set_precision("fire", 5))
+  expect not is_allowed(state => {
+    _ = state.studies.update("motor", it => { it.plan.precision = 5 })
+  })
+
+  expect not is_allowed(state => {
+    _ = state.studies.update("fire", it => { it.plan = Plan { ..it.plan, precision: 5, seed: 1 } })
+  })
+
+  expect not is_allowed(state => state.studies.remove("fire"))
 }
 
 test "a vote can be added after the others, but not changed" {
