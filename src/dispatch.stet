@@ -16,6 +16,7 @@ pub shared port Dispatch = Dispatcher {
   take_offer,
   release,
   note_votes,
+  call_next,
 }
 
 pub type Dispatcher {
@@ -130,6 +131,9 @@ pub fn note_report(name: Str, number: BatchNumber) {
   saved = database.state()
   if saved.study(name).plan.checks(number) { Dispatch.note_votes(saved, name, number) }
 }
+
+// Call this once a new precision is saved, since that may have ended the study.
+pub fn note_precision(name: Str) { Dispatch.call_next(database.state(), name) }
 
 fn Dispatcher.join(edit self, saved: State, name: Str, worker: Str) -> Place {
   claim if saved.is_valid() and (old self).tracks(saved) { @tracks(saved) }

@@ -310,9 +310,21 @@ test "whatever a worker last sent, it's canceled once, as soon as its study ends
     expect send("ann", "OPEN marine seed=1 scenarios=2 precision=1%") == "OK"
     expect next("bo") == 1
 
-    command = each("OPEN", "PLAN", "NEXT", "DONE", "STATUS", "ESTIMATE", "WAIT", "FLAGS", "WORKERS")
+    command = each(
+      "OPEN",
+      "PLAN",
+      "PRECISION",
+      "NEXT",
+      "DONE",
+      "STATUS",
+      "ESTIMATE",
+      "WAIT",
+      "FLAGS",
+      "WORKERS",
+    )
     arguments = match command {
       "OPEN" => "seed=1 scenarios=2 precision=1%"
+      "PRECISION" => "9%"
       "DONE" => "9 200 20200"
       else => ""
     }
@@ -781,6 +793,124 @@ test "WORKERS sorts names by their bytes, and then encodes them" {
     words = ["Z", "a%20b", "a!", "%C3%A9"]
     lines = words.map(word => "\n{word} agreed=0 outvoted=0 pending=1 alone=0")
     expect send("ann", "WORKERS motor") == "OK 4{lines.join("")}"
+  })
+}
+
+// ## Changing the precision
+
+fn open_request(name: Str, settings: Str) -> Text {
+  "OPEN {name} seed=1 scenarios=2 min=2 patience=600 {settings}"
+}
+
+// Opens a study, in which ann then reports the first batches.
+fn open_with_results(name: Str, settings: Str, batches: Int) {
+  expect send("ann", open_request(name, settings)) == "OK"
+  for number in 1..=batches {
+    expect send("ann", "DONE {name} {number} {sums_a}") == "OK recorded"
+  }
+}
+
+test "after a looser precision, workers carry on with the batches that they hold" {
+  with_server(() => {
+    open_with_results("a", "precision=1%", 2)
+    expect number_in(send("bo", "NEXT a")) == 3
+    expect send("ann", "PRECISION a 10%") == "OK"
+    expect send("ann", "STATUS a") == "OK running counted=2 finished=2 flagged=0"
+    expect receive("bo") == "" and send("bo", "DONE a 3 {sums_a}") == "OK recorded"
+    expect send("ann", "ESTIMATE a") == motor_estimate
+  })
+}
+
+test "a study that needs no more batches ends at once, and its precision is then fixed" {
+  with_server(() => {
+    open_with_results("b", "precision=1% ahead=1", 3)
+    expect number_in(send("bo", "NEXT b")) == 4
+    expect send("cy", "NEXT b") == "" and send("di", "WAIT b") == ""
+    expect send("ann", "PRECISION b 10%") == "OK"
+    expect hear("bo") == "CANCEL b 4\n" and hear("cy") == "OK ended\n"
+    expect hear("di") == "{motor_estimate}\n"
+
+    plan = send("ann", "PLAN b")
+    expect send("ann", "PRECISION b 10.0%") == "OK"
+    expect send("ann", "PRECISION b 5%") == "ERR ended"
+    expect send("ann", "PLAN b") == plan and send("ann", "ESTIMATE b") == motor_estimate
+  })
+}
+
+test "waiting workers hear at once that a precision ended their study, though none held a batch" {
+  with_server(() => {
+    open_with_results("b", "precision=1% ahead=1 confirm=4", 3)
+    connect("bo2")
+    expect send("bo", "DONE b 4 {sums_a}") == "OK pending"
+    for waiter in ["bo", "bo2"] { expect send(waiter, "NEXT b") == "" }
+    wait(500ms)
+    expect send("ann", "PRECISION b 10%") == "OK"
+    for waiter in ["bo", "bo2"] { expect hear(waiter) == "OK ended\n" }
+  })
+}
+
+test "a precision can be tightened, and changed again" {
+  with_server(() => {
+    open_with_results("c", "precision=12%", 1)
+    expect send("ann", "PRECISION c 5%") == "OK" and send("ann", "PRECISION c 8%") == "OK"
+    for number in 2..=3 {
+      expect send("ann", "DONE c {number} {sums_a}") == "OK recorded"
+    }
+
+    expect send("ann", "STATUS c") == "OK running counted=3 finished=3 flagged=0"
+    expect send("ann", "DONE c 4 {sums_a}") == "OK recorded"
+    expect send("ann", "ESTIMATE c")
+      == "OK precise mean=100.000000 margin=7.407968 batches=4 scenarios=8 total=800 squares=80800 flagged=0"
+  })
+}
+
+test "an exhausted study's precision can't change" {
+  with_server(() => {
+    open_with_results("d", "precision=1% max=2", 2)
+    expect send("ann", "PRECISION d 50%") == "ERR ended"
+    expect send("ann", "STATUS d") == "OK exhausted counted=2 finished=2 flagged=0"
+  })
+}
+
+test "a new precision survives a crash, and so do the votes before it" {
+  with_server(() => {
+    open_with_results("e", "precision=1% confirm=2", 1)
+    expect send("ann", "DONE e 2 {sums_a}") == "OK pending"
+    expect send("ann", "PRECISION e 12%") == "OK"
+
+    power_loss()
+    start([])
+    reconnect("bo")
+    expect send("bo", "STATUS e") == "OK running counted=1 finished=1 flagged=0 pending=1"
+    expect send("bo", "DONE e 2 {sums_a}") == "OK recorded"
+    expect send("bo", "ESTIMATE e")
+      == "OK precise mean=100.000000 margin=11.315858 batches=2 scenarios=4 total=400 squares=40400 flagged=0"
+  })
+}
+
+test "PLAN shows the new precision, and OPEN compares with it" {
+  with_server(() => {
+    for name in ["f", "other"] { open_with_results(name, "precision=1%", 0) }
+    plan = send("ann", "PLAN f")
+    expect send("ann", "PRECISION f {each("2%", "2.00%")}") == "OK"
+    expect send("ann", "PLAN f") == plan.replace(" precision=1% ", " precision=2% ")
+    expect send("ann", "PLAN other") == plan
+    expect send("ann", open_request("f", "precision=1%")) == "ERR exists"
+    expect send("ann", open_request("f", "precision=2%")) == "OK"
+  })
+}
+
+test "a bad PRECISION changes nothing, and leaves the connection open" {
+  with_server(() => {
+    open_with_results("f", "precision=2%", 0)
+    plan = send("ann", "PLAN f")
+    for words in ["f", "f 3% 4%"] { expect send("ann", "PRECISION {words}") == "ERR args" }
+    for words in ["f 3", "f 0%", "f 100.0001%", "nosuch 0%"] {
+      expect send("ann", "PRECISION {words}") == "ERR bad"
+    }
+
+    expect send("ann", "PRECISION nosuch 3%") == "ERR missing"
+    expect send("ann", "PLAN f") == plan
   })
 }
 

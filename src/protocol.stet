@@ -8,6 +8,7 @@ import ./tallies { Losses, Squares, Total }
 pub type Request =
   | open(name: Name, plan: Plan)
   | plan(name: Name)
+  | precision(name: Name, precision: Precision)
   | next(name: Name)
   | done(name: Name, number: BatchNumber, losses: Losses)
   | status(name: Name)
@@ -35,6 +36,8 @@ pub fn parse(line: [u8]) -> Request {
   match words[..] {
     ["OPEN", name, ..] => :open(parse_name(name), parse_plan(words[2..]))
     ["PLAN", name] => :plan(parse_name(name))
+    ["PRECISION", name, value] =>
+      :precision(parse_name(name), precision_of(value) else fail Rejection.bad)
     ["NEXT", name] => :next(parse_name(name))
     ["DONE", name, number, total, squares] =>
       :done(parse_name(name), parse_number(number), parse_losses(total, squares))
@@ -45,7 +48,8 @@ pub fn parse(line: [u8]) -> Request {
     ["FLAGS", name, after] => :flags(parse_name(name), parse_number(after))
     ["WORKERS", name] => :workers(parse_name(name))
     [
-      "OPEN" | "PLAN" | "NEXT" | "DONE" | "STATUS" | "ESTIMATE" | "WAIT" | "FLAGS" | "WORKERS",
+      "OPEN" | "PLAN" | "PRECISION" | "NEXT" | "DONE" | "STATUS" | "ESTIMATE" | "WAIT" | "FLAGS"
+        | "WORKERS",
       ..,
     ] => fail Rejection.args
     else => fail Rejection.unknown
@@ -79,7 +83,7 @@ fn plan_of(settings: Map<Setting, Text>) -> Plan? {
   Plan {
     seed: try settings[:seed].to_u64(),
     scenarios,
-    precision: try Precision.of(try Percent.read(try settings[:precision].strip_suffix("%"))),
+    precision: try precision_of(settings[:precision]),
     confidence: try Confidence.all.first_where(each => settings[:confidence] == "{each.percent}%"),
     min_batches,
     max_batches,
@@ -87,6 +91,10 @@ fn plan_of(settings: Map<Setting, Text>) -> Plan? {
     patience: try Patience.of(try settings[:patience].parse_digits(10)),
     confirm: try Confirm.of(try settings[:confirm].parse_digits(10)),
   }
+}
+
+fn precision_of(word: Str) -> Precision? {
+  Precision.of(try Percent.read(try word.strip_suffix("%")))
 }
 
 fn parse_name(word: Str) -> Name { Name.of(word) else fail Rejection.bad }

@@ -13,6 +13,11 @@ test "a setting can't be missing, repeated or unknown" {
 test "a precision is a percentage above 0, with at most four places" {
   precision = each("0%", "-1%", "1", "100.0001%", "0.00015%", "%")
   expect parse("OPEN motor seed=1 scenarios=9 precision={precision}") fails Rejection.bad
+  expect parse("PRECISION motor {precision}") fails Rejection.bad
+}
+
+test "a new precision is read as it was written" (precision: Precision) {
+  expect parse("PRECISION motor {precision}%") == :precision("motor", precision)
 }
 
 test "a setting that's out of range is refused" {
@@ -39,6 +44,8 @@ test "a study can't be allowed to stop after one scenario" {
 expect parse("PLAN") fails Rejection.args
 expect parse("PLAN Motor") fails Rejection.bad
 expect parse("PLAN {"x".repeat(65)}") fails Rejection.bad
+expect parse("PRECISION") fails Rejection.args
+expect parse("PRECISION Motor 1%") fails Rejection.bad
 expect parse("WORKERS") fails Rejection.args
 expect parse("WORKERS motor 1") fails Rejection.args
 expect parse("WORKERS Motor") fails Rejection.bad

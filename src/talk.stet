@@ -9,7 +9,7 @@ import server/listener
 import server/rules
 import server/saved_state
 import ./dispatch { Lease }
-import ./plans { BatchNumber, Name }
+import ./plans { BatchNumber, Name, Precision }
 import ./protocol
 import ./rejection { Rejection }
 import ./replies
@@ -112,6 +112,7 @@ fn Session.respond(
       "OK"
     }
     :plan(name) => replies.describe_plan(database.state().study(name).plan)
+    :precision(name, precision) => set_precision(name, precision)
     :next(name) => @take_batch(edit connection, name)
     :done(name, number, losses) => @finish_batch(name, number, losses)
     :status(name) => replies.describe_status(database.state(), name)
@@ -123,6 +124,15 @@ fn Session.respond(
     :flags(name, after) => replies.list_flags(database.state(), name, after)
     :workers(name) => list_workers(name)
   }
+}
+
+fn set_precision(name: Name, precision: Precision) -> Text {
+  // A change is only acknowledged once it has been saved.
+  claim if succeeds { saved_state.Database.change returned _ }
+
+  database.change(rules.no_caller(), (state, _) => state.set_precision(name, precision))
+  dispatch.note_precision(name)
+  "OK"
 }
 
 // This may read a million batches, so other connections get their turns meanwhile.
