@@ -1,5 +1,6 @@
 #!/bin/sh
 # Runs the longest study that's allowed, on 5,000 workers, and then a shorter one with confirm=1.
+# Last, it changes the precision of the longest.
 #
 #     PROGRAM=$PWD/tmp/main PORT=7070 slow/largest.sh
 set -e
@@ -10,3 +11,5 @@ cd "$folder"
 "$project/test/limits.py" 1000000 5000
 rm -r data
 "$project/test/backlog.py" 30000 5000
+rm -r data
+"$project/test/precision.py" 1000000

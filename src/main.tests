@@ -914,6 +914,114 @@ test "a bad PRECISION changes nothing, and leaves the connection open" {
   })
 }
 
+test "a study that stops at an earlier batch keeps its later ones, and still compares them" {
+  with_server(() => {
+    open_with_results("g", "precision=1% ahead=2 confirm=8", 6)
+    expect send("cy", "DONE g 5 {sums_b}") == "OK flagged"
+    expect send("cy", "DONE g 8 {sums_a}") == "OK pending"
+    expect number_in(send("bo", "NEXT g")) == 7
+    expect send("ann", "PRECISION g 10%") == "OK" and receive("bo") == "CANCEL g 7"
+
+    if each(false, true) {
+      power_loss()
+      start([])
+      for client in clients { reconnect(client) }
+    }
+
+    expect send("ann", "STATUS g") == "OK precise counted=3 finished=6 flagged=1 pending=1"
+    expect send("ann", "WORKERS g").lines() == [
+      "OK 2",
+      "ann agreed=0 outvoted=0 pending=0 alone=3",
+      "cy agreed=0 outvoted=0 pending=1 alone=0",
+    ]
+
+    // These are more than `ahead` past the stopping point, but could have been issued.
+    expect send("di", "DONE g 6 {sums_b}") == "OK flagged"
+    for number in 7..=8 {
+      expect send("bo", "DONE g {number} {sums_a}") == "OK recorded"
+    }
+
+    expect send("bo", "DONE g 9 {sums_a}") == "ERR unissued"
+    expect send("ann", "ESTIMATE g") == motor_estimate.replace("flagged=0", "flagged=2")
+  })
+}
+
+test "a looser precision gives the same estimate, whichever reports it races with" {
+  with_server(() => {
+    open_with_results("h", "precision=1%", 2)
+    replies = simulate(only: [], () => {
+      tasks.map_index(4, i => {
+        send(clients[i], if i == 0 { "PRECISION h 10%" } else { "DONE h {i + 2} {sums_a}" })
+      })
+    })
+
+    expect replies == ["OK", "OK recorded", "OK recorded", "OK recorded"]
+    expect send("ann", "ESTIMATE h") == motor_estimate
+  })
+}
+
+test "a tighter precision that races with the last report either applies or is too late" {
+  with_server(() => {
+    open_with_results("h", "precision=10%", 2)
+    (reply, receipt) = simulate(only: [], () => {
+      tasks.all(() => send("ann", "PRECISION h 5%"), () => send("bo", "DONE h 3 {sums_a}"))
+    })
+
+    expect receipt == "OK recorded"
+    (precision, estimate) = (send("ann", "PLAN h").words().list()[3], send("ann", "ESTIMATE h"))
+    expect (reply, precision, estimate)
+      == if reply == "OK" {
+        ("OK", "precision=5%", "ERR running")
+      } else {
+        ("ERR ended", "precision=10%", motor_estimate)
+      }
+  })
+}
+
+test "of two precisions that race to end a study, one does" {
+  with_server(() => {
+    open_with_results("h", "precision=1%", 4)
+    replies = simulate(only: [], () => {
+      tasks.all(() => send("ann", "PRECISION h 10%"), () => send("bo", "PRECISION h 8%"))
+    })
+
+    expect (replies, send("ann", "STATUS h"))
+      == if replies.0 == "OK" {
+        (("OK", "ERR ended"), "OK precise counted=3 finished=4 flagged=0")
+      } else {
+        (("ERR ended", "OK"), "OK precise counted=4 finished=4 flagged=0")
+      }
+  })
+}
+
+test "whatever fails, a precision is saved with its estimate or not at all, and can be resent" {
+  with_server(() => {
+    open_with_results("h", "precision=1%", 4)
+    reply = simulate(() => send("cy", "PRECISION h 10%"))
+
+    wait(10s)
+    reconnect("bo")
+    (plan, estimate) = (send("bo", "PLAN h"), send("bo", "ESTIMATE h"))
+    was_saved = plan.contains(" precision=10% ") and estimate == motor_estimate
+    was_dropped = plan.contains(" precision=1% ") and estimate == "ERR running"
+    expect was_saved or (was_dropped and reply != "OK")
+    expect send("bo", "PRECISION h 10%") == "OK" and send("bo", "ESTIMATE h") == motor_estimate
+  })
+}
+
+test "a precision that isn't on disk yet is neither shown nor acknowledged to a second client" {
+  with_server(() => {
+    open_with_results("h", "precision=1%", 0)
+    set_disk_fault(:slow(4s))
+    expect send("bo", "PRECISION h 2%") == "" and send("cy", "PRECISION h 2%") == ""
+    expect send("ann", "PLAN h").contains(" precision=1% ")
+
+    set_disk_fault(:ok)
+    wait(4s)
+    expect receive("bo") == "OK" and receive("cy") == "OK"
+  })
+}
+
 // ## A whole study, against a plain model
 
 const model_ahead = 3

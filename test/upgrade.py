@@ -29,4 +29,11 @@ for study in "h", "done":
 
 ann.expect("FLAGS done", "OK 1")
 assert ann.receive() == "1 ann 200 20200 ann 200 100"
+
+ann.expect("PRECISION done 1%", "ERR ended")
+ann.expect("PRECISION h 1%", "OK")
+ann.expect("DONE h 2 200 20200", "OK recorded")
+ann.expect("STATUS h", "OK running counted=3 finished=3 flagged=1")
+ann.expect("PRECISION h 12%", "OK")
+ann.expect("STATUS h", "OK precise counted=2 finished=3 flagged=1")
 stop_server(server)
