@@ -86,8 +86,8 @@ pub proof fn published_run_has_variance(state: State, name: Text) {
     state.studies.row(name) is some(study) and estimate.run.has_variance(study.plan)
   }
 
-  if state.studies.row(name) is some(study) {
-    run_has_variance(state, name, study.plan, study.run.batches)
+  if state.studies.row(name) is some(study) and state.estimates.row(name) is some(estimate) {
+    run_has_variance(state, name, study.plan, estimate.run.batches)
   }
 }
 

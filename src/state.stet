@@ -126,6 +126,46 @@ fn keeps_plan(was: Plan?, now: Plan?, had_ended: Bool) -> Bool {
 // A study stops where it would have if it had been opened with this precision, which may be at a
 // batch that its run has passed. The run is left as it is, so that the horizon doesn't go down.
 pub fn State.set_precision(edit self, name: Str, precision: Precision) {
+  claim if (old self).is_valid() { @is_valid() }
+  claim if (old self).has_sound_reports() { @has_sound_reports() }
+  claim @follows(old self)
+
+  // A study that has ended only accepts the precision that it has, and a running one accepts any.
+  spec earlier = (old @studies).row(name)
+
+  claim if earlier is some(known) {
+    if known.plan.precision == precision or (old @estimates).row(name) is none {
+      succeeds
+    } else {
+      fails Rejection.ended
+    }
+  } else {
+    fails Rejection.missing
+  }
+
+  // It keeps its other settings and its run, so any batch that could be reported still can be.
+  claim if succeeds and earlier is some(known) {
+    @studies.row(name) == Study { plan: Plan { ..known.plan, precision }, run: known.run }
+  }
+
+  // No result, vote or flag is lost, and no other study is touched.
+  claim if fails or earlier?.plan.precision == precision { identical(self, old self) }
+  claim identical(self, State { ..old self, studies: @studies, estimates: @estimates })
+  claim every other: Text {
+    if other != name {
+      @studies.row(other) == (old @studies).row(other)
+        and @estimates.row(other) == (old @estimates).row(other)
+    }
+  }
+
+  // Only a looser precision can end a study, and never as exhausted.
+  claim if (old self).is_valid()
+      and earlier is some(known)
+      and (old @estimates).row(name) is none
+      and @estimates.row(name) is some(estimate) {
+    precision > known.plan.precision and estimate.verdict is :precise
+  }
+
   study = @study(name)
   if study.plan.precision == precision { return }
   if @has_ended(name) { fail Rejection.ended }
@@ -133,6 +173,12 @@ pub fn State.set_precision(edit self, name: Str, precision: Precision) {
   plan = Plan { ..study.plan, precision }
   @studies.put(name, Study { ..study, plan })
   run = extend_run(Study { plan }, @results, name)
+  prove if precision < study.plan.precision and run.verdict(plan) == :precise {
+    tallies.is_precise(study.plan, run.batches, run.total, run.squares)
+  } by {
+    tallies.stays_precise_when_loosened(plan, study.plan, run)
+  }
+
   if run.verdict(plan) is some(verdict) { @estimates.insert(name, Estimate { verdict, run }) }
 }
 
@@ -293,7 +339,9 @@ pub fn State.report(edit self, name: Str, number: BatchNumber, report: Report) -
 
   // The new result leaves this study's earlier run intact, and doesn't touch any other study.
   prove if (old self).is_valid() { @is_valid_for(name) } by {
-    stays_unbroken(study.run, study.plan, old @results, @results, name)
+    counted = (old @estimates).row(name)?.run else study.run
+    stays_unbroken(counted, study.plan, old @results, @results, name)
+    same_sums(old @results, @results, name, study.run.batches)
   }
 
   prove every other: Text {

@@ -23,28 +23,36 @@ spec fn stops_at(plan: Plan, results: Results, name: Text, last: Int) -> Bool {
   tallies.should_stop(plan, last, total, squares_through(results, name, last))
 }
 
-// `run` adds up finished batches from the first, with no gap, and passes no stopping point.
-spec fn is_unbroken(run: Tally, plan: Plan, results: Results, name: Text) -> Bool {
+// `run` adds up finished batches from the first, with no gap.
+spec fn adds_up(run: Tally, results: Results, name: Text) -> Bool {
   (every number in 1..=run.batches { losses_at(results, name, number) is not none })
     and run.total == total_through(results, name, run.batches)
     and run.squares == squares_through(results, name, run.batches)
+}
+
+// It also passes no stopping point.
+spec fn is_unbroken(run: Tally, plan: Plan, results: Results, name: Text) -> Bool {
+  adds_up(run, results, name)
     and every last in 0..run.batches { not stops_at(plan, results, name, last) }
 }
 
-// A study has either stopped and published its run, or is waiting for the run's next batch.
+// A study has either published its run as far as the first stopping point, or is waiting for the
+// run's next batch. Either way it goes by the plan that it has now.
 spec fn State.is_valid_for(self, name: Text) -> Bool {
   Study { plan, run } = @studies.row(name)
     else return @estimates.row(name) is none and losses_at(@results, name, 1) is none
 
-  is_unbroken(run, plan, @results, name)
-    and if stops_at(plan, @results, name, run.batches) {
-      @estimates.row(name) is some(estimate)
-        and estimate.run == run
-        and (estimate.verdict is :precise)
-          == tallies.is_precise(plan, run.batches, run.total, run.squares)
-    } else {
-      @estimates.row(name) is none and losses_at(@results, name, run.batches + 1) is none
-    }
+  Estimate { verdict, run: published } = @estimates.row(name)
+    else return is_unbroken(run, plan, @results, name)
+      and not stops_at(plan, @results, name, run.batches)
+      and losses_at(@results, name, run.batches + 1) is none
+
+  is_unbroken(published, plan, @results, name)
+    and stops_at(plan, @results, name, published.batches)
+    and (verdict is :precise)
+      == tallies.is_precise(plan, published.batches, published.total, published.squares)
+    and adds_up(run, @results, name)
+    and published.batches <= run.batches <= plan.max_batches
 }
 
 pub spec fn State.is_valid(self) -> Bool {
@@ -56,7 +64,8 @@ pub proof fn new_state_is_valid() { claim State.new().is_valid() }
 
 // **Arrival order.** Take two servers that have the same plan for a study, and the same result for
 // any batch that both have. If both have published, they published the same estimate, whatever
-// order their results came in, and whichever other batches had finished by then.
+// order their results came in, whichever other batches had finished by then, and whatever
+// precisions they had before.
 pub proof fn same_results_give_same_estimate(a: State, b: State, name: Text) {
   require a.is_valid(), b.is_valid()
   require a.studies.row(name)?.plan == b.studies.row(name)?.plan
@@ -76,7 +85,7 @@ pub proof fn same_results_give_same_estimate(a: State, b: State, name: Text) {
   }
 }
 
-// If they have just the same results, they have also got just as far.
+// If they have just the same results, they have also counted just as far.
 pub proof fn same_results_give_same_progress(a: State, b: State, name: Text) {
   require a.is_valid(), b.is_valid()
   require a.studies.row(name)?.plan == b.studies.row(name)?.plan
@@ -84,8 +93,9 @@ pub proof fn same_results_give_same_progress(a: State, b: State, name: Text) {
     losses_at(a.results, name, number) == losses_at(b.results, name, number)
   }
 
-  claim a.studies.row(name) == b.studies.row(name)
+  claim if a.estimates.row(name) is none { a.studies.row(name) == b.studies.row(name) }
   claim a.estimates.row(name) == b.estimates.row(name)
+  claim if a.studies.row(name) is not none { a.counted(name) == b.counted(name) }
 
   if a.studies.row(name) is some(one) and b.studies.row(name) is some(other) {
     same_sums(a.results, b.results, name, min(one.run.batches, other.run.batches))
@@ -136,7 +146,8 @@ pub spec fn State.follows(self, earlier: State) -> Bool {
   (every name: Text {
     if earlier.studies.row(name) is some(was) {
       @studies.row(name) is some(now)
-        and now.plan == was.plan
+        and now.plan == Plan { ..was.plan, precision: now.plan.precision }
+        and (earlier.estimates.row(name) is none or now.plan == was.plan)
         and now.run.batches >= was.run.batches
     }
   })

@@ -209,6 +209,21 @@ pub proof fn precise_figures_meet_the_target(run: Tally, plan: Plan, mean: Int, 
 
 // ## Lemmas
 
+pub proof fn stays_precise_when_loosened(tight: Plan, loose: Plan, run: Tally) {
+  require loose == Plan { ..tight, precision: loose.precision }, tight.precision <= loose.precision
+  require is_precise(tight, run.batches, run.total, run.squares)
+
+  claim is_precise(loose, run.batches, run.total, run.squares)
+
+  (least, most) = (tight.precision.units, loose.precision.units)
+  prove least * least <= most * most
+  mul_monotonic(
+    least * least,
+    most * most,
+    run.total * run.total * (run.batches * tight.scenarios - 1),
+  )
+}
+
 // Rounding a quotient up before its root is taken doesn't change the rounded root.
 proof fn rounding_up_twice(dividend: Int, divisor: Int, square: Int, root: Int) {
   require divisor > 0, (square - 1) * divisor < dividend <= square * divisor
