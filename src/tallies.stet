@@ -216,7 +216,6 @@ pub proof fn stays_precise_when_loosened(tight: Plan, loose: Plan, run: Tally) {
   claim is_precise(loose, run.batches, run.total, run.squares)
 
   (least, most) = (tight.precision.units, loose.precision.units)
-  prove least * least <= most * most
   mul_monotonic(
     least * least,
     most * most,
