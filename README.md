@@ -37,9 +37,10 @@ named by up to 64 of `a-z 0-9 - _ .`.
 | `AUTH token`, which has to come first | `OK name` |
 | `OPEN study setting=value …` | `OK`, also if it already exists with those settings |
 | `PLAN study` | `OK` and the settings, with `confirm` only if it's above 0 |
+| `PRECISION study 2%` | `OK` once the [new precision](#changing-the-precision) is saved, also if the study already has it. Otherwise `ERR ended` if the study has ended |
 | `NEXT study` | `OK batch number=… seed=… scenarios=…`, `OK ended`, or after 30 s without work `OK none`, and you ask again |
 | `DONE study number total squares` | `OK recorded`, `OK repeated`, `OK flagged` if it disagrees, or `OK pending` if it has yet to be [confirmed](#confirming-batches) |
-| `STATUS study` | `OK stage counted=… finished=… flagged=…`, in batches. `counted` is the unbroken run. If `confirm` is above 0, it ends with `pending=…`, the unfinished batches that have a vote |
+| `STATUS study` | `OK stage counted=… finished=… flagged=…`, in batches. `counted` is the unbroken run, up to the stopping point. If `confirm` is above 0, it ends with `pending=…`, the unfinished batches that have a vote |
 | `ESTIMATE study` | `OK stage mean=… margin=… batches=… scenarios=… total=… squares=… flagged=…`, or `ERR running` |
 | `WAIT study` | The same, once the study has ended |
 | `FLAGS study [after-number]` | `OK n`, and n lines, 1,000 at most: `number`, then `worker total squares` for the recorded report and for the other |
@@ -57,7 +58,7 @@ named by up to 64 of `a-z 0-9 - _ .`.
   percent-encoded.
 - src/rejection.stet explains the errors. There are also `ERR auth` and `ERR later` for a token that's
   wrong or couldn't be checked, and `ERR down` for a write that may not have been saved. After
-  `ERR down` or a lost reply, it's safe to send OPEN or DONE again.
+  `ERR down` or a lost reply, it's safe to send OPEN, PRECISION or DONE again.
 
 | Setting | Default | Meaning |
 |-|-|-|
@@ -73,6 +74,19 @@ named by up to 64 of `a-z 0-9 - _ .`.
 A study stops at the first batch, from `min` on, where z × standard error ≤ precision × mean, and
 the mean is above 0. The interval is the normal one, and can't know of a rare loss that hasn't come up
 yet. So for a heavy tail, set `min` high enough to have seen it.
+
+## Changing the precision
+PRECISION gives a running study a looser or a tighter `precision`, as often as you like. No other
+setting can change. PLAN shows the new one, and OPEN with the old one gets `ERR exists`.
+
+The study stops where it would have if it had been opened with the new precision. If its run has already
+reached that batch, it ends at once, and **the estimate leaves out the batches after that one,** so
+`counted` can go down. Their results, votes and flags are kept. The end is final, so to use more of the
+batches that have run, loosen in small steps. If the study needs more, workers carry on with the
+batches that they hold.
+
+Each change adds up the run again. For a million batches that takes about 0.3 s, while other
+connections wait.
 
 ## Confirming batches
 Otherwise only stragglers are run twice, so a fast, wrong worker can leave `flagged` at 0. With
@@ -106,14 +120,18 @@ every panic. Any write can also get `ERR down`, as when the disk or memory is fu
 
 **Saved data,** after every change, starting from an empty folder:
 - The estimate's sums are those of batches 1 to n, each counted once, with no gap.
-- n is the first batch at which the rule above holds, in exact arithmetic, or else `max`. The estimate
-  is published as soon as those batches are in, and is called precise only if the rule holds.
-- The same batch results give the same stopping point and sums, in any arrival order. But if two runs
-  of a batch disagree, their order can decide which is its result.
+- n is the first batch at which the rule above holds for the study's latest precision, in exact
+  arithmetic, or else `max`. The estimate is published as soon as those batches are in, and is called
+  precise only if the rule holds.
+- The same batch results and plan give the same stopping point and sums, in any arrival order, and
+  whatever the precision was before. But if two runs of a batch disagree, their order can decide which
+  is its result.
 - A run with one loss, or none, is never called precise.
 - A valid plan is saved as it was given, unless another has its name or the folder is full.
+- A running study accepts any valid precision, and one that has ended accepts only its own. The change
+  touches no other setting or study, and no result, vote or flag. Only a looser one can end a study.
 - A report of real losses is accepted for any batch within `ahead` and `max`, if its sums are within
-  the limits above.
+  the limits above. That still covers the same batches after a change of precision.
 - An unchecked batch's result is its first report that isn't refused, and is stored as it was reported.
   It's flagged exactly if a later report differs from it, or an earlier one got `ERR impossible`.
 - A worker's first possible report of a checked batch is saved as its vote, and it never has a second.
@@ -122,9 +140,10 @@ every panic. Any write can also get `ERR down`, as when the disk or memory is fu
 - With `confirm=1`, if all votes but one worker's are right, a published estimate has the stopping point
   and sums that right results alone would give, in any arrival order.
 - No report touches another batch's result, votes or flag, or another study.
-- A refused plan or report changes nothing, except that impossible sums are kept for a flag.
-- A plan, a result, a vote, a flag or a published estimate is never changed or removed. This is also
-  checked at each save. Which two reports FLAGS shows is only tested.
+- A refused plan, precision or report changes nothing, except that impossible sums are kept for a flag.
+- A plan, a result, a vote, a flag or a published estimate is never changed or removed, but for a
+  running study's precision. This is also checked at each save. Which two reports FLAGS shows is only
+  tested.
 
 **The line that ESTIMATE and WAIT give:**
 - It has the published run's stage, counts and sums, each under its own name.
@@ -151,17 +170,17 @@ These suppose that the store never shows an older state after a newer one. They 
 Keeping the line in order, waking those in it, freeing a batch at once when its worker leaves or votes,
 and canceling are only tested.
 
-**Connections:** no command runs until the library has accepted a token, and a report is only
-acknowledged once the store has accepted its change. The check of the token itself, that a vote or a
-NEXT goes under that token's name, that the reply to DONE says what became of the report, and that the
+**Connections:** no command runs until the library has accepted a token, and a report or a precision is
+only acknowledged once the store has accepted its change. The check of the token itself, that a vote or
+a NEXT goes under that token's name, that the reply to DONE says what became of the report, and that the
 change survives a crash, are only tested.
 
 ## What else is tested
-Parsing, seeds and the other replies, such as WORKERS and `pending`, are only tested. src/main.tests
+Parsing, seeds and the other replies, such as WORKERS and STATUS, are only tested. src/main.tests
 runs the whole server in simulation, with races, faults and plain models. The scripts in test/ run the
 built server. slow/largest.sh runs a million batches on 5,000 workers, and then a study in which 10,000
-batches wait for a second vote, which slows the server to about 1,500 votes a second. It takes about
-two minutes.
+batches wait for a second vote, which slows the server to about 1,500 votes a second. Last, it changes
+the precision of a million batches. It takes about three minutes.
 
 ## What it leaves out
 A study can't be stopped by hand or deleted. A data folder holds up to 10,000, and keeps all their
