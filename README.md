@@ -180,7 +180,7 @@ Parsing, seeds and the other replies, such as WORKERS and STATUS, are only teste
 runs the whole server in simulation, with races, faults and plain models. The scripts in test/ run the
 built server. slow/largest.sh runs a million batches on 5,000 workers, and then a study in which 10,000
 batches wait for a second vote, which slows the server to about 1,500 votes a second. Last, it changes
-the precision of a million batches. It takes about three minutes.
+the precision of a million batches. It takes a little over two minutes.
 
 ## What it leaves out
 A study can't be stopped by hand or deleted. A data folder holds up to 10,000, and keeps all their
