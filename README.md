@@ -82,8 +82,9 @@ setting can change. PLAN shows the new one, and OPEN with the old one gets `ERR 
 The study stops where it would have if it had been opened with the new precision. If its run has already
 reached that batch, it ends at once, and **the estimate leaves out the batches after that one,** so
 `counted` can go down. Their results, votes and flags are kept. The end is final, so to use more of the
-batches that have run, loosen in small steps. If the study needs more, workers carry on with the
-batches that they hold.
+batches that have run, loosen in small steps. But a rare, large loss can make a run less precise than it
+was, and then even the smallest step can end the study before that loss. If the study needs more
+batches, workers carry on with those that they hold.
 
 Each change adds up the run again. For a million batches that takes about 0.3 s, while other
 connections wait.
@@ -118,6 +119,10 @@ those workers.
 The proofs take the store's own code on trust, and are about calls that return. They don't rule out
 every panic. Any write can also get `ERR down`, as when the disk or memory is full.
 
+For all the rules below, the way from a request to the proved code and back is only tested: that a
+command uses the study and the values that were sent, goes under its token's name, and gets the reply
+that says what happened.
+
 **Saved data,** after every change, starting from an empty folder:
 - The estimate's sums are those of batches 1 to n, each counted once, with no gap.
 - n is the first batch at which the rule above holds for the study's latest precision, in exact
@@ -131,7 +136,7 @@ every panic. Any write can also get `ERR down`, as when the disk or memory is fu
 - A running study accepts any valid precision, and one that has ended accepts only its own. The change
   touches no other setting or study, and no result, vote or flag. Only a looser one can end a study.
 - A report of real losses is accepted for any batch within `ahead` and `max`, if its sums are within
-  the limits above. That still covers the same batches after a change of precision.
+  the limits above. A batch that could be reported before a change of precision still can be.
 - An unchecked batch's result is its first report that isn't refused, and is stored as it was reported.
   It's flagged exactly if a later report differs from it, or an earlier one got `ERR impossible`.
 - A worker's first possible report of a checked batch is saved as its vote, and it never has a second.
@@ -141,9 +146,9 @@ every panic. Any write can also get `ERR down`, as when the disk or memory is fu
   and sums that right results alone would give, in any arrival order.
 - No report touches another batch's result, votes or flag, or another study.
 - A refused plan, precision or report changes nothing, except that impossible sums are kept for a flag.
-- A plan, a result, a vote, a flag or a published estimate is never changed or removed, but for a
-  running study's precision. This is also checked at each save. Which two reports FLAGS shows is only
-  tested.
+- A result, a vote, a flag or a published estimate is never changed or removed. Nor is a plan, except
+  for its precision while the study runs. This is also checked at each save. Which two reports FLAGS
+  shows is only tested.
 
 **The line that ESTIMATE and WAIT give:**
 - It has the published run's stage, counts and sums, each under its own name.
@@ -160,8 +165,8 @@ run out. That wait is `patience`, and doubles with each copy. Nothing else makes
 - Of the batches that it hasn't voted on, one without a worker is never passed over for a higher one or
   for a copy, and the lowest straggler is copied first.
 - A worker only goes without while every unfinished batch within `ahead` and `max` is reserved or has
-  its vote, including the one that the run needs next. So a hung worker can only hold that back from
-  one that hasn't voted until its wait runs out.
+  its vote. So once a hung worker's wait runs out, a spare worker can copy its batch. That can be much
+  later, since all the new batches within `ahead` are issued first.
 - Whenever the line of waiting connections is looked at, the turn goes to the first that has something
   to take.
 - A worker is offered `ended` exactly if the study has ended.
@@ -170,10 +175,10 @@ These suppose that the store never shows an older state after a newer one. They 
 Keeping the line in order, waking those in it, freeing a batch at once when its worker leaves or votes,
 and canceling are only tested.
 
-**Connections:** no command runs until the library has accepted a token, and a report or a precision is
-only acknowledged once the store has accepted its change. The check of the token itself, that a vote or
-a NEXT goes under that token's name, that the reply to DONE says what became of the report, and that the
-change survives a crash, are only tested.
+**Connections:**
+- No command runs until a token has been accepted. The check of the token itself is only tested.
+- DONE and PRECISION only get `OK` once the store has accepted a write. That the write survives a crash
+  is only tested.
 
 ## What else is tested
 Parsing, seeds and the other replies, such as WORKERS and STATUS, are only tested. src/main.tests
