@@ -42,3 +42,60 @@ README.md or NOTES.md names each of these, but they could hurt a user. The worst
    flag. Two names that disagree on a checked batch wait for a third, even once one sends the other's sums.
 7. **Changes of precision hold up other studies.** On 990,000 batches, one took 0.23 s. But 50 at once
    kept a DONE for another study waiting for 13 s.
+
+## 2027-01-08, a second review, at 981b3db
+**One bug found.**
+
+### Bug: workers that wait on a disputed study stall every other study, for minutes
+**Input.** This is 50 machines of 16 cores, with a model whose runs never agree, as when it ignores its
+seed. `ahead` is three times the workers, as README.md advises.
+1. Put 51 names in TOKENS: w0 to w49, and ann.
+2. Send `OPEN x seed=1 scenarios=2 precision=1% confirm=1 ahead=2400`, and
+   `OPEN g seed=1 scenarios=2 precision=0.0001%`.
+3. Open 16 connections for each of w0 to w49. Each loops on `NEXT x`, and asks again after `OK none`.
+   Name number i answers a batch at once with `DONE x number 200 S`, where S is 20200 + 2 × i.
+4. Meanwhile ann loops on `NEXT g` and `DONE g number 200 20200`. Let it run for 12 minutes.
+
+**The right answer.** Once every name has voted, x waits for a new one, as README.md says. Its workers
+have nothing to do but get `OK none` every 30 s, and g goes on as usual. When the same workers agree,
+their 120,000 votes take 8 s, and ann never waits over 0.05 s. When 800 connections wait on an unchecked
+study, the server uses 2% of a core.
+
+**What it did.** The 120,000 votes took over six minutes, and ann's requests took up to 35 s each. The
+server stayed at 100% of a core after the last vote. From about 430 s, **one `DONE g` waited for 333 s,**
+and was only answered some 45 s after x's workers had all been disconnected. In two more runs, the log
+said four times that "a sync still hasn't finished after another 30 s … Check the disk". The disk wasn't
+slow: in the timed run, another process's syncs on it took under 0.01 s. No reply was seen to be wrong.
+
+**To see it in a minute,** have each name report batches 1 to 2,400 by DONE alone, which takes 6 s, and
+then start the 800 connections. From their first `OK none` on, a batch of g took up to 36 s, an AUTH took
+9 s, and `OK none` came after as much as 61 s. Fewer names give shorter stalls, which keep coming back:
+
+| Names, all of which have voted | Connections each | `ahead` | Slowest batch of g |
+|-|-|-|-|
+| 10 | 200 | 6,000 | 21 s |
+| 20 | 32 | 2,000 | 10 s |
+| 2 | 2,500 | 10,000 | 8 s |
+| 1, with no dispute, waiting for a second name | 5,000 | 10,000 | 4 s |
+| 10 | 16 | 500 | 0.1 s |
+
+### What else was tried, on the built server
+- Running out of memory, and restarting there. Reads, CANCEL, WAIT and a PRECISION that ended a study
+  still worked, and the counts were the same after a kill.
+- Six kills or stops while the data file was being rewritten, and 176 copies of a folder in use. No
+  acknowledged result was lost.
+- 3,000 silent strangers with 1,024 file descriptors, a full listener, signals with 8,000 waiting, and a
+  log that's closed or never read.
+- In real time: two minutes of silence or WAIT, a line that stalls, CANCEL in the middle of a line, a
+  client that never reads, and one that floods the server from its place in line.
+- Odd TOKENS and `--data` values, a folder that holds other files, and studies named `.`, `..`, `a` and `a.`.
+- demo/worker.py, 18 at once on six studies, through kills, stops and pauses of the server. Each estimate
+  had the sums of its seeds' batches.
+
+### For the owner to decide
+README.md's words on memory say less than what happens.
+- It gives 150 MB for a million checked batches. With a study's name of 64 bytes and workers' of 40,
+  900,000 took about 200 MB.
+- It says that writes get `ERR down` when memory is full. New connections can also get no answer: with
+  `STET_MEMORY=32M` full, 38 of 450 got none to AUTH within 5 s. And with `STET_MEMORY=16M`, on a folder
+  that was filled at `64M`, the server printed `listening on`, but didn't answer AUTH in a minute.
