@@ -61,3 +61,7 @@ class Client:
     def expect(self, request, expected):
         reply = self.ask(request)
         assert reply == expected, f"{request} gave {reply!r}, not {expected!r}"
+
+    def close(self):
+        self.lines.close()
+        self.socket.close()
