@@ -2,6 +2,7 @@
 // a restart ends every connection, so each unfinished batch is then free to be issued again.
 must only panic explicitly
 
+import bitset { BitSet }
 import ./plans { BatchNumber }
 
 // Identifies one issue of a batch to a worker, or one wait for a batch.
@@ -18,15 +19,24 @@ data Issued {
   patience: Duration,  // how long after that it may be copied
 
   // Thousands of batches may wait for a second vote, and this saves looking each one up. It can lag
-  // behind the saved votes, so it only ever rules a worker out.
-  voters: List<Text> = [],
+  // behind the saved votes, so it only ever rules a worker out. It holds the voters' seats.
+  voters: BitSet? = none,
 }
 
 fn Issued.is_abandoned(self) -> Bool { @holds.is_empty() }
 fn Issued.is_overdue(self, now: MonotonicTime) -> Bool { now - @last_issued >= @patience }
 
+fn Issued.has_voter(self, seat: Int?) -> Bool {
+  seat is some(at) and @voters is some(voters) and voters.has(at)
+}
+
 // `issued` is in order of number, and no wait in it is shorter than the crew's patience.
-pub type Crew { pub readonly patience: Duration, issued: List<Issued> = [], next_fresh: Int = 1 }
+pub type Crew {
+  pub readonly patience: Duration,
+  issued: List<Issued> = [],
+  next_fresh: Int = 1,
+  seats: Set<Text> = Set(),  // each worker that has voted. Its position here is its seat
+}
   claim @next_fresh >= 1
   claim every batch in @issued { batch.number < @next_fresh }
   claim every batch in @issued { @patience <= 0s or batch.patience >= @patience }
@@ -63,9 +73,14 @@ pub spec fn Crew.tracks(
 ) -> Bool {
   @next_fresh <= horizon + 1
     and (every number in 1..@next_fresh { is_finished(number) or @has_issued(number) })
-    and every batch in @issued {
-      every voter in batch.voters { voters_on(batch.number).has(voter) }
-    }
+    and every batch in @issued { are_seats_of(batch.voters, @seats, voters_on(batch.number)) }
+}
+
+spec fn are_seats_of(taken: BitSet?, seats: Set<Text>, workers: [Text]) -> Bool {
+  bits = taken else return true
+  every seat: Int {
+    if bits.has(seat) { 0 <= seat < seats.size and workers.has(seats.key_at(seat)) }
+  }
 }
 
 spec fn Crew.can_issue(self, choice: Choice, now: MonotonicTime) -> Bool {
@@ -144,7 +159,7 @@ pub fn Crew.choose(
 
   // A batch is only looked up if it's about to be chosen, since there may be thousands of others.
   @issued.retain(batch => {
-    not (batch.is_abandoned() and batch.voters.is_empty() and is_finished(batch.number))
+    not (batch.is_abandoned() and batch.voters is none and is_finished(batch.number))
   })
 
   // After a restart, there are results and votes for batches that this crew never issued.
@@ -152,22 +167,25 @@ pub fn Crew.choose(
   while @next_fresh <= progress.horizon {
     number = @next_fresh
     if not is_finished(number) {
-      voters = voters_on(number)
-      if voters.is_empty() { break }
+      voters = seat_all(edit @seats, voters_on(number)) else break
       @issued.push(Issued { number, holds: [], last_issued: now, patience: @patience, voters })
     }
 
     @next_fresh += 1
   }
 
-  abandoned = @issued.first_where(
-    batch => batch.is_abandoned() and batch.needs(worker, is_finished, voters_on)
-  )
+  seat = @seat_of(worker)
+  abandoned = @issued.first_where(batch => {
+    batch.is_abandoned() and batch.needs(worker, seat, is_finished, voters_on)
+  })
+
   if abandoned is some(batch) { return :abandoned(batch.number) }
 
   if @next_fresh <= progress.horizon { return :fresh(@next_fresh) }
   straggler = try @issued.first_where(batch => {
-    batch.is_overdue(now) and batch.needs(worker, is_finished, voters_on)
+    not batch.is_abandoned()
+      and batch.is_overdue(now)
+      and batch.needs(worker, seat, is_finished, voters_on)
   })
 
   :straggler(straggler.number)
@@ -176,10 +194,25 @@ pub fn Crew.choose(
 fn Issued.needs(
   self,
   worker: Text?,
+  seat: Int?,
   is_finished: fn(Int) -> Bool,
   voters_on: fn(Int) -> List<Text>,
 ) -> Bool {
-  not (is_among(worker, @voters) or is_finished(@number) or is_among(worker, voters_on(@number)))
+  not (@has_voter(seat) or is_finished(@number) or is_among(worker, voters_on(@number)))
+}
+
+fn Crew.seat_of(self, worker: Text?) -> Int? { @seats.position(try worker) }
+
+// Returns these workers' seats, or none if there are no workers.
+fn seat_all(edit seats: Set<Text>, workers: [Text]) -> BitSet? {
+  if workers.is_empty() { return none }
+  var taken = BitSet.new()
+  for worker in workers {
+    seats.add(worker)
+    taken.add(seats.position(worker) else panic("it was just added"))
+  }
+
+  taken
 }
 
 fn is_among(worker: Text?, voters: [Text]) -> Bool {
@@ -247,20 +280,18 @@ pub fn Crew.issue(edit self, choice: Choice, hold: Hold, now: MonotonicTime) -> 
 
 // Records that a worker has finished its batch, or has left. It's safe to repeat, as a cleanup has
 // to be.
-pub fn Crew.release(edit self, ticket: Ticket) {
+pub fn Crew.release(edit self, number: BatchNumber, ticket: Ticket) {
   // No batch is forgotten, no wait gets longer, and no other worker loses its batch.
-  claim every number: Int { @has_issued(number) == (old self).has_issued(number) }
-  claim every number: Int, time: MonotonicTime {
-    if @is_reserved(number, time) { (old self).is_reserved(number, time) }
+  claim every other: Int { @has_issued(other) == (old self).has_issued(other) }
+  claim every other: Int, time: MonotonicTime {
+    if @is_reserved(other, time) { (old self).is_reserved(other, time) }
   }
 
   claim every batch in old @issued {
     if any other in batch.holds { other.ticket != ticket } { @has_worker(batch.number) }
   }
 
-  if edit @issued.first_where(batch => batch.holds.any(it => it.ticket == ticket)) is some(held) {
-    held.holds.retain(other => other.ticket != ticket)
-  }
+  if @position_of(number) is some(at) { @issued[at].holds.retain(hold => hold.ticket != ticket) }
 }
 
 // Records who has voted on a batch, whose connections then no longer hold it. Once it's finished,
@@ -277,14 +308,17 @@ pub fn Crew.note_voters(edit self, number: BatchNumber, voters: List<Text>) {
       == any hold in batch.holds { batch.number != number or not voters.has(hold.worker) }
   }
 
-  if edit @issued.first_where(batch => batch.number == number) is some(voted) {
-    voted.holds.retain(hold => not voters.has(hold.worker))
-    voted.voters = voters
-  }
+  at = @position_of(number) else return
+  @issued[at].holds.retain(hold => not voters.has(hold.worker))
+  @issued[at].voters = seat_all(edit @seats, voters)
 }
 
 fn Crew.batch(edit self, number: BatchNumber) -> edit Issued {
-  edit batch =
-    @issued.first_where(batch => batch.number == number) else panic("`choose` found this batch")
-  batch
+  at = @position_of(number) else panic("`choose` found this batch")
+  @issued[at]
+}
+
+fn Crew.position_of(self, number: BatchNumber) -> Int? {
+  at = @issued.partition_point(batch => batch.number < number)
+  if @issued.get(at)?.number == number { at } else { none }
 }

@@ -86,7 +86,7 @@ fn compare_with_model(steps: [Step]) {
       }
       :finish(worker) | :leave(worker) => if world.held.swap_remove(worker) is some(held) {
         if step is :finish(_) { world.finished.add(held.number) }
-        for _ in 0..2 { crew.release(held.ticket) }
+        for _ in 0..2 { crew.release(held.number, held.ticket) }
       }
       :report(number) => if number <= world.progress().horizon { world.finished.add(number) }
       :vote(worker, number) => if number <= world.progress().horizon {
@@ -130,7 +130,7 @@ test "a voter doesn't get its batch back, even before the crew has heard of its 
   var crew = Crew.new(1s)
   choice = crew.choose("bo", progress, now, _ => false, _ => []) else panic("batch 1 is free")
   _ = crew.issue(choice, Hold { ticket: Ticket(1), worker: "bo" }, now)
-  if each(true, false) { crew.release(Ticket(1)) }
+  if each(true, false) { crew.release(1, Ticket(1)) }
   expect crew.choose("bo", progress, now + 1h, _ => false, _ => ["bo"]) is none
   expect crew.choose("cy", progress, now + 1h, _ => false, _ => ["bo"])?.number() == 1
 }

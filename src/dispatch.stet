@@ -100,9 +100,11 @@ spec fn Dispatcher.prolongs_no_wait(self, earlier: Dispatcher) -> Bool {
 // A worker's hold on a batch. However its connection ends, this is dropped, and that frees the
 // batch.
 pub unique type Lease { pub readonly name: Text, pub readonly number: BatchNumber, ticket: Ticket }
-  cleanup give_back(name, ticket)
+  cleanup give_back(name, number, ticket)
 
-fn give_back(name: Str, ticket: Ticket) { Dispatch.release(database.state(), name, ticket) }
+fn give_back(name: Str, number: BatchNumber, ticket: Ticket) {
+  Dispatch.release(database.state(), name, number, ticket)
+}
 
 // A connection's place in line, which it gives up however its wait ends.
 pub unique type Place { name: Text, ticket: Ticket } cleanup leave_line(name, ticket)
@@ -225,11 +227,11 @@ fn Dispatcher.take_offer(
   :batch(Lease { name, number: @crews[name].issue(choice, Hold { ticket, worker }, now), ticket })
 }
 
-fn Dispatcher.release(edit self, saved: State, name: Str, ticket: Ticket) {
+fn Dispatcher.release(edit self, saved: State, name: Str, number: BatchNumber, ticket: Ticket) {
   claim if saved.is_valid() and (old self).tracks(saved) { @tracks(saved) }
   claim @prolongs_no_wait(old self)
 
-  if edit @crews.get(name) is some(crew) { crew.release(ticket) }
+  if edit @crews.get(name) is some(crew) { crew.release(number, ticket) }
   @call_next(saved, name)
 }
 
