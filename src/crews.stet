@@ -191,6 +191,28 @@ pub fn Crew.choose(
   :straggler(straggler.number)
 }
 
+// Returns when the first of the held batches that `worker` could copy becomes overdue.
+pub fn Crew.first_due(
+  self,
+  worker: Str,
+  is_finished: fn(Int) -> Bool,
+  voters_on: fn(Int) -> List<Text>,
+) -> MonotonicTime {
+  seat = @seat_of(worker)
+  var first = MonotonicTime.distant_future()
+  for batch in @issued {
+    if batch.is_abandoned() { continue }
+    due = batch.last_issued + batch.patience
+    if due < first and batch.needs(worker, seat, is_finished, voters_on) { first = due }
+  }
+
+  first
+}
+
+pub fn Crew.is_held(self, number: BatchNumber) -> Bool {
+  @position_of(number) is some(at) and not @issued[at].is_abandoned()
+}
+
 fn Issued.needs(
   self,
   worker: Text?,

@@ -3,8 +3,9 @@
 import server/listener
 import server/waiters
 import ./crews { Choice, Crew, Hold, Progress, Ticket }
+import ./lines { Line, Waiter }
 import ./plans { BatchNumber, Name }
-import ./state { State, database }
+import ./state { State, Study, database }
 
 // How long NEXT waits before it tells the worker to ask again.
 const max_wait = 30s
@@ -26,11 +27,7 @@ pub type Dispatcher {
   tickets_made: Int = 0,
 }
 
-// The connections that wait for one study, in the order they came. server/waiters only serves a
-// queue from its front, so each has a queue to itself there, and `turn` says which may go ahead.
-data Line { waiters: List<Waiter> = [], turn: Ticket? = none }
-data Waiter { ticket: Ticket, worker: Text }
-
+// server/waiters only serves a queue from its front, so each waiter has a queue to itself there.
 fn queue_of(ticket: Ticket) -> Text { "{Int(ticket)}" }
 
 pub fn Dispatcher.new() -> Dispatcher { Dispatcher {} }
@@ -143,7 +140,7 @@ fn Dispatcher.join(edit self, saved: State, name: Str, worker: Str) -> Place {
 
   @tickets_made += 1
   ticket = Ticket(@tickets_made)
-  @lines.get_or_insert(name, Line {}).waiters.push(Waiter { ticket, worker })
+  @lines.get_or_insert(name, Line.new()).join(Waiter { ticket, worker })
   @call_next(saved, name)
   Place { name, ticket }
 }
@@ -153,7 +150,7 @@ fn Dispatcher.leave(edit self, saved: State, name: Str, ticket: Ticket) {
   claim @prolongs_no_wait(old self)
 
   edit line = @lines.get(name) else return
-  line.waiters.retain(waiter => waiter.ticket != ticket)
+  line.leave(ticket)
   if line.waiters.is_empty() { @lines.swap_remove(name) }
   @call_next(saved, name)
 }
@@ -232,6 +229,7 @@ fn Dispatcher.release(edit self, saved: State, name: Str, number: BatchNumber, t
   claim @prolongs_no_wait(old self)
 
   if edit @crews.get(name) is some(crew) { crew.release(number, ticket) }
+  @note_if_freed(saved, name, number)
   @call_next(saved, name)
 }
 
@@ -246,7 +244,17 @@ fn Dispatcher.note_votes(edit self, saved: State, name: Str, number: BatchNumber
   }
 
   if edit @crews.get(name) is some(crew) { crew.note_voters(number, voters) }
+  @note_if_freed(saved, name, number)
   @call_next(saved, name)
+}
+
+// Call this whenever a batch may have lost its last worker.
+fn Dispatcher.note_if_freed(edit self, saved: State, name: Str, number: BatchNumber) {
+  edit line = @lines.get(name) else return
+  if line.idle.is_empty() or saved.is_finished(name, number) { return }
+  if @crews.get(name) is some(crew) and not crew.is_held(number) {
+    line.note_freed(Set.of(saved.voters_on(name, number)))
+  }
 }
 
 fn Dispatcher.call_next(edit self, saved: State, name: Str) {
@@ -287,36 +295,31 @@ fn Dispatcher.whose_turn(edit self, saved: State, name: Str, now: MonotonicTime)
     return @lines.get(name)?.waiters.first()?.ticket
   }
 
-  // Only those that have voted on the most wanted batch may have nothing to take.
   if not @lines.has(name) { return none }
+  @lines[name].catch_up(study_of(saved, name).horizon(), now)
+  if @lines[name].first_hopeful() is none { return none }
+
+  // Only those that have voted on the most wanted batch may have nothing to take.
   wanted = try @choose(saved, name, none, now)
   voters = saved.voters_on(name, wanted.number())
-  var passed_over = Set<Text>()
-  for at in 0..@lines[name].waiters.size {
-    invariant identical(@lines, old @lines) and (if was_tracking { @tracks(saved) })
-    invariant every study: Text, number: Int, time: MonotonicTime {
-      @is_reserved(study, number, time) == (old self).is_reserved(study, number, time)
-    }
-
-    invariant every ahead in 0..at { passed_over.has(@lines[name].waiters[ahead].worker) }
-    invariant every voter: Text {
-      if was_tracking and passed_over.has(voter) {
-        (old self).is_held_up(saved, name, voter, now)
-          and (old self).has_nothing_to_give(saved, name, voter, now)
-      }
-    }
-
-    if passed_over.has(@lines[name].waiters[at].worker) { continue }
-    Waiter { ticket, worker } = copy @lines[name].waiters[at]
+  loop {
+    Waiter { ticket, worker } = try @lines[name].first_hopeful()
     if not voters.has(worker) or @choose(saved, name, worker, now) is not none {
       prove if was_tracking { not (old self).has_nothing_to_give(saved, name, worker, now) }
       return ticket
     }
 
-    passed_over.add(worker)
+    until = @crews[name].first_due(
+      worker,
+      number => saved.is_finished(name, number),
+      number => saved.voters_on(name, number),
+    )
+    @lines[name].note_idle(worker, until)
   }
+}
 
-  none
+fn study_of(saved: State, name: Str) -> Study {
+  saved.study(name) catch _ { panic("a study is never removed") }
 }
 
 fn Dispatcher.choose(
@@ -342,7 +345,7 @@ fn Dispatcher.choose(
     }
   }
 
-  study = saved.study(name) catch _ { panic("a study is never removed") }
+  study = study_of(saved, name)
 
   // This is why there's always a batch to give or to wait for.
   prove if saved.is_valid() { saved.needs_next_batch(name) } by {

@@ -700,6 +700,32 @@ test "a waiting voter doesn't delay another worker, and keeps its place" {
   })
 }
 
+test "a voter that was passed over gets a batch once one is abandoned, voted on or overdue" {
+  with_server(() => {
+    open_motor("confirm=1 ahead=3 patience=5")
+    connect("ann2")
+    for number in [1, 3] { expect finish("ann", number) == "OK pending" }
+    expect send("bo", "DONE motor 1 {sums_b}") == "OK flagged"
+    expect next("bo") == 2
+    for waiter in ["ann", "ann2"] { expect send(waiter, "NEXT motor") == "" }
+
+    holder = each("leaves", "votes", "hangs")
+    match holder {
+      "leaves" => close("bo")
+      "votes" => expect finish("bo", 2) == "OK pending"
+      else => {
+        wait(2s)
+        expect hear("ann") == ""
+        wait(2s)
+      }
+    }
+
+    expect number_in(hear("ann")) == 2 and receive("ann2") == ""
+    wait(if holder == "hangs" { 10s } else { 5s })  // A copy's wait is doubled.
+    expect number_in(hear("ann2")) == 2
+  })
+}
+
 test "a voter's copy doesn't hold a batch, though its connection is still busy" {
   with_server(() => {
     open_study("f", "confirm=1 ahead=1 patience=2 min=1")

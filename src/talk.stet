@@ -15,6 +15,7 @@ import ./rejection { Rejection }
 import ./replies
 import ./state { Report, database }
 import ./tallies { Losses }
+import ./turns
 
 const max_line_size = 1_024
 
@@ -157,7 +158,10 @@ fn Session.finish_batch(edit self, name: Name, number: BatchNumber, losses: Loss
   claim if succeeds { saved_state.Database.change returned _ }
 
   report = Report { worker: @client, losses }
-  receipt = database.change(rules.no_caller(), (state, _) => state.report(name, number, report))
+  receipt = turns.report(name, () => {
+    database.change(rules.no_caller(), (state, _) => state.report(name, number, report))
+  })
+
   if receipt is :impossible { fail Rejection.impossible }
   if receipt is :flagged {
     Log.line("{report.worker} disagrees about batch {number} of {name}")
