@@ -1,11 +1,7 @@
 # Notes
 
 ## Open questions about the spec
-- **Which batches are in the estimate when a looser precision ends a study?** The run may already be
-  past the first batch that meets the new precision. Rules 3 and 4 are taken to settle it: the study
-  stops at that batch, as if it had been opened with that precision. So the estimate can have fewer
-  batches than were counted, and a wider margin than all of them would give. Using them all would make
-  it depend on how far the workers had got when PRECISION arrived.
+None.
 
 ## Rules that must always hold
 1. Each batch counts once, however many workers ran it and however often they report it.
@@ -27,6 +23,10 @@
 12. A plan never changes, but for its precision while the study runs. Such a change survives a crash
     once it has got `OK`, and changes nothing if it's refused.
 13. A change of precision loses no result, vote or flag, and touches no other study.
+14. A study stops where it would have if it had been opened with its latest precision, even if its run
+    had already passed that batch.
+15. SUMS counts each batch of the unbroken run from the first once, and no other batch.
+16. One study's waiting workers, disputes or changes of precision don't stall the others.
 
 ## Other rules that a user would notice
 - "Precise enough" means that the normal confidence interval of the mean loss per scenario is within
@@ -63,7 +63,7 @@
   worker's result is still good after it reconnects or the server restarts.
 - When a client reports an unchecked batch that it doesn't hold, waiting workers can hear up to a
   second late.
-- Results that arrive after a study has ended are saved and compared, but don't count.
+- Results that arrive after a study has ended are saved and compared, but only count in SUMS.
 - `flagged` covers all of a study's batches, even those past the stopping point, and can still go up
   after the estimate is published. Only the first report that disagrees is kept for each batch.
 - A sum of squares that's too small or too large for whole losses with that total never counts, and is
