@@ -318,6 +318,7 @@ test "whatever a worker last sent, it's canceled once, as soon as its study ends
       "DONE",
       "STATUS",
       "ESTIMATE",
+      "SUMS",
       "WAIT",
       "FLAGS",
       "WORKERS",
@@ -1045,6 +1046,62 @@ test "a precision that isn't on disk yet is neither shown nor acknowledged to a 
     set_disk_fault(:ok)
     wait(4s)
     expect receive("bo") == "OK" and receive("cy") == "OK"
+  })
+}
+
+// ## The sums of the whole run
+
+test "SUMS shows a loss that a looser precision left out, and takes in late results up to a gap" {
+  with_server(() => {
+    expect send("ann", "OPEN t seed=1 scenarios=2 precision=1%") == "OK"
+    for number in 1..=200 {
+      sums = if number == 31 { "1000000 1000000000000" } else { sums_a }
+      expect send("ann", "DONE t {number} {sums}") == "OK recorded"
+    }
+
+    whole = "OK mean=2599.500000 margin=4899.421360 batches=200 scenarios=400 total=1039800 squares=1000004019800"
+    estimate = "OK precise mean=100.000000 margin=2.551656 batches=30 scenarios=60 total=6000 squares=606000 flagged=0"
+    expect send("ann", "SUMS t") == whole
+    expect send("ann", "PRECISION t 2.5517%") == "OK"
+    expect send("ann", "ESTIMATE t") == estimate and send("ann", "SUMS t") == whole
+
+    power_loss()
+    start([])
+    reconnect("ann")
+    expect send("ann", "SUMS t") == whole
+    expect send("ann", "DONE t 202 {sums_a}") == "OK recorded" and send("ann", "SUMS t") == whole
+    expect send("ann", "DONE t 201 {sums_a}") == "OK recorded"
+    expect send("ann", "SUMS t")
+      == "OK mean=2574.752475 margin=4850.912226 batches=202 scenarios=404 total=1040200 squares=1000004060200"
+    expect send("ann", "ESTIMATE t") == estimate
+  })
+}
+
+test "SUMS stops at a batch that isn't confirmed" {
+  with_server(() => {
+    expect send("ann", "OPEN v seed=1 scenarios=2 precision=1% confirm=2") == "OK"
+    replies = [1, 2, 3].map(number => send("ann", "DONE v {number} {sums_a}"))
+    expect replies == ["OK recorded", "OK pending", "OK recorded"]
+    expect send("ann", "SUMS v")
+      == "OK mean=100.000000 margin=19.599640 batches=1 scenarios=2 total=200 squares=20200"
+    expect send("bo", "DONE v 2 {sums_a}") == "OK recorded"
+    expect send("ann", "SUMS v")
+      == "OK mean=100.000000 margin=8.765226 batches=3 scenarios=6 total=600 squares=60600"
+  })
+}
+
+test "SUMS has no mean or margin until there are two scenarios, and has STATUS's errors" {
+  with_server(() => {
+    expect send("ann", "OPEN s seed=1 scenarios=1 precision=1%") == "OK"
+    expect send("ann", "SUMS s") == "OK batches=0 scenarios=0 total=0 squares=0"
+    expect send("ann", "DONE s 1 7 49") == "OK recorded"
+    expect send("ann", "SUMS s") == "OK batches=1 scenarios=1 total=7 squares=49"
+    expect send("ann", "DONE s 2 9 81") == "OK recorded"
+    expect send("ann", "SUMS s")
+      == "OK mean=8.000000 margin=1.959964 batches=2 scenarios=2 total=16 squares=130"
+
+    for request in ["SUMS", "SUMS s 1"] { expect send("ann", request) == "ERR args" }
+    expect send("ann", "SUMS S!") == "ERR bad" and send("ann", "SUMS nosuch") == "ERR missing"
   })
 }
 

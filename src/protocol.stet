@@ -13,6 +13,7 @@ pub type Request =
   | done(name: Name, number: BatchNumber, losses: Losses)
   | status(name: Name)
   | estimate(name: Name)
+  | sums(name: Name)
   | wait(name: Name)
   | flags(name: Name, after: Int)
   | workers(name: Name)
@@ -43,13 +44,14 @@ pub fn parse(line: [u8]) -> Request {
       :done(parse_name(name), parse_number(number), parse_losses(total, squares))
     ["STATUS", name] => :status(parse_name(name))
     ["ESTIMATE", name] => :estimate(parse_name(name))
+    ["SUMS", name] => :sums(parse_name(name))
     ["WAIT", name] => :wait(parse_name(name))
     ["FLAGS", name] => :flags(parse_name(name), 0)
     ["FLAGS", name, after] => :flags(parse_name(name), parse_number(after))
     ["WORKERS", name] => :workers(parse_name(name))
     [
-      "OPEN" | "PLAN" | "PRECISION" | "NEXT" | "DONE" | "STATUS" | "ESTIMATE" | "WAIT" | "FLAGS"
-        | "WORKERS",
+      "OPEN" | "PLAN" | "PRECISION" | "NEXT" | "DONE" | "STATUS" | "ESTIMATE" | "SUMS" | "WAIT"
+        | "FLAGS" | "WORKERS",
       ..,
     ] => fail Rejection.args
     else => fail Rejection.unknown

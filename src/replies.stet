@@ -3,6 +3,7 @@ import big
 import ./plans { BatchNumber, Plan }
 import ./rejection { Rejection }
 import ./state { Estimate, Report, State }
+import ./tallies { Tally }
 
 const flags_per_page = 1_000
 
@@ -51,10 +52,36 @@ pub fn describe_estimate(saved: State, name: Str) -> Text {
 
   plan = saved.study(name).plan
   Estimate { verdict, run } = saved.estimate(name) else fail Rejection.running
-  "OK {verdict.name} mean={from_millionths(run.mean(plan))}"
-    + " margin={from_millionths(run.margin(plan))} batches={run.batches}"
-    + " scenarios={run.scenarios(plan)} total={run.total} squares={run.squares}"
-    + " flagged={saved.count_flags(name)}"
+  "OK {verdict.name}{describe_run(run, plan)} flagged={saved.count_flags(name)}"
+}
+
+pub fn describe_sums(saved: State, name: Str) -> Text {
+  // The line has each figure of the whole run, under its own name.
+  claim if saved.study(name) returns study and saved.whole_run(name) returns run {
+    succeeds
+      and result
+        == (if run.batches * study.plan.scenarios < 2 {
+          "OK"
+        } else {
+          "OK"
+            + field("mean", with_six_places(run.mean(study.plan).value()))
+            + field("margin", with_six_places(run.margin(study.plan).value()))
+        })
+          + field("batches", signed_decimal(run.batches))
+          + field("scenarios", signed_decimal(run.batches * study.plan.scenarios))
+          + field("total", signed_decimal(run.total))
+          + field("squares", signed_decimal(run.squares))
+  }
+
+  "OK{describe_run(saved.whole_run(name), saved.study(name).plan)}"
+}
+
+// Each field has a space before it. It takes two scenarios to have a margin.
+fn describe_run(run: Tally, plan: Plan) -> Text {
+  sums = " batches={run.batches} scenarios={run.scenarios(plan)} total={run.total}"
+    + " squares={run.squares}"
+  if run.scenarios(plan) < 2 { return sums }
+  " mean={from_millionths(run.mean(plan))} margin={from_millionths(run.margin(plan))}{sums}"
 }
 
 spec fn field(label: [u8], value: [u8]) -> [u8] { " " + label + "=" + value }

@@ -187,6 +187,26 @@ pub fn State.counted(self, name: Str) -> Int {
   @estimates.get(name)?.run.batches else @study(name).run.batches
 }
 
+// The unbroken run up to its first gap, even if that's past the stopping point. This reads no
+// result while the study runs, and at most `ahead` once it has ended.
+pub fn State.whole_run(self, name: Str) -> Tally {
+  claim if @studies.row(name) is none { fails Rejection.missing } else { succeeds }
+
+  // It counts each batch before the first one without a result once, and no other.
+  claim if succeeds and @is_valid() {
+    adds_up(result, @results, name) and losses_at(@results, name, result.batches + 1) is none
+  }
+
+  var run = @study(name).run
+  while @results.get((name, run.batches + 1)) is some(next) {
+    invariant if @is_valid() { adds_up(run, @results, name) }
+
+    run = run.plus(next.losses)
+  }
+
+  run
+}
+
 pub fn State.estimate(self, name: Str) -> Estimate? { @estimates.get(name) }
 
 pub fn State.has_ended(self, name: Str) -> Bool { @estimates.has(name) }

@@ -152,6 +152,27 @@ test "a looser precision doesn't end a study before min, or across a gap" {
   expect state.estimate("motor") is none and state.counted("motor") == 1
 }
 
+test "the whole run has each batch before the first gap once, wherever the study stopped" (
+  batches: [(u8, u8); 8],
+  arrivals: List<(Turn, Target?)>,
+) {
+  var state = opened_with(1, batches, []), is_in = [false; 8]
+  for (index, target) in arrivals {
+    _ = state.report("motor", index + 1, report_of(batches[index].0, batches[index].1))
+    is_in[index] = true
+    if target is some(percent) and not state.has_ended("motor") {
+      state.set_precision("motor", plans.Percent(percent))
+    }
+
+    run = batches[..is_in.find(false) else 8]
+    expect state.whole_run("motor") == Tally {
+      batches: run.size,
+      total: run.sum(((first, second)) => Int(first) + second),
+      squares: run.sum(((first, second)) => Int(first) * first + Int(second) * second),
+    }
+  }
+}
+
 // ## Flags
 
 type Small = Int where 0 <= it <= 4

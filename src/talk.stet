@@ -118,6 +118,7 @@ fn Session.respond(
     :done(name, number, losses) => @finish_batch(name, number, losses)
     :status(name) => replies.describe_status(database.state(), name)
     :estimate(name) => replies.describe_estimate(database.state(), name)
+    :sums(name) => replies.describe_sums(database.state(), name)
     :wait(name) => {
       @wait_for_end(edit connection, name)
       replies.describe_estimate(database.state(), name)

@@ -132,7 +132,7 @@ pub spec fn Tally.has_variance(self, plan: Plan) -> Bool {
   n >= 2 and @total * @total <= n * @squares
 }
 
-fn no_variance() -> never { panic("a published run has a variance") }
+fn no_variance() -> never { panic("a run of two scenarios has a variance") }
 
 // The mean loss per scenario in millionths, rounded to the nearest.
 pub fn Tally.mean(self, plan: Plan) -> Integer {

@@ -54,6 +54,7 @@ print(f"{BATCHES} batches on {WORKERS} workers took {time.monotonic() - began:.1
 estimate = owner.ask("ESTIMATE large")
 assert estimate.startswith("OK exhausted mean=1000000000.000000 "), estimate
 assert fields(estimate)["total"] == BATCHES * TOTAL and fields(estimate)["squares"] == BATCHES * SQUARES
+owner.expect("SUMS large", estimate.replace(" exhausted", "").replace(" flagged=0", ""))
 
 server.kill()
 server.wait()

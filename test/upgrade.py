@@ -36,4 +36,6 @@ ann.expect("DONE h 2 200 20200", "OK recorded")
 ann.expect("STATUS h", "OK running counted=3 finished=3 flagged=1")
 ann.expect("PRECISION h 12%", "OK")
 ann.expect("STATUS h", "OK precise counted=2 finished=3 flagged=1")
+ann.expect("SUMS h", "OK mean=100.000000 margin=8.765226 batches=3 scenarios=6 total=600 squares=60600")
+ann.expect("SUMS done", "OK mean=100.000000 margin=19.599640 batches=1 scenarios=2 total=200 squares=20200")
 stop_server(server)
