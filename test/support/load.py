@@ -80,3 +80,21 @@ def dissent(study, number, index):
     """Votes within a talk, for sums that no name with another index agrees with."""
     reply = yield f"DONE {study} {number} 200 {20200 + 2 * index}"
     assert reply in ("OK pending", "OK flagged"), reply
+
+
+def fill(studies, last):
+    """Reports A for the first batches of each study, 250 at a time."""
+    batches = [(study, number) for study in studies for number in range(1, last + 1)]
+    workers = [Client() for _ in range(250)]
+    for at in range(0, len(batches), len(workers)):
+        turn = list(zip(workers, batches[at : at + len(workers)]))
+        for worker, (study, number) in turn:
+            worker.send(f"DONE {study} {number} {A}")
+        assert {worker.receive() for worker, _ in turn} == {"OK recorded"}
+
+
+def ask_at_once(requests):
+    clients = [Client() for _ in requests]
+    for client, request in zip(clients, requests):
+        client.send(request)
+    return [client.receive() for client in clients]
