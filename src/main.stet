@@ -11,6 +11,7 @@ import server/saved_state
 import ./dispatch { Dispatch, Dispatcher }
 import ./state { database }
 import ./talk
+import ./turns { RestTimes, Rests }
 
 data Options is cli.Cli {
   listen: net.Address,  // where clients connect
@@ -36,7 +37,9 @@ fn main() {
   options = cli.read<Options>("batchq")
   tokens = config.tokens_from_env("TOKENS")
   data: Path = options.data?.path() else "data"
-  with saved_state.Store = database.open_in(data), Dispatch = Dispatcher.new() {
+  with saved_state.Store = database.open_in(data),
+      Dispatch = Dispatcher.new(),
+      Rests = RestTimes.new() {
     database.upkeep().run(() => run_listener(options.listen, tokens))
   }
 }

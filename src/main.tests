@@ -1049,6 +1049,26 @@ test "a precision that isn't on disk yet is neither shown nor acknowledged to a 
   })
 }
 
+test "changes that wait their turns hold up no earlier reply, no SUMS and no other study's change" {
+  with_server(() => {
+    for name in ["h", "other"] { open_with_results(name, "precision=1%", 0) }
+    connect("bo2")
+    sums = "OK batches=0 scenarios=0 total=0 squares=0"
+    set_disk_fault(:slow(10s))
+    for at, client in ["bo", "cy", "di", "bo2"] {
+      expect send(client, "SUMS h\nPRECISION h {at + 2}%") == sums
+    }
+
+    expect write_bytes("ann", "PRECISION other 2%\n", 25s).bytes() == "OK\n"
+    expect send("ann", "PLAN h").contains(" precision=2% ")
+
+    set_disk_fault(:ok)
+    wait(15s)
+    for client in ["bo", "cy", "di", "bo2"] { expect receive(client) == "OK" }
+    expect send("ann", "PLAN h").contains(" precision=5% ")
+  })
+}
+
 // ## The sums of the whole run
 
 test "SUMS shows a loss that a looser precision left out, and takes in late results up to a gap" {

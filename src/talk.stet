@@ -113,12 +113,12 @@ fn Session.respond(
       "OK"
     }
     :plan(name) => replies.describe_plan(database.state().study(name).plan)
-    :precision(name, precision) => set_precision(name, precision)
+    :precision(name, precision) => set_precision(edit connection, name, precision)
     :next(name) => @take_batch(edit connection, name)
     :done(name, number, losses) => @finish_batch(name, number, losses)
     :status(name) => replies.describe_status(database.state(), name)
     :estimate(name) => replies.describe_estimate(database.state(), name)
-    :sums(name) => replies.describe_sums(database.state(), name)
+    :sums(name) => describe_sums(edit connection, name)
     :wait(name) => {
       @wait_for_end(edit connection, name)
       replies.describe_estimate(database.state(), name)
@@ -128,13 +128,22 @@ fn Session.respond(
   }
 }
 
-fn set_precision(name: Name, precision: Precision) -> Text {
+fn set_precision(edit connection: listener.Connection, name: Name, precision: Precision) -> Text {
   // A change is only acknowledged once it has been saved.
   claim if succeeds { saved_state.Database.change returned _ }
 
-  database.change(rules.no_caller(), (state, _) => state.set_precision(name, precision))
+  connection.flush()
+  turns.recount(:precision, name, () => {
+    database.change(rules.no_caller(), (state, _) => state.set_precision(name, precision))
+  })
+
   dispatch.note_precision(name)
   "OK"
+}
+
+fn describe_sums(edit connection: listener.Connection, name: Name) -> Text {
+  connection.flush()
+  turns.recount(:sums, name, () => replies.describe_sums(database.state(), name))
 }
 
 // This may read a million batches, so other connections get their turns meanwhile.
