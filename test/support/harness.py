@@ -20,13 +20,17 @@ def spawn(command, **options):
     return process
 
 
-def start_server(names=("tester",)):
-    server = spawn(
+def launch_server(names, **settings):
+    return spawn(
         [os.environ["PROGRAM"], "--listen", f"127.0.0.1:{PORT}", "--data", "data"],
-        env={**os.environ, "TOKENS": ",".join(f"{name}:{token_of(name)}" for name in names)},
+        env={**os.environ, **settings, "TOKENS": ",".join(f"{name}:{token_of(name)}" for name in names)},
         stdout=subprocess.PIPE,
         stderr=open("server.log", "a"),
     )
+
+
+def start_server(names=("tester",), **settings):
+    server = launch_server(names, **settings)
     assert server.stdout.readline().startswith(b"listening on"), open("server.log").read()
     return server
 

@@ -82,10 +82,10 @@ def dissent(study, number, index):
     assert reply in ("OK pending", "OK flagged"), reply
 
 
-def fill(studies, last):
+def fill(studies, last, name="tester"):
     """Reports A for the first batches of each study, 250 at a time."""
     batches = [(study, number) for study in studies for number in range(1, last + 1)]
-    workers = [Client() for _ in range(250)]
+    workers = [Client(name) for _ in range(250)]
     for at in range(0, len(batches), len(workers)):
         turn = list(zip(workers, batches[at : at + len(workers)]))
         for worker, (study, number) in turn:
