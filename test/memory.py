@@ -25,7 +25,24 @@ def start_with(megabytes):
 server = start_server([NAME], STET_MEMORY="64M")
 Client(NAME).expect(f"OPEN m seed=1 scenarios=2 precision=0.0001% max={COUNT} ahead=250", "OK")
 fill(["m"], int(COUNT), NAME)
+estimate = Client(NAME).ask("ESTIMATE m")
 stop_server(server)
+
+# Whatever the limit, a server that listens can be read, even when it's too full for writes. As
+# README.md says, the first megabyte in which it starts may be too full for a connection.
+least, writes = None, set()
+for megabytes in range(16, 48):
+    server = start_with(megabytes)
+    if least:
+        assert server, f"it started with {least}M, but not with {megabytes}M"
+        client = Client(NAME)
+        client.expect("ESTIMATE m", estimate)
+        writes.add(client.ask(f"OPEN s{megabytes} seed=1 scenarios=2 precision=1%"))
+    if server:
+        least = least or megabytes
+        server.kill()
+        server.wait()
+assert writes == {"ERR down", "OK"}, writes
 
 assert start_with(16) is None, "it says that it's listening, though its data is over the limit"
 server = start_with(32)
