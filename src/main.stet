@@ -3,6 +3,8 @@
 // A queue of simulation batches that stops at a target precision. README.md has the protocol.
 import cli
 import net
+import runtime
+import serving
 import system
 import tasks
 import server/config
@@ -30,8 +32,24 @@ fn run_listener(address: net.Address, tokens: config.Tokens) {
   if not has_listened { tasks.quit(1) }
 }
 
-// The exit code is 2 for a bad setting, 3 if the data is in use, 4 if it's damaged, and 1 for any
-// other failure.
+// It takes about this many more bytes to listen, and to answer one connection.
+const room_to_serve = 1 << 20
+
+// The store loads its data whatever the memory limit, but the runtime stops every connection once
+// `Split.last` of that is in use.
+fn check_memory() {
+  limit = runtime.read(:memory_limit) else return
+  used = runtime.read(:memory) else return
+  if used + room_to_serve > serving.Split.last.of(limit) {
+    fail config.exit_error(
+      102,
+      "with its data, the server takes {used >> 20} MB, and a limit of {limit >> 20} MB leaves no room for connections, so give it more memory (STET_MEMORY, or its container's limit)",
+    )
+  }
+}
+
+// The exit code is 2 for a bad setting, 3 if the data is in use, 4 if it's damaged, 102 if it needs
+// more memory, and 1 for any other failure.
 fn main() {
   system.private_file_modes()  // so that this machine's other users can't read what it saves
   options = cli.read<Options>("batchq")
@@ -40,6 +58,7 @@ fn main() {
   with saved_state.Store = database.open_in(data),
       Dispatch = Dispatcher.new(),
       Rests = RestTimes.new() {
+    check_memory()
     database.upkeep().run(() => run_listener(options.listen, tokens))
   }
 }
