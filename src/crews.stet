@@ -52,7 +52,7 @@ spec fn Crew.has_issued(self, number: Int) -> Bool {
   any batch in @issued { batch.number == number }
 }
 
-spec fn Crew.has_worker(self, number: Int) -> Bool {
+pub spec fn Crew.has_worker(self, number: Int) -> Bool {
   any batch in @issued { batch.number == number and batch.holds.size > 0 }
 }
 
@@ -73,7 +73,11 @@ pub spec fn Crew.tracks(
 ) -> Bool {
   @next_fresh <= horizon + 1
     and (every number in 1..@next_fresh { is_finished(number) or @has_issued(number) })
-    and every batch in @issued { are_seats_of(batch.voters, @seats, voters_on(batch.number)) }
+    and @knows_only_voters(voters_on)
+}
+
+spec fn Crew.knows_only_voters(self, voters_on: fn(Int) -> List<Text>) -> Bool {
+  every batch in @issued { are_seats_of(batch.voters, @seats, voters_on(batch.number)) }
 }
 
 spec fn are_seats_of(taken: BitSet?, seats: Set<Text>, workers: [Text]) -> Bool {
@@ -81,6 +85,10 @@ spec fn are_seats_of(taken: BitSet?, seats: Set<Text>, workers: [Text]) -> Bool 
   every seat: Int {
     if bits.has(seat) { 0 <= seat < seats.size and workers.has(seats.key_at(seat)) }
   }
+}
+
+spec fn keeps_seats(was: Set<Text>, now: Set<Text>) -> Bool {
+  was.size <= now.size and every seat in 0..was.size { now.key_at(seat) == was.key_at(seat) }
 }
 
 spec fn Crew.can_issue(self, choice: Choice, now: MonotonicTime) -> Bool {
@@ -165,6 +173,8 @@ pub fn Crew.choose(
   // After a restart, there are results and votes for batches that this crew never issued.
   @next_fresh = max(@next_fresh, progress.counted + 1)
   while @next_fresh <= progress.horizon {
+    invariant if was_tracking { @knows_only_voters(voters_on) }
+
     number = @next_fresh
     if not is_finished(number) {
       voters = seat_all(edit @seats, voters_on(number)) else break
@@ -198,9 +208,21 @@ pub fn Crew.first_due(
   is_finished: fn(Int) -> Bool,
   voters_on: fn(Int) -> List<Text>,
 ) -> MonotonicTime {
+  claim every number: Int, time: MonotonicTime {
+    if @knows_only_voters(voters_on) and @has_worker(number) and time < result {
+      is_finished(number) or voters_on(number).has(worker) or @is_reserved(number, time)
+    }
+  }
+
   seat = @seat_of(worker)
   var first = MonotonicTime.distant_future()
-  for batch in @issued {
+  for at, batch in @issued {
+    invariant every seen in @issued[..at] {
+      seen.is_abandoned()
+        or first <= seen.last_issued + seen.patience
+        or not seen.needs(worker, seat, is_finished, voters_on)
+    }
+
     if batch.is_abandoned() { continue }
     due = batch.last_issued + batch.patience
     if due < first and batch.needs(worker, seat, is_finished, voters_on) { first = due }
@@ -210,6 +232,8 @@ pub fn Crew.first_due(
 }
 
 pub fn Crew.is_held(self, number: BatchNumber) -> Bool {
+  claim result == @has_worker(number)
+
   @position_of(number) is some(at) and not @issued[at].is_abandoned()
 }
 
@@ -227,9 +251,14 @@ fn Crew.seat_of(self, worker: Text?) -> Int? { @seats.position(try worker) }
 
 // Returns these workers' seats, or none if there are no workers.
 fn seat_all(edit seats: Set<Text>, workers: [Text]) -> BitSet? {
+  claim (result is none) == workers.is_empty() and are_seats_of(result, seats, workers)
+  claim keeps_seats(old seats, seats)
+
   if workers.is_empty() { return none }
   var taken = BitSet.new()
   for worker in workers {
+    invariant are_seats_of(taken, seats, workers) and keeps_seats(old seats, seats)
+
     seats.add(worker)
     taken.add(seats.position(worker) else panic("it was just added"))
   }
@@ -306,7 +335,8 @@ pub fn Crew.release(edit self, number: BatchNumber, ticket: Ticket) {
   // No batch is forgotten, no wait gets longer, and no other worker loses its batch.
   claim every other: Int { @has_issued(other) == (old self).has_issued(other) }
   claim every other: Int, time: MonotonicTime {
-    if @is_reserved(other, time) { (old self).is_reserved(other, time) }
+    @is_reserved(other, time)
+      == ((old self).is_reserved(other, time) and (other != number or @has_worker(number)))
   }
 
   claim every batch in old @issued {
@@ -322,13 +352,16 @@ pub fn Crew.note_voters(edit self, number: BatchNumber, voters: List<Text>) {
   // No batch is forgotten, no wait gets longer, and only the voters lose this batch.
   claim every other: Int { @has_issued(other) == (old self).has_issued(other) }
   claim every other: Int, time: MonotonicTime {
-    if @is_reserved(other, time) { (old self).is_reserved(other, time) }
+    @is_reserved(other, time)
+      == ((old self).is_reserved(other, time) and (other != number or @has_worker(number)))
   }
 
   claim every batch in old @issued {
     @has_worker(batch.number)
       == any hold in batch.holds { batch.number != number or not voters.has(hold.worker) }
   }
+
+  claim keeps_seats(old @seats, @seats)
 
   at = @position_of(number) else return
   @issued[at].holds.retain(hold => not voters.has(hold.worker))
@@ -341,6 +374,9 @@ fn Crew.batch(edit self, number: BatchNumber) -> edit Issued {
 }
 
 fn Crew.position_of(self, number: BatchNumber) -> Int? {
+  claim (result is not none) == @has_issued(number)
+  claim if result is some(at) { 0 <= at < @issued.size and @issued[at].number == number }
+
   at = @issued.partition_point(batch => batch.number < number)
   if @issued.get(at)?.number == number { at } else { none }
 }

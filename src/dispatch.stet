@@ -32,9 +32,32 @@ fn queue_of(ticket: Ticket) -> Text { "{Int(ticket)}" }
 
 pub fn Dispatcher.new() -> Dispatcher { Dispatcher {} }
 
-// Each crew has its study's patience, and tracks its batches. That's true at the start, each
-// operation of the port keeps it so, and so does each change to the saved data.
+// This is true at the start, each operation of the port keeps it so, and so does each change to the
+// saved data.
 spec fn Dispatcher.tracks(self, saved: State) -> Bool {
+  @crews_track(saved) and @idlers_miss_nothing(saved, none)
+}
+
+// A worker that a line takes to be idle has nothing that it could take, but for the `freed` batch.
+spec fn Dispatcher.idlers_miss_nothing(self, saved: State, freed: (Text, Int)?) -> Bool {
+  every name: Text, worker: Text, number: Int, time: MonotonicTime {
+    if @lines.get(name) is some(line)
+        and line.idle.has(worker)
+        and 1 <= number <= line.horizon
+        and time < line.until
+        and not saved.has_ended(name) {
+      saved.is_finished(name, number)
+        or saved.has_voted(name, number, worker)
+        or @is_reserved(name, number, time)
+        or (freed == (name, number)
+          and @crews.get(name) is some(crew)
+          and not crew.has_worker(number))
+    }
+  }
+}
+
+// Each crew has its study's patience, and tracks its batches.
+spec fn Dispatcher.crews_track(self, saved: State) -> Bool {
   every name: Text {
     if @crews.get(name) is some(crew) {
       saved.study_named(name) is some(study)
@@ -91,6 +114,20 @@ spec fn Dispatcher.has_nothing_to_give(
 spec fn Dispatcher.prolongs_no_wait(self, earlier: Dispatcher) -> Bool {
   every name: Text, number: Int, time: MonotonicTime {
     if @is_reserved(name, number, time) { earlier.is_reserved(name, number, time) }
+  }
+}
+
+// No wait has changed, and the study's line has the same waiters.
+spec fn Dispatcher.only_looked(self, earlier: Dispatcher, name: Text) -> Bool {
+  @lines.get(name) is some(line)
+    and earlier.lines.get(name) is some(was)
+    and line.waiters == was.waiters
+    and @has_same_waits(earlier)
+}
+
+spec fn Dispatcher.has_same_waits(self, earlier: Dispatcher) -> Bool {
+  every name: Text, number: Int, time: MonotonicTime {
+    @is_reserved(name, number, time) == earlier.is_reserved(name, number, time)
   }
 }
 
@@ -221,7 +258,11 @@ fn Dispatcher.take_offer(
   choice = try @choose(saved, name, worker, now)
   @tickets_made += 1
   ticket = Ticket(@tickets_made)
-  :batch(Lease { name, number: @crews[name].issue(choice, Hold { ticket, worker }, now), ticket })
+  spec before = self
+  issued = @crews[name].issue(choice, Hold { ticket, worker }, now)
+  prove if was_tracking { @crews_track(saved) }
+  prove if was_tracking { before.prolongs_no_wait(self) }
+  :batch(Lease { name, number: issued, ticket })
 }
 
 fn Dispatcher.release(edit self, saved: State, name: Str, number: BatchNumber, ticket: Ticket) {
@@ -244,12 +285,20 @@ fn Dispatcher.note_votes(edit self, saved: State, name: Str, number: BatchNumber
   }
 
   if edit @crews.get(name) is some(crew) { crew.note_voters(number, voters) }
+  prove if (old self).tracks(saved) { @crews_track(saved) }
+  prove if (old self).tracks(saved) { @idlers_miss_nothing(saved, (name, number)) }
   @note_if_freed(saved, name, number)
   @call_next(saved, name)
 }
 
 // Call this whenever a batch may have lost its last worker.
 fn Dispatcher.note_if_freed(edit self, saved: State, name: Str, number: BatchNumber) {
+  claim if (old self).idlers_miss_nothing(saved, (name, number)) {
+    @idlers_miss_nothing(saved, none)
+  }
+
+  claim identical(@crews, old @crews)
+
   edit line = @lines.get(name) else return
   if line.idle.is_empty() or saved.is_finished(name, number) { return }
   if @crews.get(name) is some(crew) and not crew.is_held(number) {
@@ -295,27 +344,63 @@ fn Dispatcher.whose_turn(edit self, saved: State, name: Str, now: MonotonicTime)
     return @lines.get(name)?.waiters.first()?.ticket
   }
 
-  if not @lines.has(name) { return none }
-  @lines[name].catch_up(study_of(saved, name).horizon(), now)
-  if @lines[name].first_hopeful() is none { return none }
+  if not @lines.has(name) or @first_hopeful(saved, name, now) is none { return none }
 
   // Only those that have voted on the most wanted batch may have nothing to take.
   wanted = try @choose(saved, name, none, now)
   voters = saved.voters_on(name, wanted.number())
   loop {
-    Waiter { ticket, worker } = try @lines[name].first_hopeful()
+    invariant @only_looked(old self, name) and (if was_tracking { @tracks(saved) })
+
+    at = try @first_hopeful(saved, name, now)
+    Waiter { ticket, worker } = copy @lines[name].waiters[at]
     if not voters.has(worker) or @choose(saved, name, worker, now) is not none {
       prove if was_tracking { not (old self).has_nothing_to_give(saved, name, worker, now) }
       return ticket
     }
 
-    until = @crews[name].first_due(
-      worker,
-      number => saved.is_finished(name, number),
-      number => saved.voters_on(name, number),
-    )
-    @lines[name].note_idle(worker, until)
+    @note_idle(saved, name, worker)
   }
+}
+
+// Returns the position of the first waiter that isn't known to have nothing to take.
+fn Dispatcher.first_hopeful(edit self, saved: State, name: Str, now: MonotonicTime) -> Size? {
+  proved require @lines.has(name)
+
+  spec was_tracking = saved.is_valid() and (old self).tracks(saved)
+  spec line = (old @lines)[name]
+
+  claim @only_looked(old self, name) and (if was_tracking { @tracks(saved) })
+  claim @lines[name].horizon == saved.study_named(name)?.horizon()
+  claim if result is some(at) { at < line.waiters.size }
+  claim if was_tracking and not saved.has_ended(name) {
+    every at in 0..(result else line.waiters.size) {
+      (old self).is_held_up(saved, name, line.waiters[at].worker, now)
+        and (old self).has_nothing_to_give(saved, name, line.waiters[at].worker, now)
+    }
+  }
+
+  prove if saved.is_valid() { saved.needs_next_batch(name) } by {
+    state.running_study_needs_next_batch(saved, name)
+  }
+
+  @lines[name].first_hopeful(study_of(saved, name).horizon(), now)
+}
+
+fn Dispatcher.note_idle(edit self, saved: State, name: Str, worker: Str) {
+  claim @only_looked(old self, name)
+  claim if (old self).tracks(saved)
+      and (any now: MonotonicTime { (old self).has_nothing_to_give(saved, name, worker, now) })
+      and (old @lines).get(name)?.horizon == saved.study_named(name)?.horizon() {
+    @tracks(saved)
+  }
+
+  until = @crews[name].first_due(
+    worker,
+    number => saved.is_finished(name, number),
+    number => saved.voters_on(name, number),
+  )
+  @lines[name].note_idle(worker, until)
 }
 
 fn study_of(saved: State, name: Str) -> Study {
@@ -332,6 +417,7 @@ fn Dispatcher.choose(
   spec was_tracking = saved.is_valid() and (old self).tracks(saved)
 
   claim if was_tracking { @tracks(saved) }
+  claim identical(@lines, old @lines) and @has_same_waits(old self)
   claim if was_tracking and not saved.has_ended(name) and result is none {
     (old self).is_held_up(saved, name, worker, now)
       and (old self).has_nothing_to_give(saved, name, worker, now)

@@ -21,11 +21,7 @@ pub type Line {
 
 pub fn Line.new() -> Line { Line {} }
 
-pub fn Line.join(edit self, waiter: Waiter) {
-  claim @waiters == old @waiters + [waiter]
-
-  @waiters.push(waiter)
-}
+pub fn Line.join(edit self, waiter: Waiter) { @waiters.push(waiter) }
 
 pub fn Line.leave(edit self, ticket: Ticket) {
   at = @waiters.find_where(waiter => waiter.ticket == ticket) else return
@@ -33,10 +29,18 @@ pub fn Line.leave(edit self, ticket: Ticket) {
   if at < @passed { @passed -= 1 }
 }
 
-// Returns the first waiter that isn't known to be idle.
-pub fn Line.first_hopeful(edit self) -> Waiter? {
+// Returns the position of the first waiter that isn't known to be idle.
+pub fn Line.first_hopeful(edit self, horizon: Int, now: MonotonicTime) -> Size? {
+  // There may now be a new batch or a straggler.
+  if horizon != @horizon or now >= @until {
+    @idle.clear()
+    @horizon = horizon
+    @until = MonotonicTime.distant_future()
+    @passed = 0
+  }
+
   while @waiters.get(@passed) is some(waiter) {
-    if not @idle.has(waiter.worker) { return waiter }
+    if not @idle.has(waiter.worker) { return @passed }
     @passed += 1
   }
 
@@ -53,14 +57,4 @@ pub fn Line.note_freed(edit self, voters: Set<Text>) {
   if voters.has_all(@idle) { return }
   @idle.retain_all(voters)
   @passed = 0
-}
-
-// Forgets who was idle, if there may now be a new batch or a straggler.
-pub fn Line.catch_up(edit self, horizon: Int, now: MonotonicTime) {
-  if horizon != @horizon or now >= @until {
-    @idle.clear()
-    @horizon = horizon
-    @until = MonotonicTime.distant_future()
-    @passed = 0
-  }
 }

@@ -52,36 +52,33 @@ pub fn describe_estimate(saved: State, name: Str) -> Text {
 
   plan = saved.study(name).plan
   Estimate { verdict, run } = saved.estimate(name) else fail Rejection.running
-  "OK {verdict.name}{describe_run(run, plan)} flagged={saved.count_flags(name)}"
+  "OK {verdict.name} {describe_mean(run, plan)} {describe_tally(run, plan)}"
+    + " flagged={saved.count_flags(name)}"
 }
 
 pub fn describe_sums(saved: State, name: Str) -> Text {
-  // The line has each figure of the whole run, under its own name.
+  // The line has the whole run's figures, as ESTIMATE would write them.
   claim if saved.study(name) returns study and saved.whole_run(name) returns run {
     succeeds
-      and result
-        == (if run.batches * study.plan.scenarios < 2 {
-          "OK"
-        } else {
-          "OK"
-            + field("mean", with_six_places(run.mean(study.plan).value()))
-            + field("margin", with_six_places(run.margin(study.plan).value()))
-        })
-          + field("batches", signed_decimal(run.batches))
-          + field("scenarios", signed_decimal(run.batches * study.plan.scenarios))
-          + field("total", signed_decimal(run.total))
-          + field("squares", signed_decimal(run.squares))
+      and if run.batches * study.plan.scenarios >= 2 {
+        result == "OK " + describe_mean(run, study.plan) + " " + describe_tally(run, study.plan)
+      } else {
+        result == "OK " + describe_tally(run, study.plan)
+      }
   }
 
-  "OK{describe_run(saved.whole_run(name), saved.study(name).plan)}"
+  plan = saved.study(name).plan
+  run = saved.whole_run(name)
+  if run.scenarios(plan) < 2 { return "OK {describe_tally(run, plan)}" }
+  "OK {describe_mean(run, plan)} {describe_tally(run, plan)}"
 }
 
-// Each field has a space before it. It takes two scenarios to have a margin.
-fn describe_run(run: Tally, plan: Plan) -> Text {
-  sums = " batches={run.batches} scenarios={run.scenarios(plan)} total={run.total}"
-    + " squares={run.squares}"
-  if run.scenarios(plan) < 2 { return sums }
-  " mean={from_millionths(run.mean(plan))} margin={from_millionths(run.margin(plan))}{sums}"
+fn describe_mean(run: Tally, plan: Plan) -> Text {
+  "mean={from_millionths(run.mean(plan))} margin={from_millionths(run.margin(plan))}"
+}
+
+fn describe_tally(run: Tally, plan: Plan) -> Text {
+  "batches={run.batches} scenarios={run.scenarios(plan)} total={run.total} squares={run.squares}"
 }
 
 spec fn field(label: [u8], value: [u8]) -> [u8] { " " + label + "=" + value }

@@ -91,6 +91,16 @@ pub proof fn published_run_has_variance(state: State, name: Text) {
   }
 }
 
+// So SUMS has a mean and a margin whenever it has two scenarios.
+pub proof fn whole_run_has_variance(state: State, name: Text, plan: Plan, run: Tally) {
+  require state.has_sound_reports(), state.studies.row(name)?.plan == plan
+  require adds_up(run, state.results, name), run.batches * plan.scenarios >= 2
+
+  claim run.has_variance(plan)
+
+  run_has_variance(state, name, plan, run.batches)
+}
+
 proof fn run_has_variance(state: State, name: Text, plan: Plan, last: Int) {
   require state.has_sound_reports(), state.studies.row(name)?.plan == plan
   require 0 <= last <= plans.batch_limit

@@ -151,6 +151,7 @@ pub spec fn State.follows(self, earlier: State) -> Bool {
         and now.run.batches >= was.run.batches
     }
   })
+    and (every name: Text { not earlier.has_ended(name) or @has_ended(name) })
     and (every key: BatchKey {
       earlier.results.row(key) is none or @results.row(key) is not none
     })
