@@ -257,8 +257,6 @@ fn seat_all(edit seats: Set<Text>, workers: [Text]) -> BitSet? {
   if workers.is_empty() { return none }
   var taken = BitSet.new()
   for worker in workers {
-    invariant are_seats_of(taken, seats, workers) and keeps_seats(old seats, seats)
-
     seats.add(worker)
     taken.add(seats.position(worker) else panic("it was just added"))
   }

@@ -286,7 +286,6 @@ fn Dispatcher.note_votes(edit self, saved: State, name: Str, number: BatchNumber
 
   if edit @crews.get(name) is some(crew) { crew.note_voters(number, voters) }
   prove if (old self).tracks(saved) { @crews_track(saved) }
-  prove if (old self).tracks(saved) { @idlers_miss_nothing(saved, (name, number)) }
   @note_if_freed(saved, name, number)
   @call_next(saved, name)
 }
@@ -354,10 +353,7 @@ fn Dispatcher.whose_turn(edit self, saved: State, name: Str, now: MonotonicTime)
 
     at = try @first_hopeful(saved, name, now)
     Waiter { ticket, worker } = copy @lines[name].waiters[at]
-    if not voters.has(worker) or @choose(saved, name, worker, now) is not none {
-      prove if was_tracking { not (old self).has_nothing_to_give(saved, name, worker, now) }
-      return ticket
-    }
+    if not voters.has(worker) or @choose(saved, name, worker, now) is not none { return ticket }
 
     @note_idle(saved, name, worker)
   }

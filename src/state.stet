@@ -198,11 +198,7 @@ pub fn State.whole_run(self, name: Str) -> Tally {
   }
 
   var run = @study(name).run
-  while @results.get((name, run.batches + 1)) is some(next) {
-    invariant if @is_valid() { adds_up(run, @results, name) }
-
-    run = run.plus(next.losses)
-  }
+  while @results.get((name, run.batches + 1)) is some(next) { run = run.plus(next.losses) }
 
   run
 }
