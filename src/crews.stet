@@ -21,13 +21,14 @@ data Issued {
   // Thousands of batches may wait for a second vote, and this saves looking each one up. It can lag
   // behind the saved votes, so it only ever rules a worker out. It holds the voters' seats.
   voters: BitSet? = none,
+  is_finished: Bool = false,  // the same, for thousands that hung workers hold. It can lag too
 }
 
 fn Issued.is_abandoned(self) -> Bool { @holds.is_empty() }
 fn Issued.is_overdue(self, now: MonotonicTime) -> Bool { now - @last_issued >= @patience }
 
-fn Issued.has_voter(self, seat: Int?) -> Bool {
-  seat is some(at) and @voters is some(voters) and voters.has(at)
+fn Issued.rules_out(self, seat: Int?) -> Bool {
+  @is_finished or (seat is some(at) and @voters is some(voters) and voters.has(at))
 }
 
 // `issued` is in order of number, and no wait in it is shorter than the crew's patience.
@@ -73,11 +74,18 @@ pub spec fn Crew.tracks(
 ) -> Bool {
   @next_fresh <= horizon + 1
     and (every number in 1..@next_fresh { is_finished(number) or @has_issued(number) })
-    and @knows_only_voters(voters_on)
+    and @remembers_rightly(is_finished, voters_on)
 }
 
-spec fn Crew.knows_only_voters(self, voters_on: fn(Int) -> List<Text>) -> Bool {
-  every batch in @issued { are_seats_of(batch.voters, @seats, voters_on(batch.number)) }
+spec fn Crew.remembers_rightly(
+  self,
+  is_finished: fn(Int) -> Bool,
+  voters_on: fn(Int) -> List<Text>,
+) -> Bool {
+  every batch in @issued {
+    (not batch.is_finished or is_finished(batch.number))
+      and are_seats_of(batch.voters, @seats, voters_on(batch.number))
+  }
 }
 
 spec fn are_seats_of(taken: BitSet?, seats: Set<Text>, workers: [Text]) -> Bool {
@@ -173,7 +181,7 @@ pub fn Crew.choose(
   // After a restart, there are results and votes for batches that this crew never issued.
   @next_fresh = max(@next_fresh, progress.counted + 1)
   while @next_fresh <= progress.horizon {
-    invariant if was_tracking { @knows_only_voters(voters_on) }
+    invariant if was_tracking { @remembers_rightly(is_finished, voters_on) }
 
     number = @next_fresh
     if not is_finished(number) {
@@ -185,20 +193,27 @@ pub fn Crew.choose(
   }
 
   seat = @seat_of(worker)
-  abandoned = @issued.first_where(batch => {
+  abandoned = @issued.find_where(batch => {
     batch.is_abandoned() and batch.needs(worker, seat, is_finished, voters_on)
   })
 
-  if abandoned is some(batch) { return :abandoned(batch.number) }
+  if abandoned is some(at) { return :abandoned(@issued[at].number) }
 
   if @next_fresh <= progress.horizon { return :fresh(@next_fresh) }
-  straggler = try @issued.first_where(batch => {
-    not batch.is_abandoned()
-      and batch.is_overdue(now)
-      and batch.needs(worker, seat, is_finished, voters_on)
-  })
+  for at, edit batch in @issued {
+    invariant if was_tracking { @remembers_rightly(is_finished, voters_on) }
+    invariant every seen in 0..at {
+      if was_tracking and @issued[seen].is_overdue(now) {
+        is_finished(@issued[seen].number) or is_among(worker, voters_on(@issued[seen].number))
+      }
+    }
 
-  :straggler(straggler.number)
+    if batch.is_abandoned() or not batch.is_overdue(now) or batch.rules_out(seat) { continue }
+    if batch.needs(worker, seat, is_finished, voters_on) { return :straggler(batch.number) }
+    batch.is_finished = is_finished(batch.number)
+  }
+
+  none
 }
 
 // Returns when the first of the held batches that `worker` could copy becomes overdue.
@@ -209,7 +224,7 @@ pub fn Crew.first_due(
   voters_on: fn(Int) -> List<Text>,
 ) -> MonotonicTime {
   claim every number: Int, time: MonotonicTime {
-    if @knows_only_voters(voters_on) and @has_worker(number) and time < result {
+    if @remembers_rightly(is_finished, voters_on) and @has_worker(number) and time < result {
       is_finished(number) or voters_on(number).has(worker) or @is_reserved(number, time)
     }
   }
@@ -244,7 +259,7 @@ fn Issued.needs(
   is_finished: fn(Int) -> Bool,
   voters_on: fn(Int) -> List<Text>,
 ) -> Bool {
-  not (@has_voter(seat) or is_finished(@number) or is_among(worker, voters_on(@number)))
+  not (@rules_out(seat) or is_finished(@number) or is_among(worker, voters_on(@number)))
 }
 
 fn Crew.seat_of(self, worker: Text?) -> Int? { @seats.position(try worker) }
