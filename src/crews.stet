@@ -18,10 +18,10 @@ data Issued {
   last_issued: MonotonicTime,
   patience: Duration,  // how long after that it may be copied
 
-  // Thousands of batches may wait for a second vote, and this saves looking each one up. It can lag
-  // behind the saved votes, so it only ever rules a worker out. It holds the voters' seats.
-  voters: BitSet? = none,
-  is_finished: Bool = false,  // the same, for thousands that hung workers hold. It can lag too
+  // Thousands of batches may wait for a second vote, or have hung workers, and these save looking
+  // each one up. They can lag behind the saved data, so they only ever rule a worker out.
+  voters: BitSet? = none,  // their seats
+  is_finished: Bool = false,
 }
 
 fn Issued.is_abandoned(self) -> Bool { @holds.is_empty() }
@@ -64,8 +64,8 @@ pub spec fn Crew.is_reserved(self, number: Int, time: MonotonicTime) -> Bool {
   }
 }
 
-// The crew hasn't gone past its study's horizon, lost track of an unfinished batch, or taken a
-// worker for a voter that isn't one.
+// The crew hasn't gone past its study's horizon, lost track of an unfinished batch, or remembered a
+// vote or a result that isn't saved.
 pub spec fn Crew.tracks(
   self,
   horizon: Int,

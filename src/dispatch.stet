@@ -355,6 +355,7 @@ fn Dispatcher.whose_turn(edit self, saved: State, name: Str, now: MonotonicTime)
     Waiter { ticket, worker } = copy @lines[name].waiters[at]
     if not voters.has(worker) or @choose(saved, name, worker, now) is not none { return ticket }
 
+    // Nothing that it could copy is overdue, so it stays idle for the rest of this loop.
     @note_idle(saved, name, worker)
   }
 }
