@@ -27,6 +27,7 @@ None.
     had already passed that batch.
 15. SUMS counts each batch of the unbroken run from the first once, and no other batch.
 16. One study's waiting workers, disputes or changes of precision don't stall the others.
+17. A server whose data alone is over its memory limit exits, and never says that it's listening.
 
 ## Other rules that a user would notice
 - "Precise enough" means that the normal confidence interval of the mean loss per scenario is within
@@ -76,4 +77,7 @@ None.
 - A line that isn't a command or is over 1,024 bytes, or a failed AUTH, closes the connection.
 - A client that has signed in may stay silent for any length of time. One that closes its sending
   side while NEXT or WAIT is waiting is taken to have left.
-- At a shutdown, a waiting NEXT gets `OK none`, and a waiting WAIT gets `ERR running`.
+- At a shutdown, a waiting NEXT gets `OK none`, and a waiting WAIT gets `ERR running`. A request that's
+  still waiting for its turn after a few seconds gets no reply, and changes nothing.
+- A study's changes of precision are made one at a time, in the order they came, and studies take turns.
+  The study runs on while one waits, so it can end first, and then the change gets `ERR ended`.

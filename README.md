@@ -43,6 +43,7 @@ named by up to 64 of `a-z 0-9 - _ .`.
 | `STATUS study` | `OK stage counted=… finished=… flagged=…`, in batches. `counted` is the unbroken run, up to the stopping point. If `confirm` is above 0, it ends with `pending=…`, the unfinished batches that have a vote |
 | `ESTIMATE study` | `OK stage mean=… margin=… batches=… scenarios=… total=… squares=… flagged=…`, or `ERR running` |
 | `WAIT study` | The same, once the study has ended |
+| `SUMS study` | `OK mean=… margin=… batches=… scenarios=… total=… squares=…`, for the [whole run](#seeing-the-whole-run). This isn't the estimate |
 | `FLAGS study [after-number]` | `OK n`, and n lines, 1,000 at most: `number`, then `worker total squares` for the recorded report and for the other |
 | `WORKERS study` | `OK n`, and n lines, in the order of the names' bytes: `name agreed=… outvoted=… pending=… alone=…` |
 
@@ -83,11 +84,20 @@ The study stops where it would have if it had been opened with the new precision
 reached that batch, it ends at once, and **the estimate leaves out the batches after that one,** so
 `counted` can go down. Their results, votes and flags are kept. The end is final, so to use more of the
 batches that have run, loosen in small steps. But a rare, large loss can make a run less precise than it
-was, and then even the smallest step can end the study before that loss. If the study needs more
-batches, workers carry on with those that they hold.
+was, and then even the smallest step can end the study before that loss. So **look at SUMS before and
+after you loosen.** If the study needs more batches, workers carry on with those that they hold.
 
 Each change adds up the run again. For a million batches that takes about 0.3 s, while other
-connections wait.
+connections wait. So changes take turns, with a rest as long after each, and fifty take about 35 s.
+
+## Seeing the whole run
+SUMS adds up batch 1 onward, up to the first batch without a result. A batch with only unconfirmed votes
+has none. It works while a study runs and after it ends, goes past the stopping point, and includes results
+that arrived after the end. Its fields are as in ESTIMATE, but with fewer than two scenarios it leaves out
+`mean` and `margin`.
+
+**It isn't the estimate,** since it depends on how far the workers happened to get. But if its mean is far
+from the estimate's, then the batches past the stopping point hold losses that the estimate doesn't reflect.
 
 ## Confirming batches
 Otherwise only stragglers are run twice, so a fast, wrong worker can leave `flagged` at 0. With
@@ -156,6 +166,11 @@ that says what happened.
   z standard errors, rounded up to a millionth. Every published run has both.
 - If it says `precise`, the margin is within `precision` of the mean, but for that rounding.
 
+**The line that SUMS gives:**
+- It counts each batch from the first up to the first without a result once, and no other batch.
+- Its figures are worked out and written by the same code as ESTIMATE's. It has `mean` and `margin`
+  exactly if there are two scenarios or more.
+
 The three values of z and the count in `flagged` are only tested.
 
 **Which batch a worker is offered.** A batch is *reserved* while it has a worker and its wait hasn't
@@ -184,12 +199,27 @@ and canceling are only tested.
 Parsing, seeds and the other replies, such as WORKERS and STATUS, are only tested. src/main.tests
 runs the whole server in simulation, with races, faults and plain models. The scripts in test/ run the
 built server. slow/largest.sh runs a million batches on 5,000 workers, and then a study in which 10,000
-batches wait for a second vote, which slows the server to about 1,500 votes a second. Last, it changes
-the precision of a million batches. It takes a little over two minutes.
+batches wait for a second vote, which slows the server to about 3,500 votes a second. Last, it changes
+the precision of a million batches. It takes two or three minutes.
+
+That one study doesn't stall the others is only tested. While thousands of its connections vote, wait,
+hang, or send PRECISION or SUMS, the scripts require AUTH and another study's NEXT, DONE and STATUS to be
+answered within 2 s, and in a dispute `OK none` to be at most 2 s late. Starting with too little memory is
+only tested too. slow/stalls.sh runs these at full size, in about 14 minutes.
+
+## Memory
+A data folder keeps all its results in memory, at about 50 MB for each million, or 150 MB if they're
+checked. Long names take more: 900,000 checked batches took 200 MB, with a study's name of 64 bytes and
+workers' of 40. The limit is `STET_MEMORY`, as in `STET_MEMORY=2G`, or else the container's or the machine's.
+
+- Start a new folder before memory is full. DONE then gets `ERR down` in every study, and new connections
+  can be dropped or go unanswered.
+- A folder that's merely too full for writes still opens, so that its estimates can be read.
+- If its data alone is over the limit, the server doesn't listen. It exits with code 102, and says to give
+  it more memory. So it does if the data leaves less than a sixteenth of the limit and 1 MB, which is too
+  little for a connection. With under 1 MB more than that, it starts, but its memory is already full.
 
 ## What it leaves out
-A study can't be stopped by hand or deleted. A data folder holds up to 10,000, and keeps all their
-results in memory, at about 50 MB for each million, or 150 MB if they're checked. Start a new folder
-before memory is full, since DONE then gets `ERR down` in every study. Keep backups: a data file that's
-been cut short, as by a bad copy, can open without warning and without its latest results. A folder
+A study can't be stopped by hand or deleted. A data folder holds up to 10,000. Keep backups: a data file
+that's been cut short, as by a bad copy, can open without warning and without its latest results. A folder
 from before `confirm` still opens, but a build from before it may then refuse that folder.
