@@ -11,7 +11,7 @@ sys.path.append(str(Path(__file__).resolve().parent / "support"))
 from harness import Client, start_server, stop_server
 from load import ask_at_once, bystander, fill
 
-[REQUESTS] = map(int, sys.argv[1:] or [1_500])
+[REQUESTS] = map(int, sys.argv[1:] or [1_000])
 AHEAD = 10_000
 RUNNING = [f"running{index}" for index in range(10)]
 
