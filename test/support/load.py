@@ -27,7 +27,7 @@ def bystander(during):
         return result
 
     def work():
-        while not is_over.wait(0.01):
+        while not waits or not is_over.wait(0.01):
             number = fields(timed(ann.ask, "NEXT g"))["number"]
             assert timed(ann.ask, f"DONE g {number} {A}") == "OK recorded"
             assert fields(timed(ann.ask, "STATUS g"))["counted"] == number
