@@ -94,6 +94,15 @@ test "confirm is part of a plan, and PLAN only shows it above 0" {
   })
 }
 
+test "a max under the default min is refused" {
+  with_server(() => {
+    plan = "seed=1 scenarios=2 precision=1%"
+    expect send("ann", "OPEN m {plan} max=29") == "ERR bad"
+    expect send("ann", "PLAN m") == "ERR missing"
+    expect send("ann", "OPEN m {plan} max=30") == "OK"
+  })
+}
+
 test "of two plans that race for a name, one gets it" {
   with_server(() => {
     replies = simulate(only: [], () => {
@@ -492,6 +501,41 @@ test "a study that runs out of batches says so" {
   })
 }
 
+test "a study without losses runs to its last batch" {
+  with_server(() => {
+    expect send("ann", "OPEN z seed=1 scenarios=2 precision=100% min=2 max=3") == "OK"
+    for number in 1..=2 { expect send("ann", "DONE z {number} 0 0") == "OK recorded" }
+    expect send("ann", "ESTIMATE z") == "ERR running"
+    expect send("ann", "SUMS z")
+      == "OK mean=0.000000 margin=0.000000 batches=2 scenarios=4 total=0 squares=0"
+
+    expect send("ann", "DONE z 3 0 0") == "OK recorded"
+    expect send("ann", "ESTIMATE z")
+      == "OK exhausted mean=0.000000 margin=0.000000 batches=3 scenarios=6 total=0 squares=0 flagged=0"
+  })
+}
+
+test "a higher confidence widens the margin, and moves the stopping point" {
+  with_server(() => {
+    plan = "seed=1 scenarios=2 precision=10% min=2"
+    for (name, confidence) in [("lo", "90%"), ("hi", "99%")] {
+      expect send("ann", "OPEN {name} {plan} confidence={confidence}") == "OK"
+      for number in 1..=5 {
+        expect send("ann", "DONE {name} {number} {sums_a}") == "OK recorded"
+      }
+    }
+
+    expect send("ann", "ESTIMATE lo")
+      == "OK precise mean=100.000000 margin=9.496569 batches=2 scenarios=4 total=400 squares=40400 flagged=0"
+    expect send("ann", "ESTIMATE hi")
+      == "OK precise mean=100.000000 margin=9.735723 batches=4 scenarios=8 total=800 squares=80800 flagged=0"
+    expect send("ann", "SUMS lo")
+      == "OK mean=100.000000 margin=5.482847 batches=5 scenarios=10 total=1000 squares=101000"
+    expect send("ann", "SUMS hi")
+      == "OK mean=100.000000 margin=8.586100 batches=5 scenarios=10 total=1000 squares=101000"
+  })
+}
+
 test "a shutdown answers a client that's waiting for an estimate" {
   with_server(() => {
     open_motor()
@@ -556,6 +600,21 @@ test "a run with impossible sums is flagged, whether it's before or after the on
 
     expect send("bo", "STATUS motor") == "OK running counted=1 finished=1 flagged=1"
     expect send("bo", "FLAGS motor") == "OK 1\n1 bo 200 20200 cy 200 100"
+  })
+}
+
+test "sums over the limit raise no flag, parity isn't checked, and FLAGS takes a batch's number" {
+  with_server(() => {
+    expect send("ann", "OPEN r seed=1 scenarios=2 precision=1%") == "OK"
+    too_large = "DONE r 1 1{"0".repeat(17)}1 1{"0".repeat(32)}"  // 10^18 + 1, and 10^32
+    expect send("bo", too_large) == "ERR bad"
+    expect send("ann", "DONE r 1 200 20201") == "OK recorded"
+    expect send("bo", too_large) == "ERR bad"
+    expect send("ann", "STATUS r") == "OK running counted=1 finished=1 flagged=0"
+
+    expect send("ann", "FLAGS r 0") == "ERR bad"
+    expect send("ann", "FLAGS r 1 2") == "ERR args"
+    expect send("ann", "FLAGS r 1000000") == "OK 0"
   })
 }
 
@@ -1107,6 +1166,20 @@ test "SUMS stops at a batch that isn't confirmed" {
     expect send("bo", "DONE v 2 {sums_a}") == "OK recorded"
     expect send("ann", "SUMS v")
       == "OK mean=100.000000 margin=8.765226 batches=3 scenarios=6 total=600 squares=60600"
+  })
+}
+
+test "after disagreements, SUMS has an unchecked batch's first report, and a checked one's winner" {
+  with_server(() => {
+    expect send("ann", "OPEN d seed=1 scenarios=2 precision=1% confirm=2") == "OK"
+    expect send("di", "DONE d 1 {sums_b}") == "OK recorded"
+    expect send("ann", "DONE d 1 {sums_a}") == "OK flagged"
+
+    expect send("di", "DONE d 2 {sums_b}") == "OK pending"
+    expect send("ann", "DONE d 2 {sums_a}") == "OK flagged"
+    expect send("bo", "DONE d 2 {sums_a}") == "OK recorded"
+    expect send("ann", "SUMS d")
+      == "OK mean=95.000000 margin=12.651514 batches=2 scenarios=4 total=380 squares=36600"
   })
 }
 
