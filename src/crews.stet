@@ -10,6 +10,14 @@ pub type Ticket = distinct Int
 
 pub data Hold { ticket: Ticket, worker: Text }
 
+// What a crew needs to know of its study's saved data.
+pub trait Progress {
+  run_length(self) -> Size  // how many batches are in the unbroken run
+  horizon(self) -> BatchNumber
+  is_finished(self, number: Int) -> Bool
+  voters_on(self, number: Int) -> List<Text>
+}
+
 // A batch that has been issued or voted on. If it has no holds and isn't finished, it was
 // abandoned.
 data Issued {
@@ -66,25 +74,16 @@ pub spec fn Crew.is_reserved(self, number: Int, time: MonotonicTime) -> Bool {
 
 // The crew hasn't gone past its study's horizon, lost track of an unfinished batch, or remembered a
 // vote or a result that isn't saved.
-pub spec fn Crew.tracks(
-  self,
-  horizon: Int,
-  is_finished: fn(Int) -> Bool,
-  voters_on: fn(Int) -> List<Text>,
-) -> Bool {
-  @next_fresh <= horizon + 1
-    and (every number in 1..@next_fresh { is_finished(number) or @has_issued(number) })
-    and @remembers_rightly(is_finished, voters_on)
+pub spec fn Crew.tracks(self, progress: any Progress) -> Bool {
+  @next_fresh <= progress.horizon() + 1
+    and (every number in 1..@next_fresh { progress.is_finished(number) or @has_issued(number) })
+    and @remembers_rightly(progress)
 }
 
-spec fn Crew.remembers_rightly(
-  self,
-  is_finished: fn(Int) -> Bool,
-  voters_on: fn(Int) -> List<Text>,
-) -> Bool {
+spec fn Crew.remembers_rightly(self, progress: any Progress) -> Bool {
   every batch in @issued {
-    (not batch.is_finished or is_finished(batch.number))
-      and are_seats_of(batch.voters, @seats, voters_on(batch.number))
+    (not batch.is_finished or progress.is_finished(batch.number))
+      and are_seats_of(batch.voters, @seats, progress.voters_on(batch.number))
   }
 }
 
@@ -109,9 +108,6 @@ spec fn Crew.can_issue(self, choice: Choice, now: MonotonicTime) -> Bool {
 
 // ## Choosing and issuing
 
-// What a crew needs to know of its study.
-pub data Progress { counted: Size, horizon: Size } where horizon <= plans.batch_limit
-
 pub type Choice = abandoned(BatchNumber) | fresh(BatchNumber) | straggler(BatchNumber)
 
 pub fn Choice.number(self) -> Int {
@@ -127,14 +123,12 @@ pub fn Choice.number(self) -> Int {
 pub fn Crew.choose(
   edit self,
   worker: Text?,
-  progress: Progress,
+  progress: any Progress,
   now: MonotonicTime,
-  is_finished: fn(Int) -> Bool,
-  voters_on: fn(Int) -> List<Text>,
 ) -> Choice? {
   claim if result is some(choice) {
-    not is_finished(choice.number())
-      and not is_among(worker, voters_on(choice.number()))
+    not progress.is_finished(choice.number())
+      and not is_among(worker, progress.voters_on(choice.number()))
       and @can_issue(choice, now)
   }
 
@@ -143,49 +137,57 @@ pub fn Crew.choose(
     @is_reserved(number, time) == (old self).is_reserved(number, time)
   }
 
-  spec was_tracking = (old self).tracks(progress.horizon, is_finished, voters_on)
-    and progress.counted <= progress.horizon
-    and every number in 1..=progress.counted { is_finished(number) }
+  spec was_tracking = (old self).tracks(progress)
+    and progress.run_length() <= progress.horizon()
+    and every number in 1..=progress.run_length() { progress.is_finished(number) }
 
-  claim if was_tracking { @tracks(progress.horizon, is_finished, voters_on) }
-  claim if was_tracking and result is some(choice) { choice.number() <= progress.horizon }
+  claim if was_tracking { @tracks(progress) }
+  claim if was_tracking and result is some(choice) { choice.number() <= progress.horizon() }
 
   // A worker only goes without if every batch up to the horizon that it could run is reserved.
   claim if was_tracking and result is none {
-    every number in 1..=progress.horizon {
-      is_finished(number) or is_among(worker, voters_on(number)) or @is_reserved(number, now)
+    every number in 1..=progress.horizon() {
+      progress.is_finished(number)
+        or is_among(worker, progress.voters_on(number))
+        or @is_reserved(number, now)
     }
   }
 
   // A batch without a worker is never passed over for a higher one, or for a copy.
   claim if was_tracking and result is some(choice) {
     every number in 1..choice.number() {
-      is_finished(number) or is_among(worker, voters_on(number)) or @has_worker(number)
+      progress.is_finished(number)
+        or is_among(worker, progress.voters_on(number))
+        or @has_worker(number)
     }
   }
 
   claim if was_tracking and result is some(:straggler(copied)) {
-    (every number in 1..=progress.horizon {
-      is_finished(number) or is_among(worker, voters_on(number)) or @has_worker(number)
+    (every number in 1..=progress.horizon() {
+      progress.is_finished(number)
+        or is_among(worker, progress.voters_on(number))
+        or @has_worker(number)
     })
       and every number in 1..copied {
-        is_finished(number) or is_among(worker, voters_on(number)) or @is_reserved(number, now)
+        progress.is_finished(number)
+          or is_among(worker, progress.voters_on(number))
+          or @is_reserved(number, now)
       }
   }
 
   // A batch is only looked up if it's about to be chosen, since there may be thousands of others.
   @issued.retain(batch => {
-    not (batch.is_abandoned() and batch.voters is none and is_finished(batch.number))
+    not (batch.is_abandoned() and batch.voters is none and progress.is_finished(batch.number))
   })
 
   // After a restart, there are results and votes for batches that this crew never issued.
-  @next_fresh = max(@next_fresh, progress.counted + 1)
-  while @next_fresh <= progress.horizon {
-    invariant if was_tracking { @remembers_rightly(is_finished, voters_on) }
+  @next_fresh = max(@next_fresh, progress.run_length() + 1)
+  while @next_fresh <= progress.horizon() {
+    invariant if was_tracking { @remembers_rightly(progress) }
 
     number = @next_fresh
-    if not is_finished(number) {
-      voters = seat_all(edit @seats, voters_on(number)) else break
+    if not progress.is_finished(number) {
+      voters = seat_all(edit @seats, progress.voters_on(number)) else break
       @issued.push(Issued { number, holds: [], last_issued: now, patience: @patience, voters })
     }
 
@@ -193,39 +195,36 @@ pub fn Crew.choose(
   }
 
   seat = @seat_of(worker)
-  abandoned = @issued.find_where(batch => {
-    batch.is_abandoned() and batch.needs(worker, seat, is_finished, voters_on)
-  })
+  abandoned =
+    @issued.find_where(batch => { batch.is_abandoned() and batch.needs(worker, seat, progress) })
 
   if abandoned is some(at) { return :abandoned(@issued[at].number) }
 
-  if @next_fresh <= progress.horizon { return :fresh(@next_fresh) }
+  if @next_fresh <= progress.horizon() { return :fresh(@next_fresh) }
   for at, edit batch in @issued {
-    invariant if was_tracking { @remembers_rightly(is_finished, voters_on) }
+    invariant if was_tracking { @remembers_rightly(progress) }
     invariant every seen in 0..at {
       if was_tracking and @issued[seen].is_overdue(now) {
-        is_finished(@issued[seen].number) or is_among(worker, voters_on(@issued[seen].number))
+        progress.is_finished(@issued[seen].number)
+          or is_among(worker, progress.voters_on(@issued[seen].number))
       }
     }
 
     if batch.is_abandoned() or not batch.is_overdue(now) or batch.rules_out(seat) { continue }
-    if batch.needs(worker, seat, is_finished, voters_on) { return :straggler(batch.number) }
-    batch.is_finished = is_finished(batch.number)
+    if batch.needs(worker, seat, progress) { return :straggler(batch.number) }
+    batch.is_finished = progress.is_finished(batch.number)
   }
 
   none
 }
 
 // Returns when the first of the held batches that `worker` could copy becomes overdue.
-pub fn Crew.first_due(
-  self,
-  worker: Str,
-  is_finished: fn(Int) -> Bool,
-  voters_on: fn(Int) -> List<Text>,
-) -> MonotonicTime {
+pub fn Crew.first_due(self, worker: Str, progress: any Progress) -> MonotonicTime {
   claim every number: Int, time: MonotonicTime {
-    if @remembers_rightly(is_finished, voters_on) and @has_worker(number) and time < result {
-      is_finished(number) or voters_on(number).has(worker) or @is_reserved(number, time)
+    if @remembers_rightly(progress) and @has_worker(number) and time < result {
+      progress.is_finished(number)
+        or progress.voters_on(number).has(worker)
+        or @is_reserved(number, time)
     }
   }
 
@@ -235,12 +234,12 @@ pub fn Crew.first_due(
     invariant every seen in @issued[..at] {
       seen.is_abandoned()
         or first <= seen.last_issued + seen.patience
-        or not seen.needs(worker, seat, is_finished, voters_on)
+        or not seen.needs(worker, seat, progress)
     }
 
     if batch.is_abandoned() { continue }
     due = batch.last_issued + batch.patience
-    if due < first and batch.needs(worker, seat, is_finished, voters_on) { first = due }
+    if due < first and batch.needs(worker, seat, progress) { first = due }
   }
 
   first
@@ -252,14 +251,10 @@ pub fn Crew.is_held(self, number: BatchNumber) -> Bool {
   @position_of(number) is some(at) and not @issued[at].is_abandoned()
 }
 
-fn Issued.needs(
-  self,
-  worker: Text?,
-  seat: Int?,
-  is_finished: fn(Int) -> Bool,
-  voters_on: fn(Int) -> List<Text>,
-) -> Bool {
-  not (@rules_out(seat) or is_finished(@number) or is_among(worker, voters_on(@number)))
+fn Issued.needs(self, worker: Text?, seat: Int?, progress: any Progress) -> Bool {
+  not (@rules_out(seat)
+    or progress.is_finished(@number)
+    or is_among(worker, progress.voters_on(@number)))
 }
 
 fn Crew.seat_of(self, worker: Text?) -> Int? { @seats.position(try worker) }

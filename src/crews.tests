@@ -1,4 +1,3 @@
-const ahead = 3
 const last_batch = 8
 
 type Worker = Int where 0 <= it < 5
@@ -22,6 +21,7 @@ data Held { number: Int, ticket: Ticket }
 
 // The model works everything out afresh from what has happened.
 data World {
+  ahead: Int,
   finished: Set<Int> = Set(),
   voters: Map<Int, List<Text>> = Map(),      // by batch
   held: Map<Int, Held> = Map(),              // by worker
@@ -29,13 +29,17 @@ data World {
   seconds: Int = 0,
 }
 
-fn World.progress(self) -> Progress {
-  var counted = 0
-  while @finished.has(counted + 1) { counted += 1 }
-  Progress { counted, horizon: min(counted + ahead, last_batch) }
-}
+World is Progress {
+  fn run_length(self) -> Size {
+    var length = 0
+    while @finished.has(length + 1) { length += 1 }
+    length
+  }
 
-fn World.voters_on(self, number: Int) -> List<Text> { @voters.get(number) else [] }
+  fn horizon(self) -> BatchNumber { min(@run_length() + @ahead, last_batch) }
+  fn is_finished(self, number: Int) -> Bool { @finished.has(number) }
+  fn voters_on(self, number: Int) -> List<Text> { @voters.get(number) else [] }
+}
 
 fn World.has_voted(self, worker: Int, number: Int) -> Bool {
   @voters_on(number).has(name_of(worker))
@@ -47,7 +51,7 @@ fn World.has_worker(self, number: Int) -> Bool {
 
 fn World.expected(self, worker: Int) -> Int? {
   open = List
-    .filled_by(@progress().horizon, i => i + 1)
+    .filled_by(@horizon(), i => i + 1)
     .filter(number => not @finished.has(number) and not @has_voted(worker, number))
   if open.first_where(number => not @has_worker(number)) is some(number) { return number }
   for number in open {
@@ -60,18 +64,12 @@ fn World.expected(self, worker: Int) -> Int? {
 
 fn compare_with_model(steps: [Step]) {
   began = Clock.monotonic()
-  var crew = Crew.new(1s), world = World {}
+  var crew = Crew.new(1s), world = World { ahead: 3 }
   for index, step in steps {
     now = began + 1s * world.seconds
     match step {
       :ask(worker) => if not world.held.has(worker) {
-        choice = crew.choose(
-          name_of(worker),
-          world.progress(),
-          now,
-          number => world.finished.has(number),
-          number => world.voters_on(number),
-        )
+        choice = crew.choose(name_of(worker), world, now)
         expect (choice is none) == (world.expected(worker) is none)
 
         number = crew.issue(
@@ -88,8 +86,8 @@ fn compare_with_model(steps: [Step]) {
         if step is :finish(_) { world.finished.add(held.number) }
         for _ in 0..2 { crew.release(held.number, held.ticket) }
       }
-      :report(number) => if number <= world.progress().horizon { world.finished.add(number) }
-      :vote(worker, number) => if number <= world.progress().horizon {
+      :report(number) => if number <= world.horizon() { world.finished.add(number) }
+      :vote(worker, number) => if number <= world.horizon() {
         world.voters.get_or_insert(number, []).push_unique(name_of(worker))
         crew.note_voters(number, if world.finished.has(number) { [] } else { world.voters[number] })
       }
@@ -115,8 +113,7 @@ test "a batch is copied again and again while its workers hang, at doubling inte
   var crew = Crew.new(10s), issued_at = List<Int>()
   for second in 0..1_000 {
     now = began + 1s * second
-    choice =
-      crew.choose("bo", Progress { counted: 0, horizon: 1 }, now, _ => false, _ => []) else continue
+    choice = crew.choose("bo", World { ahead: 1 }, now) else continue
     expect crew.issue(choice, Hold { ticket: Ticket(second), worker: "bo" }, now) == 1
     issued_at.push(second)
   }
@@ -126,11 +123,11 @@ test "a batch is copied again and again while its workers hang, at doubling inte
 
 test "a voter doesn't get its batch back, even before the crew has heard of its vote" {
   now = Clock.monotonic()
-  progress = Progress { counted: 0, horizon: 1 }
-  var crew = Crew.new(1s)
-  choice = crew.choose("bo", progress, now, _ => false, _ => []) else panic("batch 1 is free")
+  var crew = Crew.new(1s), world = World { ahead: 1 }
+  choice = crew.choose("bo", world, now) else panic("batch 1 is free")
   _ = crew.issue(choice, Hold { ticket: Ticket(1), worker: "bo" }, now)
+  world.voters[1] = ["bo"]
   if each(true, false) { crew.release(1, Ticket(1)) }
-  expect crew.choose("bo", progress, now + 1h, _ => false, _ => ["bo"]) is none
-  expect crew.choose("cy", progress, now + 1h, _ => false, _ => ["bo"])?.number() == 1
+  expect crew.choose("bo", world, now + 1h) is none
+  expect crew.choose("cy", world, now + 1h)?.number() == 1
 }

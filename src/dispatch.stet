@@ -62,11 +62,7 @@ spec fn Dispatcher.crews_track(self, saved: State) -> Bool {
     if @crews.get(name) is some(crew) {
       saved.study_named(name) is some(study)
         and crew.patience == 1s * study.plan.patience
-        and crew.tracks(
-          study.horizon(),
-          number => saved.is_finished(name, number),
-          number => saved.voters_on(name, number),
-        )
+        and crew.tracks(SavedStudy { saved, name, study })
     }
   }
 }
@@ -381,7 +377,7 @@ fn Dispatcher.first_hopeful(edit self, saved: State, name: Str, now: MonotonicTi
     state.running_study_needs_next_batch(saved, name)
   }
 
-  @lines[name].first_hopeful(study_of(saved, name).horizon(), now)
+  @lines[name].first_hopeful(SavedStudy.of(saved, name).horizon(), now)
 }
 
 fn Dispatcher.note_idle(edit self, saved: State, name: Str, worker: Str) {
@@ -392,16 +388,8 @@ fn Dispatcher.note_idle(edit self, saved: State, name: Str, worker: Str) {
     @tracks(saved)
   }
 
-  until = @crews[name].first_due(
-    worker,
-    number => saved.is_finished(name, number),
-    number => saved.voters_on(name, number),
-  )
+  until = @crews[name].first_due(worker, SavedStudy.of(saved, name))
   @lines[name].note_idle(worker, until)
-}
-
-fn study_of(saved: State, name: Str) -> Study {
-  saved.study(name) catch _ { panic("a study is never removed") }
 }
 
 fn Dispatcher.choose(
@@ -428,20 +416,27 @@ fn Dispatcher.choose(
     }
   }
 
-  study = study_of(saved, name)
-
   // This is why there's always a batch to give or to wait for.
   prove if saved.is_valid() { saved.needs_next_batch(name) } by {
     state.running_study_needs_next_batch(saved, name)
   }
 
-  progress = Progress { counted: study.run.batches, horizon: study.horizon() }
-  edit crew = @crews.get_or_insert(name, Crew.new(1s * study.plan.patience))
-  crew.choose(
-    worker,
-    progress,
-    now,
-    number => saved.is_finished(name, number),
-    number => saved.voters_on(name, number),
-  )
+  progress = SavedStudy.of(saved, name)
+  edit crew = @crews.get_or_insert(name, Crew.new(1s * progress.study.plan.patience))
+  crew.choose(worker, progress, now)
+}
+
+// One study's part of the saved data, for its crew to read.
+type SavedStudy { saved: read State, name: Str, study: Study }
+
+fn SavedStudy.of(saved: State, name: Str) -> SavedStudy {
+  study = saved.study(name) catch _ { panic("a study is never removed") }
+  SavedStudy { saved, name, study }
+}
+
+SavedStudy is Progress {
+  fn run_length(self) -> Size { @study.run.batches }
+  fn horizon(self) -> BatchNumber { @study.horizon() }
+  fn is_finished(self, number: Int) -> Bool { @saved.is_finished(@name, number) }
+  fn voters_on(self, number: Int) -> List<Text> { @saved.voters_on(@name, number) }
 }
