@@ -18,56 +18,60 @@ pub trait Progress {
   voters_on(self, number: Int) -> List<Text>
 }
 
-// A batch that has been issued or voted on. If it has no holds and isn't finished, it was
-// abandoned.
-data Issued {
+// A batch that has been issued or voted on. It's *unheld* while it has no worker: all have left or
+// reported, or it got its vote without being issued.
+data Batch {
   number: BatchNumber,
   holds: List<Hold>,
   last_issued: MonotonicTime,
   patience: Duration,  // how long after that it may be copied
-
-  // Thousands of batches may wait for a second vote, or have hung workers, and these save looking
-  // each one up. They can lag behind the saved data, so they only ever rule a worker out.
-  voters: BitSet? = none,  // their seats
-  is_finished: Bool = false,
+  heard: Heard = :votes(BitSet.new()),
 }
 
-fn Issued.is_abandoned(self) -> Bool { @holds.is_empty() }
-fn Issued.is_overdue(self, now: MonotonicTime) -> Bool { now - @last_issued >= @patience }
+// What a crew has heard of a batch's reports. Thousands of batches may wait for a second vote, or
+// have hung workers, and this saves looking each one up. It can lag behind the saved data, so it
+// only ever rules a worker out.
+type Heard = votes(seats: BitSet) | finished
 
-fn Issued.rules_out(self, seat: Int?) -> Bool {
-  @is_finished or (seat is some(at) and @voters is some(voters) and voters.has(at))
+fn Batch.is_held(self) -> Bool { not @holds.is_empty() }
+fn Batch.is_overdue(self, now: MonotonicTime) -> Bool { now - @last_issued >= @patience }
+
+fn Batch.rules_out(self, seat: Int?) -> Bool {
+  match @heard {
+    :votes(seats) => seat is some(at) and seats.has(at)
+    :finished => true
+  }
 }
 
-// `issued` is in order of number, and no wait in it is shorter than the crew's patience.
+// `batches` is in order of number, and no wait in it is shorter than the crew's patience.
 pub type Crew {
   pub readonly patience: Duration,
-  issued: List<Issued> = [],
+  batches: List<Batch> = [],
   next_fresh: Int = 1,
   seats: Set<Text> = Set(),  // each worker that has voted. Its position here is its seat
 }
   claim @next_fresh >= 1
-  claim every batch in @issued { batch.number < @next_fresh }
-  claim every batch in @issued { @patience <= 0s or batch.patience >= @patience }
-  claim every j in 0..@issued.size {
-    every i in 0..j { @issued[i].number < @issued[j].number }
+  claim every batch in @batches { batch.number < @next_fresh }
+  claim every batch in @batches { @patience <= 0s or batch.patience >= @patience }
+  claim every j in 0..@batches.size {
+    every i in 0..j { @batches[i].number < @batches[j].number }
   }
 
 pub fn Crew.new(patience: Duration) -> Crew { Crew { patience } }
 
 // ## Terms for the claims
 
-spec fn Crew.has_issued(self, number: Int) -> Bool {
-  any batch in @issued { batch.number == number }
+spec fn Crew.has_batch(self, number: Int) -> Bool {
+  any batch in @batches { batch.number == number }
 }
 
 pub spec fn Crew.has_worker(self, number: Int) -> Bool {
-  any batch in @issued { batch.number == number and batch.holds.size > 0 }
+  any batch in @batches { batch.number == number and batch.holds.size > 0 }
 }
 
 // A batch is reserved while it has a worker, until the wait since it was last issued runs out.
 pub spec fn Crew.is_reserved(self, number: Int, time: MonotonicTime) -> Bool {
-  any batch in @issued {
+  any batch in @batches {
     batch.number == number and batch.holds.size > 0 and time - batch.last_issued < batch.patience
   }
 }
@@ -76,21 +80,22 @@ pub spec fn Crew.is_reserved(self, number: Int, time: MonotonicTime) -> Bool {
 // vote or a result that isn't saved.
 pub spec fn Crew.tracks(self, progress: any Progress) -> Bool {
   @next_fresh <= progress.horizon() + 1
-    and (every number in 1..@next_fresh { progress.is_finished(number) or @has_issued(number) })
+    and (every number in 1..@next_fresh { progress.is_finished(number) or @has_batch(number) })
     and @remembers_rightly(progress)
 }
 
 spec fn Crew.remembers_rightly(self, progress: any Progress) -> Bool {
-  every batch in @issued {
-    (not batch.is_finished or progress.is_finished(batch.number))
-      and are_seats_of(batch.voters, @seats, progress.voters_on(batch.number))
+  every batch in @batches {
+    match batch.heard {
+      :votes(taken) => are_seats_of(taken, @seats, progress.voters_on(batch.number))
+      :finished => progress.is_finished(batch.number)
+    }
   }
 }
 
-spec fn are_seats_of(taken: BitSet?, seats: Set<Text>, workers: [Text]) -> Bool {
-  bits = taken else return true
+spec fn are_seats_of(taken: BitSet, seats: Set<Text>, workers: [Text]) -> Bool {
   every seat: Int {
-    if bits.has(seat) { 0 <= seat < seats.size and workers.has(seats.key_at(seat)) }
+    if taken.has(seat) { 0 <= seat < seats.size and workers.has(seats.key_at(seat)) }
   }
 }
 
@@ -101,18 +106,18 @@ spec fn keeps_seats(was: Set<Text>, now: Set<Text>) -> Bool {
 spec fn Crew.can_issue(self, choice: Choice, now: MonotonicTime) -> Bool {
   match choice {
     :fresh(number) => number == @next_fresh
-    :abandoned(number) => @has_issued(number) and not @has_worker(number)
+    :unheld(number) => @has_batch(number) and not @has_worker(number)
     :straggler(number) => @has_worker(number) and not @is_reserved(number, now)
   }
 }
 
 // ## Choosing and issuing
 
-pub type Choice = abandoned(BatchNumber) | fresh(BatchNumber) | straggler(BatchNumber)
+pub type Choice = unheld(BatchNumber) | fresh(BatchNumber) | straggler(BatchNumber)
 
 pub fn Choice.number(self) -> Int {
   match self {
-    :abandoned(number) | :fresh(number) | :straggler(number) => number
+    :unheld(number) | :fresh(number) | :straggler(number) => number
   }
 }
 
@@ -175,9 +180,8 @@ pub fn Crew.choose(
       }
   }
 
-  // A batch is only looked up if it's about to be chosen, since there may be thousands of others.
-  @issued.retain(batch => {
-    not (batch.is_abandoned() and batch.voters is none and progress.is_finished(batch.number))
+  @batches.retain(batch => {
+    batch.is_held() or (batch.heard is not :finished and batch.number > progress.run_length())
   })
 
   // After a restart, there are results and votes for batches that this crew never issued.
@@ -187,35 +191,27 @@ pub fn Crew.choose(
 
     number = @next_fresh
     if not progress.is_finished(number) {
-      voters = seat_all(edit @seats, progress.voters_on(number)) else break
-      @issued.push(Issued { number, holds: [], last_issued: now, patience: @patience, voters })
+      voters = progress.voters_on(number)
+      if voters.is_empty() { break }
+      heard = Heard.votes(seat_all(edit @seats, voters))
+      @batches.push(Batch { number, holds: [], last_issued: now, patience: @patience, heard })
     }
 
     @next_fresh += 1
   }
 
   seat = @seat_of(worker)
-  abandoned =
-    @issued.find_where(batch => { batch.is_abandoned() and batch.needs(worker, seat, progress) })
+  unheld =
+    @batches.find_where(batch => { not batch.is_held() and batch.needs(worker, seat, progress) })
 
-  if abandoned is some(at) { return :abandoned(@issued[at].number) }
+  if unheld is some(at) { return :unheld(@batches[at].number) }
 
   if @next_fresh <= progress.horizon() { return :fresh(@next_fresh) }
-  for at, edit batch in @issued {
-    invariant if was_tracking { @remembers_rightly(progress) }
-    invariant every seen in 0..at {
-      if was_tracking and @issued[seen].is_overdue(now) {
-        progress.is_finished(@issued[seen].number)
-          or is_among(worker, progress.voters_on(@issued[seen].number))
-      }
-    }
+  straggler = @batches.find_where(batch => {
+    batch.is_held() and batch.is_overdue(now) and batch.needs(worker, seat, progress)
+  })
 
-    if batch.is_abandoned() or not batch.is_overdue(now) or batch.rules_out(seat) { continue }
-    if batch.needs(worker, seat, progress) { return :straggler(batch.number) }
-    batch.is_finished = progress.is_finished(batch.number)
-  }
-
-  none
+  :straggler(@batches[try straggler].number)
 }
 
 // Returns when the first of the held batches that `worker` could copy becomes overdue.
@@ -230,14 +226,14 @@ pub fn Crew.first_due(self, worker: Str, progress: any Progress) -> MonotonicTim
 
   seat = @seat_of(worker)
   var first = MonotonicTime.distant_future()
-  for at, batch in @issued {
-    invariant every seen in @issued[..at] {
-      seen.is_abandoned()
+  for at, batch in @batches {
+    invariant every seen in @batches[..at] {
+      not seen.is_held()
         or first <= seen.last_issued + seen.patience
         or not seen.needs(worker, seat, progress)
     }
 
-    if batch.is_abandoned() { continue }
+    if not batch.is_held() { continue }
     due = batch.last_issued + batch.patience
     if due < first and batch.needs(worker, seat, progress) { first = due }
   }
@@ -248,10 +244,10 @@ pub fn Crew.first_due(self, worker: Str, progress: any Progress) -> MonotonicTim
 pub fn Crew.is_held(self, number: BatchNumber) -> Bool {
   claim result == @has_worker(number)
 
-  @position_of(number) is some(at) and not @issued[at].is_abandoned()
+  @position_of(number) is some(at) and @batches[at].is_held()
 }
 
-fn Issued.needs(self, worker: Text?, seat: Int?, progress: any Progress) -> Bool {
+fn Batch.needs(self, worker: Text?, seat: Int?, progress: any Progress) -> Bool {
   not (@rules_out(seat)
     or progress.is_finished(@number)
     or is_among(worker, progress.voters_on(@number)))
@@ -259,12 +255,11 @@ fn Issued.needs(self, worker: Text?, seat: Int?, progress: any Progress) -> Bool
 
 fn Crew.seat_of(self, worker: Text?) -> Int? { @seats.position(try worker) }
 
-// Returns these workers' seats, or none if there are no workers.
-fn seat_all(edit seats: Set<Text>, workers: [Text]) -> BitSet? {
-  claim (result is none) == workers.is_empty() and are_seats_of(result, seats, workers)
+// Returns these workers' seats, and gives one to each that has none yet.
+fn seat_all(edit seats: Set<Text>, workers: [Text]) -> BitSet {
+  claim are_seats_of(result, seats, workers)
   claim keeps_seats(old seats, seats)
 
-  if workers.is_empty() { return none }
   var taken = BitSet.new()
   for worker in workers {
     seats.add(worker)
@@ -288,16 +283,16 @@ pub fn Crew.issue(edit self, choice: Choice, hold: Hold, now: MonotonicTime) -> 
   claim result == choice.number()
   claim @next_fresh == max(old @next_fresh, result + 1)
   claim every number: Int {
-    @has_issued(number) == (number == result or (old self).has_issued(number))
+    @has_batch(number) == (number == result or (old self).has_batch(number))
   }
 
   // The batch's wait starts again, and is the crew's patience, or for a copy twice the last one.
-  claim every batch in @issued {
+  claim every batch in @batches {
     if batch.number == result {
       batch.holds.has(hold)
         and batch.last_issued == now
         and if choice is :straggler(_) {
-          any earlier in old @issued {
+          any earlier in old @batches {
             earlier.number == result and batch.patience == earlier.patience * 2
           }
         } else {
@@ -312,11 +307,11 @@ pub fn Crew.issue(edit self, choice: Choice, hold: Hold, now: MonotonicTime) -> 
 
   match choice {
     :fresh(number) => {
-      @issued.push(Issued { number, holds: [hold], last_issued: now, patience: @patience })
+      @batches.push(Batch { number, holds: [hold], last_issued: now, patience: @patience })
       @next_fresh = number + 1
       number
     }
-    :abandoned(number) => {
+    :unheld(number) => {
       patience = @patience
       edit batch = @batch(number)
       batch.holds = [hold]
@@ -341,50 +336,58 @@ pub fn Crew.issue(edit self, choice: Choice, hold: Hold, now: MonotonicTime) -> 
 // to be.
 pub fn Crew.release(edit self, number: BatchNumber, ticket: Ticket) {
   // No batch is forgotten, no wait gets longer, and no other worker loses its batch.
-  claim every other: Int { @has_issued(other) == (old self).has_issued(other) }
+  claim every other: Int { @has_batch(other) == (old self).has_batch(other) }
   claim every other: Int, time: MonotonicTime {
     @is_reserved(other, time)
       == ((old self).is_reserved(other, time) and (other != number or @has_worker(number)))
   }
 
-  claim every batch in old @issued {
+  claim every batch in old @batches {
     if any other in batch.holds { other.ticket != ticket } { @has_worker(batch.number) }
   }
 
-  if @position_of(number) is some(at) { @issued[at].holds.retain(hold => hold.ticket != ticket) }
+  if @position_of(number) is some(at) { @batches[at].holds.retain(hold => hold.ticket != ticket) }
 }
 
-// Records who has voted on a batch, whose connections then no longer hold it. Once it's finished,
-// pass no voters, so that `choose` looks it up and forgets it.
-pub fn Crew.note_voters(edit self, number: BatchNumber, voters: List<Text>) {
+// Records what a saved report made of its batch. If that's still unfinished, its voters'
+// connections no longer hold it.
+pub fn Crew.note_report(edit self, number: BatchNumber, progress: any Progress) {
   // No batch is forgotten, no wait gets longer, and only the voters lose this batch.
-  claim every other: Int { @has_issued(other) == (old self).has_issued(other) }
+  claim every other: Int { @has_batch(other) == (old self).has_batch(other) }
   claim every other: Int, time: MonotonicTime {
     @is_reserved(other, time)
       == ((old self).is_reserved(other, time) and (other != number or @has_worker(number)))
   }
 
-  claim every batch in old @issued {
-    @has_worker(batch.number)
-      == any hold in batch.holds { batch.number != number or not voters.has(hold.worker) }
+  claim every batch in old @batches {
+    @has_worker(batch.number) == any hold in batch.holds {
+      batch.number != number
+        or progress.is_finished(number)
+        or not progress.voters_on(number).has(hold.worker)
+    }
   }
 
   claim keeps_seats(old @seats, @seats)
 
   at = @position_of(number) else return
-  @issued[at].holds.retain(hold => not voters.has(hold.worker))
-  @issued[at].voters = seat_all(edit @seats, voters)
+  if progress.is_finished(number) {
+    @batches[at].heard = :finished
+  } else {
+    voters = progress.voters_on(number)
+    @batches[at].holds.retain(hold => not voters.has(hold.worker))
+    @batches[at].heard = :votes(seat_all(edit @seats, voters))
+  }
 }
 
-fn Crew.batch(edit self, number: BatchNumber) -> edit Issued {
+fn Crew.batch(edit self, number: BatchNumber) -> edit Batch {
   at = @position_of(number) else panic("`choose` found this batch")
-  @issued[at]
+  @batches[at]
 }
 
 fn Crew.position_of(self, number: BatchNumber) -> Int? {
-  claim (result is not none) == @has_issued(number)
-  claim if result is some(at) { 0 <= at < @issued.size and @issued[at].number == number }
+  claim (result is not none) == @has_batch(number)
+  claim if result is some(at) { 0 <= at < @batches.size and @batches[at].number == number }
 
-  at = @issued.partition_point(batch => batch.number < number)
-  if @issued.get(at)?.number == number { at } else { none }
+  at = @batches.partition_point(batch => batch.number < number)
+  if @batches.get(at)?.number == number { at } else { none }
 }

@@ -7,13 +7,15 @@ type Number = Int where 1 <= it <= last_batch
 fn name_of(worker: Int) -> Text { "{worker % 3}" }
 
 // Any client may `report` or `vote` on a batch, whoever holds it, and even if it was never issued.
-// A vote leaves it unfinished.
+// A vote leaves it unfinished. The crew only learns of a result by `hear`, which may come late or
+// never.
 type Step =
   | ask(Worker)
   | finish(Worker)
   | leave(Worker)
   | report(Number)
   | vote(worker: Worker, number: Number)
+  | hear(Number)
   | pass_time
   | restart
 
@@ -89,8 +91,9 @@ fn compare_with_model(steps: [Step]) {
       :report(number) => if number <= world.horizon() { world.finished.add(number) }
       :vote(worker, number) => if number <= world.horizon() {
         world.voters.get_or_insert(number, []).push_unique(name_of(worker))
-        crew.note_voters(number, if world.finished.has(number) { [] } else { world.voters[number] })
+        crew.note_report(number, world)
       }
+      :hear(number) => crew.note_report(number, world)
       :pass_time => world.seconds += 1
       :restart => {
         crew = Crew.new(1s)
@@ -102,10 +105,25 @@ fn compare_with_model(steps: [Step]) {
 
 test "a crew issues what a plain model would" (steps: List<Step>) { compare_with_model(steps) }
 
-test "a batch that another client finished isn't issued, be it new, abandoned or overdue" {
+test "a batch that another client finished isn't issued, be it new, unheld or overdue" {
   compare_with_model([:report(2), :ask(0), :ask(1), :ask(2)])
   compare_with_model([:ask(0), :ask(1), :leave(1), :report(2), :ask(1), :ask(2)])
   compare_with_model([:ask(0), :ask(1), :ask(2), :report(2), :pass_time, :ask(3), :ask(4)])
+}
+
+test "a crew forgets a finished batch that nobody holds, once it hears or the run gets there" {
+  now = Clock.monotonic()
+  var crew = Crew.new(1s), world = World { ahead: 4 }
+  for number in 1..=4 {
+    choice = crew.choose("bo", world, now) else panic("four batches are free")
+    expect crew.issue(choice, Hold { ticket: Ticket(number), worker: "bo" }, now) == number
+  }
+
+  world.finished.extend([1, 3, 4])
+  for number in [3, 4] { crew.note_report(number, world) }
+  for number in [1, 2, 3] { crew.release(number, Ticket(number)) }
+  expect crew.choose("bo", world, now) == :unheld(2)
+  expect crew.batches.map(batch => batch.number) == [2, 4]
 }
 
 test "a batch is copied again and again while its workers hang, at doubling intervals" {

@@ -16,7 +16,7 @@ pub shared port Dispatch = Dispatcher {
   answer_waiter,
   take_offer,
   release,
-  note_votes,
+  note_report,
   call_next,
 }
 
@@ -160,8 +160,7 @@ pub fn wait_for_offer(edit connection: listener.Connection, name: Name, worker: 
 
 // Call this once a report is saved, and before its lease is dropped.
 pub fn note_report(name: Str, number: BatchNumber) {
-  saved = database.state()
-  if saved.study(name).plan.checks(number) { Dispatch.note_votes(saved, name, number) }
+  Dispatch.note_report(database.state(), name, number)
 }
 
 // Call this once a new precision is saved, since that may have ended the study.
@@ -270,20 +269,17 @@ fn Dispatcher.release(edit self, saved: State, name: Str, number: BatchNumber, t
   @call_next(saved, name)
 }
 
-fn Dispatcher.note_votes(edit self, saved: State, name: Str, number: BatchNumber) {
+fn Dispatcher.note_report(edit self, saved: State, name: Str, number: BatchNumber) {
   claim if saved.is_valid() and (old self).tracks(saved) { @tracks(saved) }
   claim @prolongs_no_wait(old self)
 
-  voters: List<Text> = if saved.is_finished(name, number) {
-    []
-  } else {
-    saved.voters_on(name, number)
-  }
-
-  if edit @crews.get(name) is some(crew) { crew.note_voters(number, voters) }
+  progress = SavedStudy.of(saved, name)
+  if edit @crews.get(name) is some(crew) { crew.note_report(number, progress) }
   prove if (old self).tracks(saved) { @crews_track(saved) }
   @note_if_freed(saved, name, number)
-  @call_next(saved, name)
+
+  // Only a vote can free a batch. Otherwise the line can wait for the lease to be dropped.
+  if progress.study.plan.checks(number) { @call_next(saved, name) }
 }
 
 // Call this whenever a batch may have lost its last worker.

@@ -177,7 +177,7 @@ fn Session.finish_batch(edit self, name: Name, number: BatchNumber, losses: Loss
     Log.line("{report.worker} disagrees about batch {number} of {name}")
   }
 
-  // The batch is only let go once its report is saved, or it would look abandoned.
+  // The batch is only let go once its report is saved, or it could be issued again.
   dispatch.note_report(name, number)
   if @lease is some(lease) and lease.name == name and lease.number == number { @lease = none }
   "OK {receipt.name}"
