@@ -103,11 +103,65 @@ spec fn keeps_seats(was: Set<Text>, now: Set<Text>) -> Bool {
   was.size <= now.size and every seat in 0..was.size { now.key_at(seat) == was.key_at(seat) }
 }
 
+// The next new batch has no result or vote, or is past the horizon.
+spec fn Crew.has_caught_up(self, progress: any Progress) -> Bool {
+  @next_fresh > progress.horizon()
+    or (not progress.is_finished(@next_fresh) and progress.voters_on(@next_fresh).is_empty())
+}
+
 spec fn Crew.can_issue(self, choice: Choice, now: MonotonicTime) -> Bool {
   match choice {
     :fresh(number) => number == @next_fresh
     :unheld(number) => @has_batch(number) and not @has_worker(number)
     :straggler(number) => @has_worker(number) and not @is_reserved(number, now)
+  }
+}
+
+// ## Catching up with the saved data
+
+// Call this before `choose`, whenever the saved data may have changed.
+pub fn Crew.catch_up(edit self, progress: any Progress, now: MonotonicTime) {
+  claim @has_caught_up(progress)
+
+  // No wait ends or gets longer.
+  claim every number: Int, time: MonotonicTime {
+    @is_reserved(number, time) == (old self).is_reserved(number, time)
+  }
+
+  claim if (old self).tracks(progress)
+      and progress.run_length() <= progress.horizon()
+      and every number in 1..=progress.run_length() { progress.is_finished(number) } {
+    @tracks(progress)
+  }
+
+  @forget_finished(progress.run_length())
+  @skip_reported(progress, now)
+}
+
+// A report whose reply is `ERR down` can be saved without being heard of, so this goes by the run
+// too.
+fn Crew.forget_finished(edit self, run_length: Size) {
+  @batches.retain(batch => {
+    batch.is_held() or (batch.heard is not :finished and batch.number > run_length)
+  })
+}
+
+// Moves `next_fresh` on to a batch with no result or vote. Batches that this crew never issued can
+// have those, as they do after a restart.
+fn Crew.skip_reported(edit self, progress: any Progress, now: MonotonicTime) {
+  @next_fresh = max(@next_fresh, progress.run_length() + 1)
+  while @next_fresh <= progress.horizon() {
+    invariant if (old self).remembers_rightly(progress) { @remembers_rightly(progress) }
+
+    number = @next_fresh
+    if not progress.is_finished(number) {
+      voters = progress.voters_on(number)
+      if voters.is_empty() { break }
+      heard = Heard.votes(seat_all(edit @seats, voters))
+      @batches.push(Batch { number, holds: [], last_issued: now, patience: @patience, heard })
+    }
+
+    @next_fresh += 1
   }
 }
 
@@ -125,32 +179,21 @@ pub fn Choice.number(self) -> Int {
 // if no batch up to the horizon lacks a worker. Within each kind the lowest number comes first,
 // since the unbroken run is waiting for it. A batch that `worker` has voted on is as good as
 // finished. With no `worker`, this is the batch for one that has never voted.
-pub fn Crew.choose(
-  edit self,
-  worker: Text?,
-  progress: any Progress,
-  now: MonotonicTime,
-) -> Choice? {
+pub fn Crew.choose(self, worker: Text?, progress: any Progress, now: MonotonicTime) -> Choice? {
+  proved require @has_caught_up(progress)
+
   claim if result is some(choice) {
     not progress.is_finished(choice.number())
       and not is_among(worker, progress.voters_on(choice.number()))
       and @can_issue(choice, now)
   }
 
-  // Asking neither ends a wait nor prolongs it.
-  claim every number: Int, time: MonotonicTime {
-    @is_reserved(number, time) == (old self).is_reserved(number, time)
-  }
+  spec is_tracking = @tracks(progress)
 
-  spec was_tracking = (old self).tracks(progress)
-    and progress.run_length() <= progress.horizon()
-    and every number in 1..=progress.run_length() { progress.is_finished(number) }
-
-  claim if was_tracking { @tracks(progress) }
-  claim if was_tracking and result is some(choice) { choice.number() <= progress.horizon() }
+  claim if is_tracking and result is some(choice) { choice.number() <= progress.horizon() }
 
   // A worker only goes without if every batch up to the horizon that it could run is reserved.
-  claim if was_tracking and result is none {
+  claim if is_tracking and result is none {
     every number in 1..=progress.horizon() {
       progress.is_finished(number)
         or is_among(worker, progress.voters_on(number))
@@ -159,7 +202,7 @@ pub fn Crew.choose(
   }
 
   // A batch without a worker is never passed over for a higher one, or for a copy.
-  claim if was_tracking and result is some(choice) {
+  claim if is_tracking and result is some(choice) {
     every number in 1..choice.number() {
       progress.is_finished(number)
         or is_among(worker, progress.voters_on(number))
@@ -167,7 +210,7 @@ pub fn Crew.choose(
     }
   }
 
-  claim if was_tracking and result is some(:straggler(copied)) {
+  claim if is_tracking and result is some(:straggler(copied)) {
     (every number in 1..=progress.horizon() {
       progress.is_finished(number)
         or is_among(worker, progress.voters_on(number))
@@ -180,38 +223,17 @@ pub fn Crew.choose(
       }
   }
 
-  @batches.retain(batch => {
-    batch.is_held() or (batch.heard is not :finished and batch.number > progress.run_length())
-  })
-
-  // After a restart, there are results and votes for batches that this crew never issued.
-  @next_fresh = max(@next_fresh, progress.run_length() + 1)
-  while @next_fresh <= progress.horizon() {
-    invariant if was_tracking { @remembers_rightly(progress) }
-
-    number = @next_fresh
-    if not progress.is_finished(number) {
-      voters = progress.voters_on(number)
-      if voters.is_empty() { break }
-      heard = Heard.votes(seat_all(edit @seats, voters))
-      @batches.push(Batch { number, holds: [], last_issued: now, patience: @patience, heard })
-    }
-
-    @next_fresh += 1
-  }
-
   seat = @seat_of(worker)
   unheld =
-    @batches.find_where(batch => { not batch.is_held() and batch.needs(worker, seat, progress) })
-
-  if unheld is some(at) { return :unheld(@batches[at].number) }
-
+    @batches.first_where(batch => not batch.is_held() and batch.needs(worker, seat, progress))
+  if unheld is some(batch) { return :unheld(batch.number) }
   if @next_fresh <= progress.horizon() { return :fresh(@next_fresh) }
-  straggler = @batches.find_where(batch => {
+
+  straggler = try @batches.first_where(batch => {
     batch.is_held() and batch.is_overdue(now) and batch.needs(worker, seat, progress)
   })
 
-  :straggler(@batches[try straggler].number)
+  :straggler(straggler.number)
 }
 
 // Returns when the first of the held batches that `worker` could copy becomes overdue.

@@ -64,6 +64,11 @@ fn World.expected(self, worker: Int) -> Int? {
   none
 }
 
+fn Crew.ask(edit self, worker: Str, world: World, now: MonotonicTime) -> Choice? {
+  @catch_up(world, now)
+  @choose(worker, world, now)
+}
+
 fn compare_with_model(steps: [Step]) {
   began = Clock.monotonic()
   var crew = Crew.new(1s), world = World { ahead: 3 }
@@ -71,7 +76,7 @@ fn compare_with_model(steps: [Step]) {
     now = began + 1s * world.seconds
     match step {
       :ask(worker) => if not world.held.has(worker) {
-        choice = crew.choose(name_of(worker), world, now)
+        choice = crew.ask(name_of(worker), world, now)
         expect (choice is none) == (world.expected(worker) is none)
 
         number = crew.issue(
@@ -115,14 +120,14 @@ test "a crew forgets a finished batch that nobody holds, once it hears or the ru
   now = Clock.monotonic()
   var crew = Crew.new(1s), world = World { ahead: 4 }
   for number in 1..=4 {
-    choice = crew.choose("bo", world, now) else panic("four batches are free")
+    choice = crew.ask("bo", world, now) else panic("four batches are free")
     expect crew.issue(choice, Hold { ticket: Ticket(number), worker: "bo" }, now) == number
   }
 
   world.finished.extend([1, 3, 4])
   for number in [3, 4] { crew.note_report(number, world) }
   for number in [1, 2, 3] { crew.release(number, Ticket(number)) }
-  expect crew.choose("bo", world, now) == :unheld(2)
+  expect crew.ask("bo", world, now) == :unheld(2)
   expect crew.batches.map(batch => batch.number) == [2, 4]
 }
 
@@ -131,7 +136,7 @@ test "a batch is copied again and again while its workers hang, at doubling inte
   var crew = Crew.new(10s), issued_at = List<Int>()
   for second in 0..1_000 {
     now = began + 1s * second
-    choice = crew.choose("bo", World { ahead: 1 }, now) else continue
+    choice = crew.ask("bo", World { ahead: 1 }, now) else continue
     expect crew.issue(choice, Hold { ticket: Ticket(second), worker: "bo" }, now) == 1
     issued_at.push(second)
   }
@@ -142,10 +147,10 @@ test "a batch is copied again and again while its workers hang, at doubling inte
 test "a voter doesn't get its batch back, even before the crew has heard of its vote" {
   now = Clock.monotonic()
   var crew = Crew.new(1s), world = World { ahead: 1 }
-  choice = crew.choose("bo", world, now) else panic("batch 1 is free")
+  choice = crew.ask("bo", world, now) else panic("batch 1 is free")
   _ = crew.issue(choice, Hold { ticket: Ticket(1), worker: "bo" }, now)
   world.voters[1] = ["bo"]
   if each(true, false) { crew.release(1, Ticket(1)) }
-  expect crew.choose("bo", world, now + 1h) is none
-  expect crew.choose("cy", world, now + 1h)?.number() == 1
+  expect crew.ask("bo", world, now + 1h) is none
+  expect crew.ask("cy", world, now + 1h)?.number() == 1
 }

@@ -419,6 +419,7 @@ fn Dispatcher.choose(
 
   progress = SavedStudy.of(saved, name)
   edit crew = @crews.get_or_insert(name, Crew.new(1s * progress.study.plan.patience))
+  crew.catch_up(progress, now)
   crew.choose(worker, progress, now)
 }
 
