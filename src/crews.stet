@@ -59,64 +59,6 @@ pub type Crew {
 
 pub fn Crew.new(patience: Duration) -> Crew { Crew { patience } }
 
-// ## Terms for the claims
-
-spec fn Crew.has_batch(self, number: Int) -> Bool {
-  any batch in @batches { batch.number == number }
-}
-
-pub spec fn Crew.has_worker(self, number: Int) -> Bool {
-  any batch in @batches { batch.number == number and batch.holds.size > 0 }
-}
-
-// A batch is reserved while it has a worker, until the wait since it was last issued runs out.
-pub spec fn Crew.is_reserved(self, number: Int, time: MonotonicTime) -> Bool {
-  any batch in @batches {
-    batch.number == number and batch.holds.size > 0 and time - batch.last_issued < batch.patience
-  }
-}
-
-// The crew hasn't gone past its study's horizon, lost track of an unfinished batch, or remembered a
-// vote or a result that isn't saved.
-pub spec fn Crew.tracks(self, progress: any Progress) -> Bool {
-  @next_fresh <= progress.horizon() + 1
-    and (every number in 1..@next_fresh { progress.is_finished(number) or @has_batch(number) })
-    and @remembers_rightly(progress)
-}
-
-spec fn Crew.remembers_rightly(self, progress: any Progress) -> Bool {
-  every batch in @batches {
-    match batch.heard {
-      :votes(taken) => are_seats_of(taken, @seats, progress.voters_on(batch.number))
-      :finished => progress.is_finished(batch.number)
-    }
-  }
-}
-
-spec fn are_seats_of(taken: BitSet, seats: Set<Text>, workers: [Text]) -> Bool {
-  every seat: Int {
-    if taken.has(seat) { 0 <= seat < seats.size and workers.has(seats.key_at(seat)) }
-  }
-}
-
-spec fn keeps_seats(was: Set<Text>, now: Set<Text>) -> Bool {
-  was.size <= now.size and every seat in 0..was.size { now.key_at(seat) == was.key_at(seat) }
-}
-
-// The next new batch has no result or vote, or is past the horizon.
-spec fn Crew.has_caught_up(self, progress: any Progress) -> Bool {
-  @next_fresh > progress.horizon()
-    or (not progress.is_finished(@next_fresh) and progress.voters_on(@next_fresh).is_empty())
-}
-
-spec fn Crew.can_issue(self, choice: Choice, now: MonotonicTime) -> Bool {
-  match choice {
-    :fresh(number) => number == @next_fresh
-    :unheld(number) => @has_batch(number) and not @has_worker(number)
-    :straggler(number) => @has_worker(number) and not @is_reserved(number, now)
-  }
-}
-
 // ## Catching up with the saved data
 
 // Call this before `choose`, whenever the saved data may have changed.
@@ -165,7 +107,7 @@ fn Crew.skip_reported(edit self, progress: any Progress, now: MonotonicTime) {
   }
 }
 
-// ## Choosing and issuing
+// ## Choosing
 
 pub type Choice = unheld(BatchNumber) | fresh(BatchNumber) | straggler(BatchNumber)
 
@@ -297,6 +239,8 @@ fn is_among(worker: Text?, voters: [Text]) -> Bool {
   worker is some(name) and voters.has(name)
 }
 
+// ## Issuing and releasing
+
 // Records that a worker has taken what `choose` offered, and returns the batch's number.
 pub fn Crew.issue(edit self, choice: Choice, hold: Hold, now: MonotonicTime) -> BatchNumber {
   proved require @can_issue(choice, now)
@@ -412,4 +356,62 @@ fn Crew.position_of(self, number: BatchNumber) -> Int? {
 
   at = @batches.partition_point(batch => batch.number < number)
   if @batches.get(at)?.number == number { at } else { none }
+}
+
+// ## Terms for the claims
+
+spec fn Crew.has_batch(self, number: Int) -> Bool {
+  any batch in @batches { batch.number == number }
+}
+
+pub spec fn Crew.has_worker(self, number: Int) -> Bool {
+  any batch in @batches { batch.number == number and batch.holds.size > 0 }
+}
+
+// A batch is reserved while it has a worker, until the wait since it was last issued runs out.
+pub spec fn Crew.is_reserved(self, number: Int, time: MonotonicTime) -> Bool {
+  any batch in @batches {
+    batch.number == number and batch.holds.size > 0 and time - batch.last_issued < batch.patience
+  }
+}
+
+// The crew hasn't gone past its study's horizon, lost track of an unfinished batch, or remembered a
+// vote or a result that isn't saved.
+pub spec fn Crew.tracks(self, progress: any Progress) -> Bool {
+  @next_fresh <= progress.horizon() + 1
+    and (every number in 1..@next_fresh { progress.is_finished(number) or @has_batch(number) })
+    and @remembers_rightly(progress)
+}
+
+spec fn Crew.remembers_rightly(self, progress: any Progress) -> Bool {
+  every batch in @batches {
+    match batch.heard {
+      :votes(taken) => are_seats_of(taken, @seats, progress.voters_on(batch.number))
+      :finished => progress.is_finished(batch.number)
+    }
+  }
+}
+
+spec fn are_seats_of(taken: BitSet, seats: Set<Text>, workers: [Text]) -> Bool {
+  every seat: Int {
+    if taken.has(seat) { 0 <= seat < seats.size and workers.has(seats.key_at(seat)) }
+  }
+}
+
+spec fn keeps_seats(was: Set<Text>, now: Set<Text>) -> Bool {
+  was.size <= now.size and every seat in 0..was.size { now.key_at(seat) == was.key_at(seat) }
+}
+
+// The next new batch has no result or vote, or is past the horizon.
+spec fn Crew.has_caught_up(self, progress: any Progress) -> Bool {
+  @next_fresh > progress.horizon()
+    or (not progress.is_finished(@next_fresh) and progress.voters_on(@next_fresh).is_empty())
+}
+
+spec fn Crew.can_issue(self, choice: Choice, now: MonotonicTime) -> Bool {
+  match choice {
+    :fresh(number) => number == @next_fresh
+    :unheld(number) => @has_batch(number) and not @has_worker(number)
+    :straggler(number) => @has_worker(number) and not @is_reserved(number, now)
+  }
 }

@@ -1,5 +1,8 @@
 // Hands batches to workers, and keeps the workers that have to wait in line. Nothing has to wake
 // them when a batch becomes overdue, because server/waiters has them look again every second.
+// tracking.stet has the terms that the claims use.
+part tracking
+
 import server/listener
 import server/waiters
 import ./crews { Choice, Crew, Hold, Progress, Ticket }
@@ -10,122 +13,7 @@ import ./state { State, Study, database }
 // How long NEXT waits before it tells the worker to ask again.
 const max_wait = 30s
 
-pub shared port Dispatch = Dispatcher {
-  join,
-  leave,
-  answer_waiter,
-  take_offer,
-  release,
-  note_report,
-  call_next,
-}
-
-pub type Dispatcher {
-  crews: Map<Text, Crew> = Map(),  // only for running studies
-  lines: Map<Text, Line> = Map(),  // only while someone waits
-  waiting: waiters.Waiters = waiters.Waiters.new(),
-  tickets_made: Int = 0,
-}
-
-// server/waiters only serves a queue from its front, so each waiter has a queue to itself there.
-fn queue_of(ticket: Ticket) -> Text { "{Int(ticket)}" }
-
-pub fn Dispatcher.new() -> Dispatcher { Dispatcher {} }
-
-// This is true at the start, each operation of the port keeps it so, and so does each change to the
-// saved data.
-spec fn Dispatcher.tracks(self, saved: State) -> Bool {
-  @crews_track(saved) and @idlers_miss_nothing(saved, none)
-}
-
-// A worker that a line takes to be idle has nothing that it could take, but for the `freed` batch.
-spec fn Dispatcher.idlers_miss_nothing(self, saved: State, freed: (Text, Int)?) -> Bool {
-  every name: Text, worker: Text, number: Int, time: MonotonicTime {
-    if @lines.get(name) is some(line)
-        and line.idle.has(worker)
-        and 1 <= number <= line.horizon
-        and time < line.until
-        and not saved.has_ended(name) {
-      saved.is_finished(name, number)
-        or saved.has_voted(name, number, worker)
-        or @is_reserved(name, number, time)
-        or (freed == (name, number)
-          and @crews.get(name) is some(crew)
-          and not crew.has_worker(number))
-    }
-  }
-}
-
-// Each crew has its study's patience, and tracks its batches.
-spec fn Dispatcher.crews_track(self, saved: State) -> Bool {
-  every name: Text {
-    if @crews.get(name) is some(crew) {
-      saved.study_named(name) is some(study)
-        and crew.patience == 1s * study.plan.patience
-        and crew.tracks(SavedStudy { saved, name, study })
-    }
-  }
-}
-
-pub proof fn new_dispatcher_tracks(saved: State) { claim Dispatcher.new().tracks(saved) }
-
-pub proof fn tracks_later_states(dispatcher: Dispatcher, earlier: State, later: State) {
-  require dispatcher.tracks(earlier), later.follows(earlier)
-
-  claim dispatcher.tracks(later)
-}
-
-spec fn Dispatcher.is_reserved(self, name: Text, number: Int, time: MonotonicTime) -> Bool {
-  @crews.get(name) is some(crew) and crew.is_reserved(number, time)
-}
-
-// The batch that the study's run needs next is reserved, or this worker has voted on it.
-spec fn Dispatcher.is_held_up(
-  self,
-  saved: State,
-  name: Text,
-  worker: Text?,
-  time: MonotonicTime,
-) -> Bool {
-  study = saved.study_named(name) else return false
-  @is_reserved(name, study.run.batches + 1, time)
-    or (worker is some(voter) and saved.has_voted(name, study.run.batches + 1, voter))
-}
-
-spec fn Dispatcher.has_nothing_to_give(
-  self,
-  saved: State,
-  name: Text,
-  worker: Text?,
-  time: MonotonicTime,
-) -> Bool {
-  study = saved.study_named(name) else return false
-  every number in 1..=min(study.run.batches + study.plan.ahead, study.plan.max_batches) {
-    saved.is_finished(name, number)
-      or (worker is some(voter) and saved.has_voted(name, number, voter))
-      or @is_reserved(name, number, time)
-  }
-}
-
-spec fn Dispatcher.prolongs_no_wait(self, earlier: Dispatcher) -> Bool {
-  every name: Text, number: Int, time: MonotonicTime {
-    if @is_reserved(name, number, time) { earlier.is_reserved(name, number, time) }
-  }
-}
-
-// No wait has changed, and the study's line has the same waiters.
-spec fn Dispatcher.only_looked(self, earlier: Dispatcher, name: Text) -> Bool {
-  @lines.get(name) is some(line)
-    and earlier.lines.get(name) is some(was)
-    and line.waiters == was.waiters
-    and @has_same_waits(earlier)
-}
-
-spec fn Dispatcher.has_same_waits(self, earlier: Dispatcher) -> Bool {
-  every name: Text, number: Int, time: MonotonicTime {
-    @is_reserved(name, number, time) == earlier.is_reserved(name, number, time)
-  }
-}
+// ## What a connection calls
 
 // A worker's hold on a batch. However its connection ends, this is dropped, and that frees the
 // batch.
@@ -165,6 +53,30 @@ pub fn note_report(name: Str, number: BatchNumber) {
 
 // Call this once a new precision is saved, since that may have ended the study.
 pub fn note_precision(name: Str) { Dispatch.call_next(database.state(), name) }
+
+// ## The dispatcher, which all connections share
+
+pub shared port Dispatch = Dispatcher {
+  join,
+  leave,
+  answer_waiter,
+  take_offer,
+  release,
+  note_report,
+  call_next,
+}
+
+pub type Dispatcher {
+  crews: Map<Text, Crew> = Map(),  // only for running studies
+  lines: Map<Text, Line> = Map(),  // only while someone waits
+  waiting: waiters.Waiters = waiters.Waiters.new(),
+  tickets_made: Int = 0,
+}
+
+// server/waiters only serves a queue from its front, so each waiter has a queue to itself there.
+fn queue_of(ticket: Ticket) -> Text { "{Int(ticket)}" }
+
+pub fn Dispatcher.new() -> Dispatcher { Dispatcher {} }
 
 fn Dispatcher.join(edit self, saved: State, name: Str, worker: Str) -> Place {
   claim if saved.is_valid() and (old self).tracks(saved) { @tracks(saved) }
@@ -282,6 +194,8 @@ fn Dispatcher.note_report(edit self, saved: State, name: Str, number: BatchNumbe
   if progress.study.plan.checks(number) { @call_next(saved, name) }
 }
 
+// ## Serving a line
+
 // Call this whenever a batch may have lost its last worker.
 fn Dispatcher.note_if_freed(edit self, saved: State, name: Str, number: BatchNumber) {
   claim if (old self).idlers_miss_nothing(saved, (name, number)) {
@@ -388,6 +302,9 @@ fn Dispatcher.note_idle(edit self, saved: State, name: Str, worker: Str) {
   @lines[name].note_idle(worker, until)
 }
 
+// ## Asking a crew
+
+// Brings the study's crew up to date, and returns its choice for this worker.
 fn Dispatcher.choose(
   edit self,
   saved: State,

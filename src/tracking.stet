@@ -1,0 +1,99 @@
+part of dispatch
+
+// The terms for dispatch's claims, and why a dispatcher never loses track of the saved data.
+// Nothing here runs.
+
+// This is true at the start, each operation of the port keeps it so, and so does each change to the
+// saved data.
+spec fn Dispatcher.tracks(self, saved: State) -> Bool {
+  @crews_track(saved) and @idlers_miss_nothing(saved, none)
+}
+
+// A worker that a line takes to be idle has nothing that it could take, but for the `freed` batch.
+spec fn Dispatcher.idlers_miss_nothing(self, saved: State, freed: (Text, Int)?) -> Bool {
+  every name: Text, worker: Text, number: Int, time: MonotonicTime {
+    if @lines.get(name) is some(line)
+        and line.idle.has(worker)
+        and 1 <= number <= line.horizon
+        and time < line.until
+        and not saved.has_ended(name) {
+      saved.is_finished(name, number)
+        or saved.has_voted(name, number, worker)
+        or @is_reserved(name, number, time)
+        or (freed == (name, number)
+          and @crews.get(name) is some(crew)
+          and not crew.has_worker(number))
+    }
+  }
+}
+
+// Each crew has its study's patience, and tracks its batches.
+spec fn Dispatcher.crews_track(self, saved: State) -> Bool {
+  every name: Text {
+    if @crews.get(name) is some(crew) {
+      saved.study_named(name) is some(study)
+        and crew.patience == 1s * study.plan.patience
+        and crew.tracks(SavedStudy { saved, name, study })
+    }
+  }
+}
+
+pub proof fn new_dispatcher_tracks(saved: State) { claim Dispatcher.new().tracks(saved) }
+
+pub proof fn tracks_later_states(dispatcher: Dispatcher, earlier: State, later: State) {
+  require dispatcher.tracks(earlier), later.follows(earlier)
+
+  claim dispatcher.tracks(later)
+}
+
+spec fn Dispatcher.is_reserved(self, name: Text, number: Int, time: MonotonicTime) -> Bool {
+  @crews.get(name) is some(crew) and crew.is_reserved(number, time)
+}
+
+// The batch that the study's run needs next is reserved, or this worker has voted on it.
+spec fn Dispatcher.is_held_up(
+  self,
+  saved: State,
+  name: Text,
+  worker: Text?,
+  time: MonotonicTime,
+) -> Bool {
+  study = saved.study_named(name) else return false
+  @is_reserved(name, study.run.batches + 1, time)
+    or (worker is some(voter) and saved.has_voted(name, study.run.batches + 1, voter))
+}
+
+spec fn Dispatcher.has_nothing_to_give(
+  self,
+  saved: State,
+  name: Text,
+  worker: Text?,
+  time: MonotonicTime,
+) -> Bool {
+  study = saved.study_named(name) else return false
+  every number in 1..=min(study.run.batches + study.plan.ahead, study.plan.max_batches) {
+    saved.is_finished(name, number)
+      or (worker is some(voter) and saved.has_voted(name, number, voter))
+      or @is_reserved(name, number, time)
+  }
+}
+
+spec fn Dispatcher.prolongs_no_wait(self, earlier: Dispatcher) -> Bool {
+  every name: Text, number: Int, time: MonotonicTime {
+    if @is_reserved(name, number, time) { earlier.is_reserved(name, number, time) }
+  }
+}
+
+// No wait has changed, and the study's line has the same waiters.
+spec fn Dispatcher.only_looked(self, earlier: Dispatcher, name: Text) -> Bool {
+  @lines.get(name) is some(line)
+    and earlier.lines.get(name) is some(was)
+    and line.waiters == was.waiters
+    and @has_same_waits(earlier)
+}
+
+spec fn Dispatcher.has_same_waits(self, earlier: Dispatcher) -> Bool {
+  every name: Text, number: Int, time: MonotonicTime {
+    @is_reserved(name, number, time) == earlier.is_reserved(name, number, time)
+  }
+}
