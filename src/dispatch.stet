@@ -146,10 +146,7 @@ fn Dispatcher.take_offer(
       and lease.number <= study.plan.max_batches
   }
 
-  // A worker only has to wait while the batch that the run needs is reserved, or has its vote.
-  claim if was_tracking and result is none { (old self).is_held_up(saved, name, worker, now) }
-
-  // Nor is a worker left idle behind a straggler while there's another batch that it could run.
+  // A worker is never left idle while there's a batch that it could run.
   claim if was_tracking and result is none {
     (old self).has_nothing_to_give(saved, name, worker, now)
   }
@@ -232,7 +229,6 @@ fn Dispatcher.whose_turn(edit self, saved: State, name: Str, now: MonotonicTime)
     every at in 0..line.waiters.size {
       (any ahead in 0..=at { result == line.waiters[ahead].ticket })
         or (not saved.has_ended(name)
-          and (old self).is_held_up(saved, name, line.waiters[at].worker, now)
           and (old self).has_nothing_to_give(saved, name, line.waiters[at].worker, now))
     }
   }
@@ -278,13 +274,8 @@ fn Dispatcher.first_hopeful(edit self, saved: State, name: Str, now: MonotonicTi
   claim if result is some(at) { at < line.waiters.size }
   claim if was_tracking and not saved.has_ended(name) {
     every at in 0..(result else line.waiters.size) {
-      (old self).is_held_up(saved, name, line.waiters[at].worker, now)
-        and (old self).has_nothing_to_give(saved, name, line.waiters[at].worker, now)
+      (old self).has_nothing_to_give(saved, name, line.waiters[at].worker, now)
     }
-  }
-
-  prove if saved.is_valid() { saved.needs_next_batch(name) } by {
-    state.running_study_needs_next_batch(saved, name)
   }
 
   @lines[name].first_hopeful(SavedStudy.of(saved, name).horizon(), now)
@@ -317,8 +308,7 @@ fn Dispatcher.choose(
   claim if was_tracking { @tracks(saved) }
   claim identical(@lines, old @lines) and @has_same_waits(old self)
   claim if was_tracking and not saved.has_ended(name) and result is none {
-    (old self).is_held_up(saved, name, worker, now)
-      and (old self).has_nothing_to_give(saved, name, worker, now)
+    (old self).has_nothing_to_give(saved, name, worker, now)
   }
 
   claim if was_tracking and result is some(choice) {
@@ -329,7 +319,7 @@ fn Dispatcher.choose(
     }
   }
 
-  // This is why there's always a batch to give or to wait for.
+  // The run's batches are all finished, so the crew may skip them.
   prove if saved.is_valid() { saved.needs_next_batch(name) } by {
     state.running_study_needs_next_batch(saved, name)
   }

@@ -50,19 +50,7 @@ spec fn Dispatcher.is_reserved(self, name: Text, number: Int, time: MonotonicTim
   @crews.get(name) is some(crew) and crew.is_reserved(number, time)
 }
 
-// The batch that the study's run needs next is reserved, or this worker has voted on it.
-spec fn Dispatcher.is_held_up(
-  self,
-  saved: State,
-  name: Text,
-  worker: Text?,
-  time: MonotonicTime,
-) -> Bool {
-  study = saved.study_named(name) else return false
-  @is_reserved(name, study.run.batches + 1, time)
-    or (worker is some(voter) and saved.has_voted(name, study.run.batches + 1, voter))
-}
-
+// Each batch that may be issued is finished, reserved, or has this worker's vote.
 spec fn Dispatcher.has_nothing_to_give(
   self,
   saved: State,
@@ -76,6 +64,25 @@ spec fn Dispatcher.has_nothing_to_give(
       or (worker is some(voter) and saved.has_voted(name, number, voter))
       or @is_reserved(name, number, time)
   }
+}
+
+// So a worker only has to wait while the batch that the run needs next is reserved, or has its
+// vote.
+pub proof fn waiting_means_run_is_held_up(
+  dispatcher: Dispatcher,
+  saved: State,
+  name: Text,
+  worker: Text?,
+  time: MonotonicTime,
+) {
+  require saved.is_valid(), not saved.has_ended(name)
+  require dispatcher.has_nothing_to_give(saved, name, worker, time)
+
+  claim saved.study_named(name) is some(study)
+    and (dispatcher.is_reserved(name, study.run.batches + 1, time)
+      or (worker is some(voter) and saved.has_voted(name, study.run.batches + 1, voter)))
+
+  state.running_study_needs_next_batch(saved, name)
 }
 
 spec fn Dispatcher.prolongs_no_wait(self, earlier: Dispatcher) -> Bool {
