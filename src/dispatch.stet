@@ -195,8 +195,13 @@ fn Dispatcher.note_report(edit self, saved: State, name: Str, number: BatchNumbe
 
 // Call this whenever a batch may have lost its last worker.
 fn Dispatcher.note_if_freed(edit self, saved: State, name: Str, number: BatchNumber) {
-  claim if (old self).idlers_miss_nothing(saved, (name, number)) {
-    @idlers_miss_nothing(saved, none)
+  // If it has, then no idle worker misses it. Nor does one start to miss any other batch.
+  claim if @crews.get(name) is some(crew) and not crew.has_worker(number) {
+    not @idler_misses(saved, name, number)
+  }
+
+  claim every study: Text, batch: Int {
+    if @idler_misses(saved, study, batch) { (old self).idler_misses(saved, study, batch) }
   }
 
   claim identical(@crews, old @crews)

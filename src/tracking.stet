@@ -6,25 +6,21 @@ part of dispatch
 // This is true at the start, each operation of the port keeps it so, and so does each change to the
 // saved data.
 spec fn Dispatcher.tracks(self, saved: State) -> Bool {
-  @crews_track(saved) and @idlers_miss_nothing(saved, none)
+  @crews_track(saved) and every name: Text, number: Int { not @idler_misses(saved, name, number) }
 }
 
-// A worker that a line takes to be idle has nothing that it could take, but for the `freed` batch.
-spec fn Dispatcher.idlers_miss_nothing(self, saved: State, freed: (Text, Int)?) -> Bool {
-  every name: Text, worker: Text, number: Int, time: MonotonicTime {
-    if @lines.get(name) is some(line)
-        and line.idle.has(worker)
-        and 1 <= number <= line.horizon
+// A worker could take this batch at a time when its line takes it to be idle.
+spec fn Dispatcher.idler_misses(self, saved: State, name: Text, number: Int) -> Bool {
+  line = @lines.get(name) else return false
+  1 <= number <= line.horizon
+    and not saved.has_ended(name)
+    and not saved.is_finished(name, number)
+    and any worker: Text, time: MonotonicTime {
+      line.idle.has(worker)
         and time < line.until
-        and not saved.has_ended(name) {
-      saved.is_finished(name, number)
-        or saved.has_voted(name, number, worker)
-        or @is_reserved(name, number, time)
-        or (freed == (name, number)
-          and @crews.get(name) is some(crew)
-          and not crew.has_worker(number))
+        and not saved.has_voted(name, number, worker)
+        and not @is_reserved(name, number, time)
     }
-  }
 }
 
 // Each crew has its study's patience, and tracks its batches.
