@@ -34,7 +34,7 @@ pub type Offer = batch(Lease) | ended
 // Returns none if there was nothing to do for `max_wait`, or the server is stopping. The study has
 // to exist.
 pub fn wait_for_offer(edit connection: listener.Connection, name: Name, worker: Str) -> Offer? {
-  connection.flush()  // A client that isn't reading mustn't get stuck on its turn.
+  connection.flush()  // A client that isn't reading mustn't hold up the line once it's called.
   place = Dispatch.join(database.state(), name, worker)
   waiters.wait_in_queue(
     edit connection,
@@ -111,11 +111,11 @@ fn Dispatcher.answer_waiter(
 
   // The first in line looks on behalf of all, since there may be thousands.
   if @lines.get(name) is some(line)
-      and (line.turn == ticket or line.waiters.first()?.ticket == ticket) {
+      and (line.called == ticket or line.waiters.first()?.ticket == ticket) {
     @call_next(saved, name)
   }
 
-  offers: Size = if @lines.get(name)?.turn == ticket { 1 } else { 0 }
+  offers: Size = if @lines.get(name)?.called == ticket { 1 } else { 0 }
   @waiting.answer(query, _ => offers)
 }
 
@@ -187,7 +187,8 @@ fn Dispatcher.note_report(edit self, saved: State, name: Str, number: BatchNumbe
   prove if (old self).tracks(saved) { @crews_track(saved) }
   @note_if_freed(saved, name, number)
 
-  // Only a vote can free a batch. Otherwise the line can wait for the lease to be dropped.
+  // A vote can free a batch that another connection holds. After any other report, the line is
+  // served when the lease is dropped, or at its next look.
   if progress.study.plan.checks(number) { @call_next(saved, name) }
 }
 
@@ -213,17 +214,21 @@ fn Dispatcher.note_if_freed(edit self, saved: State, name: Str, number: BatchNum
   }
 }
 
+// Wakes the first waiter that has something to take, since they're served one at a time. If the
+// study has ended, its crew is dropped first.
 fn Dispatcher.call_next(edit self, saved: State, name: Str) {
   claim if saved.is_valid() and (old self).tracks(saved) { @tracks(saved) }
   claim @prolongs_no_wait(old self)
 
-  turn = @whose_turn(saved, name, Clock.monotonic())
-  if edit @lines.get(name) is some(line) { line.turn = turn }
-  if turn is some(ticket) { @waiting.wake(queue_of(ticket), 1) }
+  if saved.has_ended(name) { @crews.swap_remove(name) }
+  called = @pass_over_idlers(saved, name, Clock.monotonic())
+  if edit @lines.get(name) is some(line) { line.called = called }
+  if called is some(ticket) { @waiting.wake(queue_of(ticket), 1) }
 }
 
-// Waiters are served one at a time, and the turn is the first one's that has something to take.
-fn Dispatcher.whose_turn(edit self, saved: State, name: Str, now: MonotonicTime) -> Ticket? {
+// Goes down the line, marking as idle the workers that have nothing to take, and returns the first
+// waiter that has something.
+fn Dispatcher.pass_over_idlers(edit self, saved: State, name: Str, now: MonotonicTime) -> Ticket? {
   spec was_tracking = saved.is_valid() and (old self).tracks(saved)
 
   claim if was_tracking { @tracks(saved) }
@@ -238,19 +243,19 @@ fn Dispatcher.whose_turn(edit self, saved: State, name: Str, now: MonotonicTime)
     }
   }
 
-  // Nor does the turn go to one with nothing to take, which would hold up all the others.
-  claim if was_tracking and not saved.has_ended(name) and result is some(turn) {
+  // Nor is one called that has nothing to take, which would hold up all the others.
+  claim if was_tracking and not saved.has_ended(name) and result is some(called) {
     (old @lines).get(name) is some(line) and any waiter in line.waiters {
-      waiter.ticket == turn and not (old self).has_nothing_to_give(saved, name, waiter.worker, now)
+      waiter.ticket == called
+        and not (old self).has_nothing_to_give(saved, name, waiter.worker, now)
     }
   }
 
-  if saved.has_ended(name) {
-    @crews.swap_remove(name)
-    return @lines.get(name)?.waiters.first()?.ticket
-  }
+  if not @lines.has(name) { return none }
 
-  if not @lines.has(name) or @first_hopeful(saved, name, now) is none { return none }
+  // Once a study has ended, that's on offer to every waiter.
+  if saved.has_ended(name) { return @lines[name].waiters.first()?.ticket }
+  if @skip_known_idlers(saved, name, now) is none { return none }
 
   // Only those that have voted on the most wanted batch may have nothing to take.
   wanted = try @choose(saved, name, none, now)
@@ -258,17 +263,18 @@ fn Dispatcher.whose_turn(edit self, saved: State, name: Str, now: MonotonicTime)
   loop {
     invariant @only_looked(old self, name) and (if was_tracking { @tracks(saved) })
 
-    at = try @first_hopeful(saved, name, now)
+    at = try @skip_known_idlers(saved, name, now)
     Waiter { ticket, worker } = copy @lines[name].waiters[at]
     if not voters.has(worker) or @choose(saved, name, worker, now) is not none { return ticket }
 
     // Nothing that it could copy is overdue, so it stays idle for the rest of this loop.
+    prove if was_tracking { @has_nothing_to_give(saved, name, worker, now) }
     @note_idle(saved, name, worker)
   }
 }
 
 // Returns the position of the first waiter that isn't known to have nothing to take.
-fn Dispatcher.first_hopeful(edit self, saved: State, name: Str, now: MonotonicTime) -> Size? {
+fn Dispatcher.skip_known_idlers(edit self, saved: State, name: Str, now: MonotonicTime) -> Size? {
   proved require @lines.has(name)
 
   spec was_tracking = saved.is_valid() and (old self).tracks(saved)
@@ -283,7 +289,7 @@ fn Dispatcher.first_hopeful(edit self, saved: State, name: Str, now: MonotonicTi
     }
   }
 
-  @lines[name].first_hopeful(SavedStudy.of(saved, name).horizon(), now)
+  @lines[name].skip_known_idlers(SavedStudy.of(saved, name).horizon(), now)
 }
 
 fn Dispatcher.note_idle(edit self, saved: State, name: Str, worker: Str) {

@@ -8,7 +8,7 @@ pub data Waiter { ticket: Ticket, worker: Text }
 
 pub type Line {
   pub readonly waiters: List<Waiter> = [],
-  pub turn: Ticket? = none,  // the waiter that may go ahead
+  pub called: Ticket? = none,  // the waiter that may go ahead
 
   // These are idle up to this horizon and until this time, unless a batch is freed.
   pub readonly idle: Set<Text> = Set(),
@@ -29,8 +29,8 @@ pub fn Line.leave(edit self, ticket: Ticket) {
   if at < @passed { @passed -= 1 }
 }
 
-// Returns the position of the first waiter that isn't known to be idle.
-pub fn Line.first_hopeful(edit self, horizon: Int, now: MonotonicTime) -> Size? {
+// Moves past the waiters that are known to be idle, and returns the position of the next.
+pub fn Line.skip_known_idlers(edit self, horizon: Int, now: MonotonicTime) -> Size? {
   // There may now be a new batch or a straggler.
   if horizon != @horizon or now >= @until {
     @idle.clear()

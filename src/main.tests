@@ -136,7 +136,7 @@ test "workers that ask at once get different batches" {
   })
 }
 
-test "workers wait their turn until the run moves on, or the study ends" {
+test "workers wait in line until the run moves on, or the study ends" {
   with_server(() => {
     open_motor("ahead=1 max=2 patience=600")
     expect next("bo") == 1
