@@ -209,7 +209,7 @@ pub fn State.has_ended(self, name: Str) -> Bool { @estimates.has(name) }
 
 // ## Results
 
-// What became of a report.
+// What became of a report. `impossible` isn't a failure, which would undo the record of it.
 pub type Receipt = recorded | repeated | pending | flagged | impossible
 
 pub fn State.is_finished(self, name: Str, number: Int) -> Bool { @results.has((name, number)) }
@@ -230,8 +230,9 @@ pub fn State.report(edit self, name: Str, number: BatchNumber, report: Report) -
 
   spec key = (name, number)
   spec earlier = (old @results).row(key)
-  spec earlier_votes = (old self).votes_at(key)
   spec is_checked = (old self).is_checked(key)
+  spec earlier_votes = (old self).votes_at(key)
+  spec had_vote = is_checked and earlier_votes.size > 0
   spec has_possible_sums = (old self).is_possible_in(name, report.losses)
 
   // An unchecked batch's first possible report is its result, and is stored as it came.
@@ -241,7 +242,7 @@ pub fn State.report(edit self, name: Str, number: BatchNumber, report: Report) -
 
   claim if succeeds and earlier is none and not has_possible_sums {
     result is :impossible
-      and if earlier_votes.size == 0 { @refused.row(key) == ((old @refused).row(key) else report) }
+      and if not had_vote { @refused.row(key) == ((old @refused).row(key) else report) }
   }
 
   // **Votes.** A worker's first possible report of a checked batch is its vote, however late it is.
@@ -268,8 +269,8 @@ pub fn State.report(edit self, name: Str, number: BatchNumber, report: Report) -
   }
 
   // **Flags.** A later report is flagged exactly if it disagrees with the result.
-  claim if succeeds and earlier is some(first) {
-    if first.losses == report.losses {
+  claim if succeeds and earlier is some(counted) {
+    if counted.losses == report.losses {
       result is :repeated and @flags.row(key) == (old @flags).row(key)
     } else {
       result is :flagged and @flags.row(key) == ((old @flags).row(key) else report)
@@ -279,9 +280,9 @@ pub fn State.report(edit self, name: Str, number: BatchNumber, report: Report) -
   // Until there's a result, a report raises a flag exactly if it differs from the first vote, or
   // it's the first possible one and an impossible one came before it.
   claim if succeeds and earlier is none {
-    if earlier_votes.size > 0 and earlier_votes[0].losses != report.losses {
+    if had_vote and earlier_votes[0].losses != report.losses {
       @flags.row(key) == ((old @flags).row(key) else report)
-    } else if earlier_votes.size == 0 and has_possible_sums {
+    } else if not had_vote and has_possible_sums {
       @flags.row(key) == ((old @flags).row(key) else (old @refused).row(key))
     } else {
       @flags.row(key) == (old @flags).row(key)
@@ -295,11 +296,11 @@ pub fn State.report(edit self, name: Str, number: BatchNumber, report: Report) -
   }
 
   claim if not is_new_vote { identical(@votes, old @votes) }
-  claim if earlier is not none or earlier_votes.size > 0 or has_possible_sums {
+  claim if earlier is not none or had_vote or has_possible_sums {
     identical(@refused, old @refused)
   }
 
-  claim if earlier is none and earlier_votes.size == 0 and not has_possible_sums {
+  claim if earlier is none and not had_vote and not has_possible_sums {
     identical(@flags, old @flags)
   }
 
@@ -322,38 +323,13 @@ pub fn State.report(edit self, name: Str, number: BatchNumber, report: Report) -
   study = @study(name)
   if number > study.horizon() { fail Rejection.unissued }
 
-  is_possible = report.losses.is_possible(study.plan.scenarios)
-  votes = @votes_on(name, number)
-  is_vote =
-    study.plan.checks(number) and is_possible and votes.all(vote => vote.worker != report.worker)
-  if is_vote { @votes.put((name, number), votes + [report]) }
-
-  if @results.get((name, number)) is some(first) {
-    if first.losses == report.losses { return :repeated }
-    @flag(name, number, report)
-    return :flagged
-  }
-
-  if votes.first() is some(first) {
-    if first.losses != report.losses { @flag(name, number, report) }
-  } else if @refused.get((name, number)) is some(other) {
-    if is_possible { @flag(name, number, other) }
-  } else if not is_possible {
-    @refused.insert((name, number), report)  // It will disagree with the first possible report.
-  }
-
-  // Failing here would undo the record of it.
-  if not is_possible { return :impossible }
-
-  if not study.plan.checks(number) {
-    @record(name, study, number, report)
-  } else if is_vote and votes.first_where(vote => vote.losses == report.losses) is some(seconded) {
-    @record(name, study, number, seconded)
+  receipt = if study.plan.checks(number) {
+    @report_checked(name, study, number, report)
   } else {
-    return if votes.any(vote => vote.losses != report.losses) { :flagged } else { :pending }
+    @report_unchecked(name, study, number, report)
   }
 
-  // The new result leaves this study's earlier run intact, and doesn't touch any other study.
+  // A new result leaves this study's earlier run intact, and doesn't touch any other study.
   prove if (old self).is_valid() { @is_valid_for(name) } by {
     counted = (old @estimates).row(name)?.run else study.run
     stays_unbroken(counted, study.plan, old @results, @results, name)
@@ -368,7 +344,74 @@ pub fn State.report(edit self, name: Str, number: BatchNumber, report: Report) -
     }
   }
 
+  receipt
+}
+
+// An unchecked batch's first possible report is its result.
+fn State.report_unchecked(
+  edit self,
+  name: Str,
+  study: Study,
+  number: BatchNumber,
+  report: Report,
+) -> Receipt {
+  if @results.get((name, number)) is some(counted) {
+    return @compare_with_result(name, number, report, counted)
+  }
+
+  if not report.losses.is_possible(study.plan.scenarios) {
+    @keep_refused(name, number, report)
+    return :impossible
+  }
+
+  @flag_refused(name, number)
+  @record(name, study, number, report)
   :recorded
+}
+
+// A checked batch has a result once two workers have voted for the same sums.
+fn State.report_checked(
+  edit self,
+  name: Str,
+  study: Study,
+  number: BatchNumber,
+  report: Report,
+) -> Receipt {
+  earlier_votes = @votes_on(name, number)
+  is_possible = report.losses.is_possible(study.plan.scenarios)
+  is_vote = is_possible and earlier_votes.all(vote => vote.worker != report.worker)
+  if is_vote { @votes.put((name, number), earlier_votes + [report]) }
+
+  if @results.get((name, number)) is some(counted) {
+    return @compare_with_result(name, number, report, counted)
+  }
+
+  // Until there's a result, it's the first vote that other reports are flagged against.
+  match earlier_votes.first() {
+    some(first_vote) => if first_vote.losses != report.losses { @flag(name, number, report) }
+    none if is_possible => @flag_refused(name, number)
+    none => @keep_refused(name, number, report)
+  }
+
+  if not is_possible { return :impossible }
+  if is_vote and earlier_votes.first_where(vote => vote.losses == report.losses) is some(seconded) {
+    @record(name, study, number, seconded)
+    return :recorded
+  }
+
+  if earlier_votes.any(vote => vote.losses != report.losses) { :flagged } else { :pending }
+}
+
+fn State.compare_with_result(
+  edit self,
+  name: Str,
+  number: BatchNumber,
+  report: Report,
+  counted: Report,
+) -> Receipt {
+  if report.losses == counted.losses { return :repeated }
+  @flag(name, number, report)
+  :flagged
 }
 
 fn State.record(edit self, name: Str, study: Study, number: BatchNumber, report: Report) {
@@ -460,6 +503,17 @@ pub data Flag { number: Int, first: Report, other: Report }
 
 fn State.flag(edit self, name: Str, number: BatchNumber, other: Report) {
   if not @flags.has((name, number)) { @flags.insert((name, number), other) }
+}
+
+// An impossible report can come before there's anything to flag it against. A batch's first is
+// kept, since it's sure to differ from the first possible one.
+fn State.keep_refused(edit self, name: Str, number: BatchNumber, report: Report) {
+  if not @refused.has((name, number)) { @refused.insert((name, number), report) }
+}
+
+// Call this at a batch's first possible report.
+fn State.flag_refused(edit self, name: Str, number: BatchNumber) {
+  if @refused.get((name, number)) is some(report) { @flag(name, number, report) }
 }
 
 pub fn State.count_flags(self, name: Str) -> Int { @flags.count_under(name) }
