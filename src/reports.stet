@@ -94,7 +94,7 @@ pub proof fn published_run_has_variance(state: State, name: Text) {
 // So SUMS has a mean and a margin whenever it has two scenarios.
 pub proof fn whole_run_has_variance(state: State, name: Text, plan: Plan, run: Tally) {
   require state.has_sound_reports(), state.studies.row(name)?.plan == plan
-  require adds_up(run, state.results, name), run.batches * plan.scenarios >= 2
+  require is_unbroken(run, state.results, name), run.batches * plan.scenarios >= 2
 
   claim run.has_variance(plan)
 

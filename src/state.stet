@@ -9,8 +9,15 @@ import ./tallies { Losses, Tally, Verdict }
 
 const max_studies = 10_000
 
-// `run` adds up the unbroken run of finished batches, from the first to where it was when the study
-// ended. That's the stopping point, unless a looser precision put that at an earlier batch.
+// A run is a Tally of batches 1 to n, and is *unbroken* if each of those has a result. A study has
+// three unbroken runs, which differ in where they end, shortest first:
+//
+//     Estimate.run      at the stopping point. ESTIMATE shows it, once the study has ended.
+//     Study.run         where it had got to when the study ended. The horizon is measured from it.
+//     State.whole_run   before the first batch without a result. SUMS shows it.
+//
+// While a study runs, the last two are the same. Once it has ended, the first two are, unless a
+// looser precision put the stopping point at a batch that Study.run had passed.
 pub data Study { plan: Plan, run: Tally = Tally {} }
 
 pub data Estimate { verdict: Verdict, run: Tally }
@@ -179,6 +186,11 @@ pub fn State.set_precision(edit self, name: Str, precision: Precision) {
     tallies.stays_precise_when_loosened(plan, study.plan, run)
   }
 
+  @publish_if_stopped(name, plan, run)
+}
+
+// Ends a study, if this run has reached its stopping point.
+fn State.publish_if_stopped(edit self, name: Str, plan: Plan, run: Tally) {
   if run.verdict(plan) is some(verdict) { @estimates.insert(name, Estimate { verdict, run }) }
 }
 
@@ -194,7 +206,7 @@ pub fn State.whole_run(self, name: Str) -> Tally {
 
   // It counts each batch before the first one without a result once, and no other.
   claim if succeeds and @is_valid() {
-    adds_up(result, @results, name) and losses_at(@results, name, result.batches + 1) is none
+    is_unbroken(result, @results, name) and losses_at(@results, name, result.batches + 1) is none
   }
 
   var run = @study(name).run
@@ -332,7 +344,7 @@ pub fn State.report(edit self, name: Str, number: BatchNumber, report: Report) -
   // A new result leaves this study's earlier run intact, and doesn't touch any other study.
   prove if (old self).is_valid() { @is_valid_for(name) } by {
     counted = (old @estimates).row(name)?.run else study.run
-    stays_unbroken(counted, study.plan, old @results, @results, name)
+    stays_countable(counted, study.plan, old @results, @results, name)
     same_sums(old @results, @results, name, study.run.batches)
   }
 
@@ -416,28 +428,28 @@ fn State.compare_with_result(
 
 fn State.record(edit self, name: Str, study: Study, number: BatchNumber, report: Report) {
   @results.insert((name, number), report)
-  if @estimates.has(name) { return }
+  if @has_ended(name) { return }
 
   run = extend_run(study, @results, name)
   @studies.put(name, Study { ..study, run })
-  if run.verdict(study.plan) is some(verdict) { @estimates.insert(name, Estimate { verdict, run }) }
+  @publish_if_stopped(name, study.plan, run)
 }
 
 // Adds results to a study's run, up to the first gap or the stopping point. The verdict is asked
 // after every batch, and not once for all that were waiting behind a straggler, or the stopping
 // point would depend on when that arrived.
 fn extend_run(study: Study, results: Results, name: Str) -> Tally {
-  spec began_unbroken = is_unbroken(study.run, study.plan, results, name)
+  spec began_countable = is_countable(study.run, study.plan, results, name)
 
   claim result.batches >= study.run.batches
-  claim if began_unbroken { is_unbroken(result, study.plan, results, name) }
+  claim if began_countable { is_countable(result, study.plan, results, name) }
   claim tallies.should_stop(study.plan, result.batches, result.total, result.squares)
     or losses_at(results, name, result.batches + 1) is none
 
   var run = study.run
   while run.verdict(study.plan) is none {
     // The run is unbroken at every step, and hasn't passed a point where it should have stopped.
-    invariant if began_unbroken { is_unbroken(run, study.plan, results, name) }
+    invariant if began_countable { is_countable(run, study.plan, results, name) }
 
     next = results.get((name, run.batches + 1)) else break
     run = run.plus(next.losses)

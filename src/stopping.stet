@@ -24,15 +24,15 @@ spec fn stops_at(plan: Plan, results: Results, name: Text, last: Int) -> Bool {
 }
 
 // `run` adds up finished batches from the first, with no gap.
-spec fn adds_up(run: Tally, results: Results, name: Text) -> Bool {
+spec fn is_unbroken(run: Tally, results: Results, name: Text) -> Bool {
   (every number in 1..=run.batches { losses_at(results, name, number) is not none })
     and run.total == total_through(results, name, run.batches)
     and run.squares == squares_through(results, name, run.batches)
 }
 
-// It also passes no stopping point.
-spec fn is_unbroken(run: Tally, plan: Plan, results: Results, name: Text) -> Bool {
-  adds_up(run, results, name)
+// It also passes no stopping point, so all of it counts toward the estimate.
+spec fn is_countable(run: Tally, plan: Plan, results: Results, name: Text) -> Bool {
+  is_unbroken(run, results, name)
     and every last in 0..run.batches { not stops_at(plan, results, name, last) }
 }
 
@@ -43,15 +43,15 @@ spec fn State.is_valid_for(self, name: Text) -> Bool {
     else return @estimates.row(name) is none and losses_at(@results, name, 1) is none
 
   Estimate { verdict, run: published } = @estimates.row(name)
-    else return is_unbroken(run, plan, @results, name)
+    else return is_countable(run, plan, @results, name)
       and not stops_at(plan, @results, name, run.batches)
       and losses_at(@results, name, run.batches + 1) is none
 
-  is_unbroken(published, plan, @results, name)
+  is_countable(published, plan, @results, name)
     and stops_at(plan, @results, name, published.batches)
     and (verdict is :precise)
       == tallies.is_precise(plan, published.batches, published.total, published.squares)
-    and adds_up(run, @results, name)
+    and is_unbroken(run, @results, name)
     and published.batches <= run.batches <= plan.max_batches
 }
 
@@ -188,13 +188,13 @@ proof fn same_sums(a: Results, b: Results, name: Text, last: Int) {
   if last > 0 { same_sums(a, b, name, last - 1) }
 }
 
-proof fn stays_unbroken(run: Tally, plan: Plan, was: Results, now: Results, name: Text) {
-  require is_unbroken(run, plan, was, name)
+proof fn stays_countable(run: Tally, plan: Plan, was: Results, now: Results, name: Text) {
+  require is_countable(run, plan, was, name)
   require every number in 1..=run.batches {
     losses_at(was, name, number) == losses_at(now, name, number)
   }
 
-  claim is_unbroken(run, plan, now, name)
+  claim is_countable(run, plan, now, name)
 }
 
 proof fn untouched_study_stays_valid(was: State, now: State, name: Text) {
