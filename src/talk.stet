@@ -55,6 +55,15 @@ pub fn handle_connection(edit connection: listener.Connection, tokens: config.To
   }
 }
 
+// The listener calls this when a connection ends, unless handle_connection returned normally.
+pub fn send_goodbye(socket: net.Conn, reason: listener.EndReason) {
+  match reason {
+    :full => _ = Net.write(socket, "ERR full\n")
+    :too_long => _ = Net.write(socket, "ERR unknown\n")
+    :draining | :idle | :stopped(_) | :closed | :aborted => {}
+  }
+}
+
 // Reads the first line, and returns the name of the token's owner if it's a valid AUTH.
 fn sign_in(edit connection: listener.Connection, tokens: config.Tokens) -> Text? {
   connection.mark_idle()
@@ -113,25 +122,33 @@ fn Session.respond(
       "OK"
     }
     :plan(name) => replies.describe_plan(database.state().study(name).plan)
-    :precision(name, precision) => set_precision(edit connection, name, precision)
+    :precision(name, precision) => schedule_precision(edit connection, name, precision)
     :next(name) => @take_batch(edit connection, name)
     :done(name, number, losses) => @finish_batch(name, number, losses)
     :status(name) => replies.describe_status(database.state(), name)
     :estimate(name) => replies.describe_estimate(database.state(), name)
-    :sums(name) => describe_sums(edit connection, name)
+    :sums(name) => schedule_sums(edit connection, name)
     :wait(name) => {
       @wait_for_end(edit connection, name)
       replies.describe_estimate(database.state(), name)
     }
     :flags(name, after) => replies.list_flags(database.state(), name, after)
-    :workers(name) => list_workers(name)
+    :workers(name) => schedule_workers(name)
   }
 }
 
-fn set_precision(edit connection: listener.Connection, name: Name, precision: Precision) -> Text {
+// ## Requests that read many batches
+
+// A change adds up the run again, and can't be paused while it does. So changes take turns.
+fn schedule_precision(
+  edit connection: listener.Connection,
+  name: Name,
+  precision: Precision,
+) -> Text {
   // A change is only acknowledged once it has been saved.
   claim if succeeds { saved_state.Database.change returned _ }
 
+  // `send` holds a reply back if the next request has arrived, but it mustn't wait for this turn.
   connection.flush()
   turns.recount(:precision, name, () => {
     database.change(rules.no_caller(), (state, _) => state.set_precision(name, precision))
@@ -141,16 +158,21 @@ fn set_precision(edit connection: listener.Connection, name: Name, precision: Pr
   "OK"
 }
 
-fn describe_sums(edit connection: listener.Connection, name: Name) -> Text {
-  connection.flush()
+// SUMS reads at most `ahead` results, so one is too short to need pausing. It's thousands in a row
+// that would hold up other connections, and taking turns spreads those out.
+fn schedule_sums(edit connection: listener.Connection, name: Name) -> Text {
+  connection.flush()  // As above, an earlier reply mustn't wait for this turn.
   turns.recount(:sums, name, () => replies.describe_sums(database.state(), name))
 }
 
-// This may read a million batches, so other connections get their turns meanwhile.
-fn list_workers(name: Name) -> Text {
+// WORKERS may read a million batches, which would be too long even for one turn. `cores.compute`
+// pauses it regularly, so that other connections are served meanwhile.
+fn schedule_workers(name: Name) -> Text {
   saved = database.state()
   cores.compute(() => replies.list_workers(saved, name)) else fail listener.EndReason.aborted
 }
+
+// ## Batches and waiting
 
 fn Session.take_batch(edit self, edit connection: listener.Connection, name: Name) -> Text {
   plan = database.state().study(name).plan
@@ -194,14 +216,5 @@ fn Session.wait_for_end(edit self, edit connection: listener.Connection, name: N
     if connection.wait_for(ending.key, 1s, () => ending.is_due()) is :peer_closed {
       fail listener.EndReason.closed
     }
-  }
-}
-
-// The listener calls this when a connection ends, unless handle_connection returned normally.
-pub fn send_goodbye(socket: net.Conn, reason: listener.EndReason) {
-  match reason {
-    :full => _ = Net.write(socket, "ERR full\n")
-    :too_long => _ = Net.write(socket, "ERR unknown\n")
-    :draining | :idle | :stopped(_) | :closed | :aborted => {}
   }
 }
