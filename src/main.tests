@@ -6,55 +6,91 @@ import server/scenarios {
 
 with scenarios
 
+// ## The server and its clients
+
 const clients: List<Text> = ["ann", "bo", "cy", "di"]
 
 fn token_of(client: Str) -> Text { "{client}-0123456789abcdef" }
 
 // Starts the server with every client signed in, on a connection that has the client's name.
 fn with_server(scenario: fn()) {
-  tokens = clients.map(client => "{client}:{token_of(client)}").join(",")
-  scenarios.run(main, settings: ["--listen", "127.0.0.1:8090", "TOKENS={tokens}"], () => {
+  with_tokens(clients.map(client => "{client}:{token_of(client)}").join(","), () => {
     for client in clients { connect(client) }
     scenario()
   })
 }
 
+// Starts the server with this as TOKENS, and nobody signed in.
+fn with_tokens(tokens: Str, scenario: fn()) {
+  scenarios.run(main, settings: ["--listen", "127.0.0.1:8090", "TOKENS={tokens}"], scenario)
+}
+
 // A name such as "ann2" is a further connection of ann's.
+fn client_of(connection: Str) -> Str { connection.trim_suffix("2") }
+
 fn connect(connection: Str) {
-  client = connection.trim_suffix("2")
+  client = client_of(connection)
   expect send(connection, "AUTH {token_of(client)}") == "OK {client}"
 }
 
-fn reconnect(client: Str) {
-  close(client)
-  connect(client)
+fn reconnect(connection: Str) {
+  close(connection)
+  connect(connection)
 }
 
-// Sends a request on the named connection, which stays open. Returns what arrives within a second.
-fn send(connection: Str, request: Str) -> Text {
-  write_bytes(connection, "{request}\n", 1s).bytes().utf8_lossy().trim_end()
+// Cuts the power, starts the server again with any new settings, and signs in `returning` again.
+fn crash_and_restart(returning: [Text] = clients, settings: [Text] = []) {
+  power_loss()
+  start(settings)
+  for connection in returning { reconnect(connection) }
 }
 
-fn receive(connection: Str) -> Text {
-  write_bytes(connection, "", 1s).bytes().utf8_lossy().trim_end()
+// ## Requests and replies
+
+fn exchange(connection: Str, sent: Str, timeout: Duration) -> Text {
+  write_bytes(connection, sent, timeout).bytes().utf8_lossy()
 }
 
-// Opens the study "motor", which has two scenarios in each batch, and can stop after two batches.
-fn open_motor(settings: Str = "") {
-  expect send("ann", "OPEN motor seed=1234567 scenarios=2 precision=10% min=2 {settings}") == "OK"
+// Sends a request on the named connection, which stays open. Returns what arrives in time.
+fn send(connection: Str, request: Str, timeout: Duration = 1s) -> Text {
+  exchange(connection, "{request}\n", timeout).trim_end()
 }
 
-// Reports that a batch's losses were 90 and 110. Motor is precise after three such batches.
-fn finish(worker: Str, number: Int) -> Text { send(worker, "DONE motor {number} 200 20200") }
+fn receive(connection: Str) -> Text { exchange(connection, "", 1s).trim_end() }
+
+// Only listens for long enough to hear what was sent at once, and not on a later look. It keeps the
+// line's end.
+fn hear(connection: Str) -> Text { exchange(connection, "", 10ms) }
+
+// ## Studies and batches
+
+// The sums of a batch whose losses are 90 and 110, and of one whose losses are 80 and 100.
+const sums_a = "200 20200"
+const sums_b = "180 16400"
+
+// What a study with `precision=10% min=2` publishes, if each batch has `sums_a`.
+const three_batch_estimate = "OK precise mean=100.000000 margin=8.765226 batches=3 scenarios=6 total=600 squares=60600 flagged=0"
+
+// A batch has two scenarios, to suit those sums. Other settings have the server's defaults.
+fn open_request(name: Str, settings: Str) -> Text { "OPEN {name} seed=1 scenarios=2 {settings}" }
+
+fn open_study(name: Str, settings: Str) { expect send("ann", open_request(name, settings)) == "OK" }
+
+// Has ann report `sums_a` for so many batches, from the first.
+fn finish_first(name: Str, batches: Int) {
+  for number in 1..=batches {
+    expect send("ann", "DONE {name} {number} {sums_a}") == "OK recorded"
+  }
+}
 
 // The batch that a reply to NEXT gives, if any.
 fn number_in(reply: Str) -> Int? {
   (try reply.strip_prefix("OK batch number=")).cut(' ').0.to_int()
 }
 
+// Most tests call their study "motor", and these two are for that one.
 fn next(worker: Str) -> Int? { number_in(send(worker, "NEXT motor")) }
-
-const motor_estimate = "OK precise mean=100.000000 margin=8.765226 batches=3 scenarios=6 total=600 squares=60600 flagged=0"
+fn finish(worker: Str, number: Int) -> Text { send(worker, "DONE motor {number} {sums_a}") }
 
 // ## Studies
 
@@ -63,9 +99,7 @@ test "a study's plan is saved, with its defaults" {
     expect send("ann", "PLAN motor") == "ERR missing"
     expect send("ann", "OPEN motor precision=0.5% seed=7 scenarios=1000") == "OK"
 
-    power_loss()
-    start([])
-    reconnect("bo")
+    crash_and_restart()
     expect send("bo", "PLAN motor")
       == "OK seed=7 scenarios=1000 precision=0.5% confidence=95% min=30 max=1000000 ahead=100 patience=10"
   })
@@ -119,7 +153,7 @@ test "of two plans that race for a name, one gets it" {
 test "batches are issued in order, each with its own seed, and one to a connection" {
   with_server(() => {
     expect send("bo", "NEXT motor") == "ERR missing"
-    open_motor()
+    expect send("ann", "OPEN motor seed=1234567 scenarios=2 precision=10% min=2") == "OK"
     expect send("bo", "NEXT motor") == "OK batch number=1 seed=6457827717110365317 scenarios=2"
     expect send("cy", "NEXT motor") == "OK batch number=2 seed=3203168211198807973 scenarios=2"
     expect send("bo", "NEXT motor") == "ERR busy"
@@ -130,7 +164,7 @@ test "batches are issued in order, each with its own seed, and one to a connecti
 
 test "workers that ask at once get different batches" {
   with_server(() => {
-    open_motor()
+    open_study("motor", "precision=10% min=2")
     numbers = simulate(only: [], () => tasks.map(clients, client => next(client)))
     expect numbers.filter_map(number => number).sorted() == [1, 2, 3, 4]
   })
@@ -138,7 +172,7 @@ test "workers that ask at once get different batches" {
 
 test "workers wait in line until the run moves on, or the study ends" {
   with_server(() => {
-    open_motor("ahead=1 max=2 patience=600")
+    open_study("motor", "precision=10% min=2 ahead=1 max=2 patience=600")
     expect next("bo") == 1
     expect send("cy", "NEXT motor") == "" and send("di", "NEXT motor") == ""
 
@@ -156,7 +190,7 @@ test "workers wait in line until the run moves on, or the study ends" {
 
 test "a waiting worker gets the next batch when a client that holds none moves the run on" {
   with_server(() => {
-    open_motor("ahead=1 max=2 patience=600")
+    open_study("motor", "precision=10% min=2 ahead=1 max=2 patience=600")
     expect next("bo") == 1
     expect send("cy", "NEXT motor") == "" and send("di", "NEXT motor") == ""
     expect finish("ann", 1) == "OK recorded"
@@ -169,7 +203,7 @@ test "a waiting worker gets the next batch when a client that holds none moves t
 
 test "a batch that's reported as its holder leaves isn't issued again afterward" {
   with_server(() => {
-    open_motor()
+    open_study("motor", "precision=10% min=2")
     expect next("bo") == 1
     (_, receipt, number) = simulate(only: [], () => {
       tasks.all(() => close("bo"), () => finish("ann", 1), () => next("cy"))
@@ -182,7 +216,7 @@ test "a batch that's reported as its holder leaves isn't issued again afterward"
 
 test "a worker that leaves while it waits takes no batch with it" {
   with_server(() => {
-    open_motor("ahead=1 patience=600")
+    open_study("motor", "precision=10% min=2 ahead=1 patience=600")
     expect next("bo") == 1
     expect send("cy", "NEXT motor") == "" and send("di", "NEXT motor") == ""
     close("cy")
@@ -193,7 +227,7 @@ test "a worker that leaves while it waits takes no batch with it" {
 
 test "waiting connections are served in the order they came, whoever they belong to" {
   with_server(() => {
-    open_motor("ahead=1 patience=600")
+    open_study("motor", "precision=10% min=2 ahead=1 patience=600")
     for connection in ["bo2", "cy2"] { connect(connection) }
     expect next("ann") == 1
     line = ["cy", "bo", "cy2", "di", "bo2"]
@@ -201,7 +235,7 @@ test "waiting connections are served in the order they came, whoever they belong
 
     close("ann")
     for waiter in line {
-      expect number_in(write_bytes(waiter, "", 10ms).bytes().utf8_lossy()) == 1
+      expect number_in(hear(waiter)) == 1
       close(waiter)
     }
   })
@@ -209,7 +243,7 @@ test "waiting connections are served in the order they came, whoever they belong
 
 test "a batch whose worker leaves is issued again before any new one" {
   with_server(() => {
-    open_motor()
+    open_study("motor", "precision=10% min=2")
     first_issue = send("bo", "NEXT motor")
     expect next("cy") == 2
     close("bo")
@@ -220,13 +254,11 @@ test "a batch whose worker leaves is issued again before any new one" {
 
 test "after a restart, just the unfinished batches are issued again" {
   with_server(() => {
-    open_motor()
+    open_study("motor", "precision=10% min=2")
     expect clients.map(client => next(client) else 0) == [1, 2, 3, 4]
     expect finish("ann", 1) == "OK recorded" and finish("cy", 3) == "OK recorded"
 
-    power_loss()
-    start([])
-    for client in clients { reconnect(client) }
+    crash_and_restart()
     expect finish("di", 4) == "OK recorded"
     expect next("ann") == 2 and next("cy") == 5
   })
@@ -234,7 +266,7 @@ test "after a restart, just the unfinished batches are issued again" {
 
 test "a worker keeps its batch while its result can't be saved" {
   with_server(() => {
-    open_motor()
+    open_study("motor", "precision=10% min=2")
     expect next("bo") == 1
     set_disk_fault(:full)
     expect finish("bo", 1) == "ERR down"
@@ -250,7 +282,7 @@ test "a worker keeps its batch while its result can't be saved" {
 
 test "a spare worker gets a copy of the lowest straggler, once it has run for long enough" {
   with_server(() => {
-    open_motor("ahead=2 patience=10")
+    open_study("motor", "precision=10% min=2 ahead=2 patience=10")
     first_issue = send("ann", "NEXT motor")
     expect next("bo") == 2
     expect send("cy", "NEXT motor") == ""
@@ -268,7 +300,7 @@ test "a spare worker gets a copy of the lowest straggler, once it has run for lo
 
 test "a worker isn't spare while there's a new batch to run" {
   with_server(() => {
-    open_motor("ahead=2")
+    open_study("motor", "precision=10% min=2 ahead=2")
     expect next("ann") == 1
     wait(1h)
     expect next("bo") == 2
@@ -280,7 +312,7 @@ test "a worker isn't spare while there's a new batch to run" {
 
 test "when a study ends, its other batches are canceled, and no other study's are" {
   with_server(() => {
-    open_motor()
+    open_study("motor", "precision=10% min=2")
     expect send("ann", "OPEN marine seed=1 scenarios=9 precision=1%") == "OK"
     expect number_in(send("ann", "NEXT marine")) == 1
 
@@ -301,22 +333,22 @@ test "when a study ends, its other batches are canceled, and no other study's ar
 
 test "a worker's batch is canceled while it waits for another study's estimate" {
   with_server(() => {
-    open_motor()
-    expect send("ann", "OPEN marine seed=1 scenarios=2 precision=1% min=1") == "OK"
+    open_study("motor", "precision=10% min=2")
+    open_study("marine", "precision=1% min=1")
     expect number_in(send("bo", "NEXT marine")) == 1
     expect send("bo", "WAIT motor") == ""
 
     expect send("ann", "DONE marine 1 2 2") == "OK recorded"
     expect receive("bo") == "CANCEL marine 1"
-    for number in 1..=3 { expect finish("ann", number) == "OK recorded" }
-    expect receive("bo") == motor_estimate
+    finish_first("motor", 3)
+    expect receive("bo") == three_batch_estimate
   })
 }
 
 test "whatever a worker last sent, it's canceled once, as soon as its study ends" {
   with_server(() => {
-    open_motor()
-    expect send("ann", "OPEN marine seed=1 scenarios=2 precision=1%") == "OK"
+    open_study("motor", "precision=10% min=2")
+    open_study("marine", "precision=1%")
     expect next("bo") == 1
 
     command = each(
@@ -335,13 +367,13 @@ test "whatever a worker last sent, it's canceled once, as soon as its study ends
     arguments = match command {
       "OPEN" => "seed=1 scenarios=2 precision=1%"
       "PRECISION" => "9%"
-      "DONE" => "9 200 20200"
+      "DONE" => "9 {sums_a}"
       else => ""
     }
 
     _ = write_bytes("bo", "{command} {each("motor", "marine")} {arguments}{each("\n", "")}", 1s)
-    for number in 1..=3 { expect finish("ann", number) == "OK recorded" }
-    expect write_bytes("bo", "", 10ms).bytes().utf8_lossy().count("CANCEL motor 1\n") == 1
+    finish_first("motor", 3)
+    expect hear("bo").count("CANCEL motor 1\n") == 1
     wait(5s)
     expect receive("bo") == ""
   })
@@ -349,7 +381,7 @@ test "whatever a worker last sent, it's canceled once, as soon as its study ends
 
 test "a worker that asks as a study ends is either told so, or canceled" {
   with_server(() => {
-    open_motor()
+    open_study("motor", "precision=10% min=2")
     for number in 1..=2 { expect finish("bo", number) == "OK recorded" }
     expect next("bo") == 3
     (_, reply) = simulate(only: [], () => {
@@ -363,7 +395,7 @@ test "a worker that asks as a study ends is either told so, or canceled" {
 
 test "a shutdown doesn't wait for workers, whether they're busy or waiting" {
   with_server(() => {
-    open_motor("ahead=1")
+    open_study("motor", "precision=10% min=2 ahead=1")
     expect next("bo") == 1 and send("cy", "NEXT motor") == ""
     since = checkpoint()
     send_sigterm()
@@ -375,7 +407,7 @@ test "a shutdown doesn't wait for workers, whether they're busy or waiting" {
 
 test "results wait behind a gap, and those past the stopping point don't count" {
   with_server(() => {
-    open_motor()
+    open_study("motor", "precision=10% min=2")
     for number in 2..=5 { expect finish("bo", number) == "OK recorded" }
     expect send("ann", "STATUS motor") == "OK running counted=0 finished=4 flagged=0"
 
@@ -386,8 +418,8 @@ test "results wait behind a gap, and those past the stopping point don't count" 
 
 test "a report that's refused doesn't count" {
   with_server(() => {
-    open_motor("ahead=3")
-    expect send("bo", "DONE marine 1 200 20200") == "ERR missing"
+    open_study("motor", "precision=10% min=2 ahead=3")
+    expect send("bo", "DONE marine 1 {sums_a}") == "ERR missing"
     expect finish("bo", 4) == "ERR unissued"
     expect send("bo", "DONE motor 1 200 19999") == "ERR impossible"
     expect send("ann", "STATUS motor") == "OK running counted=0 finished=0 flagged=0"
@@ -405,7 +437,7 @@ test "sums that only fractional losses could have can't end a study with a margi
 
 test "a batch that three workers report at once counts once" {
   with_server(() => {
-    open_motor()
+    open_study("motor", "precision=10% min=2")
     replies = simulate(only: [], () => tasks.map_index(3, i => finish(clients[i], 1)))
     expect replies.sorted() == ["OK recorded", "OK repeated", "OK repeated"]
     expect send("ann", "STATUS motor") == "OK running counted=1 finished=1 flagged=0"
@@ -414,7 +446,7 @@ test "a batch that three workers report at once counts once" {
 
 test "whatever fails, an acknowledged result is kept, and one that's sent again counts once" {
   with_server(() => {
-    open_motor()
+    open_study("motor", "precision=10% min=2")
     for number in [2, 3] { expect finish("bo", number) == "OK recorded" }
     reply = simulate(() => finish("cy", 1))
 
@@ -433,7 +465,7 @@ test "whatever fails, an acknowledged result is kept, and one that's sent again 
 
 test "a result that isn't on disk yet is neither shown nor acknowledged to a second worker" {
   with_server(() => {
-    open_motor()
+    open_study("motor", "precision=10% min=2")
     set_disk_fault(:slow(4s))
     expect finish("bo", 1) == "" and finish("cy", 1) == ""
     expect send("ann", "STATUS motor") == "OK running counted=0 finished=0 flagged=0"
@@ -446,7 +478,7 @@ test "a result that isn't on disk yet is neither shown nor acknowledged to a sec
 
 test "a report that's still being saved when its connection drops counts once" {
   with_server(() => {
-    open_motor()
+    open_study("motor", "precision=10% min=2")
     set_disk_fault(:slow(4s))
     expect finish("cy", 1) == ""
     reconnect("cy")
@@ -462,7 +494,7 @@ test "a report that's still being saved when its connection drops counts once" {
 
 test "a worker keeps its batch when it reports the same number in another study" {
   with_server(() => {
-    open_motor()
+    open_study("motor", "precision=10% min=2")
     expect send("ann", "OPEN marine seed=1 scenarios=9 precision=1%") == "OK"
     expect next("bo") == 1
     expect send("bo", "DONE marine 1 0 0") == "OK recorded"
@@ -474,17 +506,17 @@ test "a worker keeps its batch when it reports the same number in another study"
 
 test "an estimate is published when its study ends, and later results don't change it" {
   with_server(() => {
-    open_motor()
+    open_study("motor", "precision=10% min=2")
     for number in 1..=2 { expect finish("bo", number) == "OK recorded" }
     expect send("ann", "ESTIMATE motor") == "ERR running"
     expect send("ann", "WAIT motor") == ""
     wait(2m)
 
     expect finish("bo", 3) == "OK recorded"
-    expect receive("ann") == motor_estimate
+    expect receive("ann") == three_batch_estimate
     expect send("bo", "DONE motor 4 9000 81000000") == "OK recorded"
     for command in ["ESTIMATE", "WAIT"] {
-      expect send("ann", "{command} motor") == motor_estimate
+      expect send("ann", "{command} motor") == three_batch_estimate
       expect send("ann", "{command} marine") == "ERR missing"
     }
   })
@@ -492,7 +524,7 @@ test "an estimate is published when its study ends, and later results don't chan
 
 test "a study that runs out of batches says so" {
   with_server(() => {
-    open_motor("max=2")
+    open_study("motor", "precision=10% min=2 max=2")
     expect send("bo", "DONE motor 2 0 0") == "OK recorded"
     expect send("bo", "DONE motor 3 0 0") == "ERR unissued"
     expect send("bo", "DONE motor 1 1 1") == "OK recorded"
@@ -503,7 +535,7 @@ test "a study that runs out of batches says so" {
 
 test "a study without losses runs to its last batch" {
   with_server(() => {
-    expect send("ann", "OPEN z seed=1 scenarios=2 precision=100% min=2 max=3") == "OK"
+    open_study("z", "precision=100% min=2 max=3")
     for number in 1..=2 { expect send("ann", "DONE z {number} 0 0") == "OK recorded" }
     expect send("ann", "ESTIMATE z") == "ERR running"
     expect send("ann", "SUMS z")
@@ -517,12 +549,9 @@ test "a study without losses runs to its last batch" {
 
 test "a higher confidence widens the margin, and moves the stopping point" {
   with_server(() => {
-    plan = "seed=1 scenarios=2 precision=10% min=2"
     for (name, confidence) in [("lo", "90%"), ("hi", "99%")] {
-      expect send("ann", "OPEN {name} {plan} confidence={confidence}") == "OK"
-      for number in 1..=5 {
-        expect send("ann", "DONE {name} {number} {sums_a}") == "OK recorded"
-      }
+      open_study(name, "precision=10% min=2 confidence={confidence}")
+      finish_first(name, 5)
     }
 
     expect send("ann", "ESTIMATE lo")
@@ -538,7 +567,7 @@ test "a higher confidence widens the margin, and moves the stopping point" {
 
 test "a shutdown answers a client that's waiting for an estimate" {
   with_server(() => {
-    open_motor()
+    open_study("motor", "precision=10% min=2")
     expect send("ann", "WAIT motor") == ""
     since = checkpoint()
     send_sigterm()
@@ -551,7 +580,7 @@ test "a shutdown answers a client that's waiting for an estimate" {
 
 test "a duplicate that disagrees is flagged, even after the end, and changes nothing else" {
   with_server(() => {
-    open_motor()
+    open_study("motor", "precision=10% min=2")
     for number in 1..=4 { expect finish("bo", number) == "OK recorded" }
     expect send("ann", "FLAGS motor") == "OK 0"
 
@@ -560,9 +589,7 @@ test "a duplicate that disagrees is flagged, even after the end, and changes not
     expect send("di", "DONE motor 1 0 0") == "OK flagged"
     expect finish("di", 1) == "OK repeated"
 
-    power_loss()
-    start([])
-    reconnect("ann")
+    crash_and_restart()
     expect send("ann", "STATUS motor") == "OK precise counted=3 finished=4 flagged=2"
     expect send("ann", "FLAGS motor")
       == "OK 2\n1 bo 200 20200 cy 202 20402\n4 bo 200 20200 cy 200 20202"
@@ -573,7 +600,7 @@ test "a duplicate that disagrees is flagged, even after the end, and changes not
 
 test "two runs that disagree are flagged when they arrive together" {
   with_server(() => {
-    open_motor()
+    open_study("motor", "precision=10% min=2")
     replies = simulate(only: [], () => {
       tasks.map_index(2, i => send(clients[i], "DONE motor 1 {i} {i}"))
     })
@@ -585,13 +612,11 @@ test "two runs that disagree are flagged when they arrive together" {
 
 test "a run with impossible sums is flagged, whether it's before or after the one that counts" {
   with_server(() => {
-    open_motor()
+    open_study("motor", "precision=10% min=2")
     if each(true, false) {
       expect send("cy", "DONE motor 1 200 100") == "ERR impossible"
       expect send("ann", "FLAGS motor") == "OK 0"
-      power_loss()
-      start([])
-      reconnect("bo")
+      crash_and_restart()
       expect finish("bo", 1) == "OK recorded"
     } else {
       expect finish("bo", 1) == "OK recorded"
@@ -605,7 +630,7 @@ test "a run with impossible sums is flagged, whether it's before or after the on
 
 test "sums over the limit raise no flag, parity isn't checked, and FLAGS takes a batch's number" {
   with_server(() => {
-    expect send("ann", "OPEN r seed=1 scenarios=2 precision=1%") == "OK"
+    open_study("r", "precision=1%")
     too_large = "DONE r 1 1{"0".repeat(17)}1 1{"0".repeat(32)}"  // 10^18 + 1, and 10^32
     expect send("bo", too_large) == "ERR bad"
     expect send("ann", "DONE r 1 200 20201") == "OK recorded"
@@ -625,8 +650,7 @@ test "a flag's line has seven words, whatever its workers are called" {
     ("rack%207", "rack%25207"),
     ("ann@rack/7", "ann@rack/7"),
   )
-  settings: List<Text> = ["--listen", "127.0.0.1:8090", "TOKENS={name}:{token_of("bo")}"]
-  scenarios.run(main, settings: settings, () => {
+  with_tokens("{name}:{token_of("bo")}", () => {
     expect send("bo", "AUTH {token_of("bo")}") == "OK {name}"
     expect send("bo", "OPEN motor seed=1 scenarios=2 precision=1%") == "OK"
     expect finish("bo", 1) == "OK recorded" and send("bo", "DONE motor 1 0 0") == "OK flagged"
@@ -636,16 +660,9 @@ test "a flag's line has seven words, whatever its workers are called" {
 
 // ## Votes
 
-const sums_a = "200 20200"
-const sums_b = "180 16400"
-
-fn open_study(name: Str, settings: Str) {
-  expect send("ann", "OPEN {name} seed=1 scenarios=2 precision=20% {settings}") == "OK"
-}
-
 test "with confirm=2, every second batch takes two workers" {
   with_server(() => {
-    open_study("a", "min=2 confirm=2")
+    open_study("a", "precision=20% min=2 confirm=2")
     connect("ann2")
     expect send("ann", "PLAN a").ends_with(" patience=10 confirm=2")
     expect send("ann", "DONE a 1 {sums_a}") == "OK recorded"
@@ -665,7 +682,7 @@ test "with confirm=2, every second batch takes two workers" {
 
 test "a third worker settles a dispute, and the flag then shows who was outvoted" {
   with_server(() => {
-    open_study("b", "min=1 confirm=1")
+    open_study("b", "precision=20% min=1 confirm=1")
     expect send("di", "DONE b 1 {sums_b}") == "OK pending"
     expect send("ann", "DONE b 1 {sums_a}") == "OK flagged"
     expect send("ann", "FLAGS b") == "OK 1\n1 di 180 16400 ann 200 20200"
@@ -692,7 +709,7 @@ test "a third worker settles a dispute, and the flag then shows who was outvoted
 
 test "impossible sums are no vote, and are flagged once there is one" {
   with_server(() => {
-    open_study("c", "min=2 confirm=1")
+    open_study("c", "precision=20% min=2 confirm=1")
     expect send("di", "DONE c 1 200 100") == "ERR impossible"
     expect send("ann", "WORKERS c") == "OK 0"
     expect send("ann", "DONE c 1 {sums_a}") == "OK pending"
@@ -704,7 +721,7 @@ test "impossible sums are no vote, and are flagged once there is one" {
 
 test "of votes that arrive together, two workers' finish a batch, and one worker's don't" {
   with_server(() => {
-    open_motor("confirm=1")
+    open_study("motor", "precision=10% min=2 confirm=1")
     connect("ann2")
     own = simulate(only: [], () => tasks.all(() => finish("ann", 1), () => finish("ann2", 1)))
     expect own == ("OK pending", "OK pending")
@@ -717,7 +734,7 @@ test "of votes that arrive together, two workers' finish a batch, and one worker
 
 test "whatever fails, an acknowledged vote is kept, and one that's sent again counts once" {
   with_server(() => {
-    open_motor("confirm=1")
+    open_study("motor", "precision=10% min=2 confirm=1")
     reply = simulate(() => finish("cy", 1))
 
     wait(10s)
@@ -732,12 +749,9 @@ test "whatever fails, an acknowledged vote is kept, and one that's sent again co
 
 // ## Issuing checked batches
 
-// Only listens for long enough to hear what was sent at once, and not on a later look.
-fn hear(connection: Str) -> Text { write_bytes(connection, "", 10ms).bytes().utf8_lossy() }
-
 test "a batch goes to workers that haven't voted on it, before any new one" {
   with_server(() => {
-    open_study("d", "confirm=1 patience=600")
+    open_study("d", "precision=20% confirm=1 patience=600")
     connect("ann2")
     first_issue = send("ann", "NEXT d")
     expect number_in(first_issue) == 1 and send("ann", "DONE d 1 {sums_a}") == "OK pending"
@@ -749,7 +763,7 @@ test "a batch goes to workers that haven't voted on it, before any new one" {
 
 test "a waiting voter doesn't delay another worker, and keeps its place" {
   with_server(() => {
-    open_study("e", "confirm=1 ahead=1 patience=600")
+    open_study("e", "precision=20% confirm=1 ahead=1 patience=600")
     connect("ann2")
     expect number_in(send("ann", "NEXT e")) == 1
     for waiter in ["ann2", "bo", "cy"] { expect send(waiter, "NEXT e") == "" }
@@ -762,7 +776,7 @@ test "a waiting voter doesn't delay another worker, and keeps its place" {
 
 test "a voter that was passed over gets a batch once one is abandoned, voted on or overdue" {
   with_server(() => {
-    open_motor("confirm=1 ahead=3 patience=5")
+    open_study("motor", "precision=10% min=2 confirm=1 ahead=3 patience=5")
     connect("ann2")
     for number in [1, 3] { expect finish("ann", number) == "OK pending" }
     expect send("bo", "DONE motor 1 {sums_b}") == "OK flagged"
@@ -788,7 +802,7 @@ test "a voter that was passed over gets a batch once one is abandoned, voted on 
 
 test "a voter's copy doesn't hold a batch, though its connection is still busy" {
   with_server(() => {
-    open_study("f", "confirm=1 ahead=1 patience=2 min=1")
+    open_study("f", "precision=20% confirm=1 ahead=1 patience=2 min=1")
     connect("ann2")
     expect number_in(send("ann", "NEXT f")) == 1 and send("ann2", "NEXT f") == ""
     wait(2s)
@@ -804,11 +818,9 @@ test "a voter's copy doesn't hold a batch, though its connection is still busy" 
 
 test "after a crash, a vote still counts, and its batch goes to another worker" {
   with_server(() => {
-    open_study("g", "confirm=1")
+    open_study("g", "precision=20% confirm=1")
     expect send("ann", "DONE g 1 {sums_a}") == "OK pending"
-    power_loss()
-    start([])
-    for client in clients { reconnect(client) }
+    crash_and_restart()
     expect send("ann", "STATUS g") == "OK running counted=0 finished=0 flagged=0 pending=1"
     expect number_in(send("ann", "NEXT g")) == 2 and number_in(send("bo", "NEXT g")) == 1
     expect send("bo", "DONE g 1 {sums_a}") == "OK recorded"
@@ -817,7 +829,7 @@ test "after a crash, a vote still counts, and its batch goes to another worker" 
 
 test "a vote frees its batch even if the connection that sent it drops while it's saved" {
   with_server(() => {
-    open_motor("confirm=1 ahead=1 patience=600")
+    open_study("motor", "precision=10% min=2 confirm=1 ahead=1 patience=600")
     connect("ann2")
     expect next("ann") == 1 and send("bo", "NEXT motor") == ""
     set_disk_fault(:slow(4s))
@@ -831,7 +843,7 @@ test "a vote frees its batch even if the connection that sent it drops while it'
 
 test "a batch on which every worker disagrees waits for a new name" {
   with_server(() => {
-    open_motor("confirm=1 ahead=1 patience=1")
+    open_study("motor", "precision=10% min=2 confirm=1 ahead=1 patience=1")
     for i, client in clients {
       expect send(client, "DONE motor 1 {i} {i * i}").starts_with("OK")
     }
@@ -840,8 +852,7 @@ test "a batch on which every worker disagrees waits for a new name" {
     wait(30s)
     for client in clients { expect receive(client) == "OK none" }
 
-    power_loss()
-    start(["TOKENS=eve:{token_of("eve")}"])
+    crash_and_restart(returning: [], settings: ["TOKENS=eve:{token_of("eve")}"])
     connect("eve")
     expect next("eve") == 1 and send("eve", "DONE motor 1 2 4") == "OK recorded"
   })
@@ -851,7 +862,7 @@ test "a batch on which every worker disagrees waits for a new name" {
 
 test "without confirming, WORKERS counts just the results in the unbroken run" {
   with_server(() => {
-    open_study("h", "min=2")
+    open_study("h", "precision=20% min=2")
     expect send("ann", "DONE h 1 {sums_a}") == "OK recorded"
     expect send("bo", "DONE h 1 {sums_b}") == "OK flagged"
     expect send("bo", "DONE h 3 {sums_a}") == "OK recorded"
@@ -868,12 +879,12 @@ test "without confirming, WORKERS counts just the results in the unbroken run" {
 test "WORKERS sorts names by their bytes, and then encodes them" {
   names: List<Text> = ["\u{E9}", "a!", "a b", "Z"]
   tokens = List.filled_by(4, i => "{names[i]}:{token_of(clients[i])}").join(",")
-  scenarios.run(main, settings: ["--listen", "127.0.0.1:8090", "TOKENS={tokens}"], () => {
+  with_tokens(tokens, () => {
     for i, client in clients {
       expect send(client, "AUTH {token_of(client)}") == "OK {names[i]}"
     }
 
-    open_motor("confirm=1")
+    open_study("motor", "precision=10% min=2 confirm=1")
     for i, client in clients { expect finish(client, i + 1) == "OK pending" }
 
     words = ["Z", "a%20b", "a!", "%C3%A9"]
@@ -884,48 +895,39 @@ test "WORKERS sorts names by their bytes, and then encodes them" {
 
 // ## Changing the precision
 
-fn open_request(name: Str, settings: Str) -> Text {
-  "OPEN {name} seed=1 scenarios=2 min=2 patience=600 {settings}"
-}
-
-// Opens a study, in which ann then reports the first batches.
-fn open_with_results(name: Str, settings: Str, batches: Int) {
-  expect send("ann", open_request(name, settings)) == "OK"
-  for number in 1..=batches {
-    expect send("ann", "DONE {name} {number} {sums_a}") == "OK recorded"
-  }
-}
-
 test "after a looser precision, workers carry on with the batches that they hold" {
   with_server(() => {
-    open_with_results("a", "precision=1%", 2)
+    open_study("a", "precision=1% min=2 patience=600")
+    finish_first("a", 2)
     expect number_in(send("bo", "NEXT a")) == 3
     expect send("ann", "PRECISION a 10%") == "OK"
     expect send("ann", "STATUS a") == "OK running counted=2 finished=2 flagged=0"
     expect receive("bo") == "" and send("bo", "DONE a 3 {sums_a}") == "OK recorded"
-    expect send("ann", "ESTIMATE a") == motor_estimate
+    expect send("ann", "ESTIMATE a") == three_batch_estimate
   })
 }
 
 test "a study that needs no more batches ends at once, and its precision is then fixed" {
   with_server(() => {
-    open_with_results("b", "precision=1% ahead=1", 3)
+    open_study("b", "precision=1% ahead=1 min=2 patience=600")
+    finish_first("b", 3)
     expect number_in(send("bo", "NEXT b")) == 4
     expect send("cy", "NEXT b") == "" and send("di", "WAIT b") == ""
     expect send("ann", "PRECISION b 10%") == "OK"
     expect hear("bo") == "CANCEL b 4\n" and hear("cy") == "OK ended\n"
-    expect hear("di") == "{motor_estimate}\n"
+    expect hear("di") == "{three_batch_estimate}\n"
 
     plan = send("ann", "PLAN b")
     expect send("ann", "PRECISION b 10.0%") == "OK"
     expect send("ann", "PRECISION b 5%") == "ERR ended"
-    expect send("ann", "PLAN b") == plan and send("ann", "ESTIMATE b") == motor_estimate
+    expect send("ann", "PLAN b") == plan and send("ann", "ESTIMATE b") == three_batch_estimate
   })
 }
 
 test "waiting workers hear at once that a precision ended their study, though none held a batch" {
   with_server(() => {
-    open_with_results("b", "precision=1% ahead=1 confirm=4", 3)
+    open_study("b", "precision=1% ahead=1 confirm=4 min=2 patience=600")
+    finish_first("b", 3)
     connect("bo2")
     expect send("bo", "DONE b 4 {sums_a}") == "OK pending"
     for waiter in ["bo", "bo2"] { expect send(waiter, "NEXT b") == "" }
@@ -937,7 +939,8 @@ test "waiting workers hear at once that a precision ended their study, though no
 
 test "a precision can be tightened, and changed again" {
   with_server(() => {
-    open_with_results("c", "precision=12%", 1)
+    open_study("c", "precision=12% min=2 patience=600")
+    finish_first("c", 1)
     expect send("ann", "PRECISION c 5%") == "OK" and send("ann", "PRECISION c 8%") == "OK"
     for number in 2..=3 {
       expect send("ann", "DONE c {number} {sums_a}") == "OK recorded"
@@ -952,7 +955,8 @@ test "a precision can be tightened, and changed again" {
 
 test "an exhausted study's precision can't change" {
   with_server(() => {
-    open_with_results("d", "precision=1% max=2", 2)
+    open_study("d", "precision=1% max=2 min=2 patience=600")
+    finish_first("d", 2)
     expect send("ann", "PRECISION d 50%") == "ERR ended"
     expect send("ann", "STATUS d") == "OK exhausted counted=2 finished=2 flagged=0"
   })
@@ -960,13 +964,12 @@ test "an exhausted study's precision can't change" {
 
 test "a new precision survives a crash, and so do the votes before it" {
   with_server(() => {
-    open_with_results("e", "precision=1% confirm=2", 1)
+    open_study("e", "precision=1% confirm=2 min=2 patience=600")
+    finish_first("e", 1)
     expect send("ann", "DONE e 2 {sums_a}") == "OK pending"
     expect send("ann", "PRECISION e 12%") == "OK"
 
-    power_loss()
-    start([])
-    reconnect("bo")
+    crash_and_restart()
     expect send("bo", "STATUS e") == "OK running counted=1 finished=1 flagged=0 pending=1"
     expect send("bo", "DONE e 2 {sums_a}") == "OK recorded"
     expect send("bo", "ESTIMATE e")
@@ -976,19 +979,19 @@ test "a new precision survives a crash, and so do the votes before it" {
 
 test "PLAN shows the new precision, and OPEN compares with it" {
   with_server(() => {
-    for name in ["f", "other"] { open_with_results(name, "precision=1%", 0) }
+    for name in ["f", "other"] { open_study(name, "precision=1% min=2 patience=600") }
     plan = send("ann", "PLAN f")
     expect send("ann", "PRECISION f {each("2%", "2.00%")}") == "OK"
     expect send("ann", "PLAN f") == plan.replace(" precision=1% ", " precision=2% ")
     expect send("ann", "PLAN other") == plan
-    expect send("ann", open_request("f", "precision=1%")) == "ERR exists"
-    expect send("ann", open_request("f", "precision=2%")) == "OK"
+    expect send("ann", open_request("f", "precision=1% min=2 patience=600")) == "ERR exists"
+    expect send("ann", open_request("f", "precision=2% min=2 patience=600")) == "OK"
   })
 }
 
 test "a bad PRECISION changes nothing, and leaves the connection open" {
   with_server(() => {
-    open_with_results("f", "precision=2%", 0)
+    open_study("f", "precision=2% min=2 patience=600")
     plan = send("ann", "PLAN f")
     for words in ["f", "f 3% 4%"] { expect send("ann", "PRECISION {words}") == "ERR args" }
     for words in ["f 3", "f 0%", "f 100.0001%", "nosuch 0%"] {
@@ -1002,17 +1005,14 @@ test "a bad PRECISION changes nothing, and leaves the connection open" {
 
 test "a study that stops at an earlier batch keeps its later ones, and still compares them" {
   with_server(() => {
-    open_with_results("g", "precision=1% ahead=2 confirm=8", 6)
+    open_study("g", "precision=1% ahead=2 confirm=8 min=2 patience=600")
+    finish_first("g", 6)
     expect send("cy", "DONE g 5 {sums_b}") == "OK flagged"
     expect send("cy", "DONE g 8 {sums_a}") == "OK pending"
     expect number_in(send("bo", "NEXT g")) == 7
     expect send("ann", "PRECISION g 10%") == "OK" and receive("bo") == "CANCEL g 7"
 
-    if each(false, true) {
-      power_loss()
-      start([])
-      for client in clients { reconnect(client) }
-    }
+    if each(false, true) { crash_and_restart() }
 
     expect send("ann", "STATUS g") == "OK precise counted=3 finished=6 flagged=1 pending=1"
     expect send("ann", "WORKERS g").lines() == [
@@ -1028,13 +1028,14 @@ test "a study that stops at an earlier batch keeps its later ones, and still com
     }
 
     expect send("bo", "DONE g 9 {sums_a}") == "ERR unissued"
-    expect send("ann", "ESTIMATE g") == motor_estimate.replace("flagged=0", "flagged=2")
+    expect send("ann", "ESTIMATE g") == three_batch_estimate.replace("flagged=0", "flagged=2")
   })
 }
 
 test "a looser precision gives the same estimate, whichever reports it races with" {
   with_server(() => {
-    open_with_results("h", "precision=1%", 2)
+    open_study("h", "precision=1% min=2 patience=600")
+    finish_first("h", 2)
     replies = simulate(only: [], () => {
       tasks.map_index(4, i => {
         send(clients[i], if i == 0 { "PRECISION h 10%" } else { "DONE h {i + 2} {sums_a}" })
@@ -1042,13 +1043,14 @@ test "a looser precision gives the same estimate, whichever reports it races wit
     })
 
     expect replies == ["OK", "OK recorded", "OK recorded", "OK recorded"]
-    expect send("ann", "ESTIMATE h") == motor_estimate
+    expect send("ann", "ESTIMATE h") == three_batch_estimate
   })
 }
 
 test "a tighter precision that races with the last report either applies or is too late" {
   with_server(() => {
-    open_with_results("h", "precision=10%", 2)
+    open_study("h", "precision=10% min=2 patience=600")
+    finish_first("h", 2)
     (reply, receipt) = simulate(only: [], () => {
       tasks.all(() => send("ann", "PRECISION h 5%"), () => send("bo", "DONE h 3 {sums_a}"))
     })
@@ -1059,14 +1061,15 @@ test "a tighter precision that races with the last report either applies or is t
       == if reply == "OK" {
         ("OK", "precision=5%", "ERR running")
       } else {
-        ("ERR ended", "precision=10%", motor_estimate)
+        ("ERR ended", "precision=10%", three_batch_estimate)
       }
   })
 }
 
 test "of two precisions that race to end a study, one does" {
   with_server(() => {
-    open_with_results("h", "precision=1%", 4)
+    open_study("h", "precision=1% min=2 patience=600")
+    finish_first("h", 4)
     replies = simulate(only: [], () => {
       tasks.all(() => send("ann", "PRECISION h 10%"), () => send("bo", "PRECISION h 8%"))
     })
@@ -1082,22 +1085,24 @@ test "of two precisions that race to end a study, one does" {
 
 test "whatever fails, a precision is saved with its estimate or not at all, and can be resent" {
   with_server(() => {
-    open_with_results("h", "precision=1%", 4)
+    open_study("h", "precision=1% min=2 patience=600")
+    finish_first("h", 4)
     reply = simulate(() => send("cy", "PRECISION h 10%"))
 
     wait(10s)
     reconnect("bo")
     (plan, estimate) = (send("bo", "PLAN h"), send("bo", "ESTIMATE h"))
-    was_saved = plan.contains(" precision=10% ") and estimate == motor_estimate
+    was_saved = plan.contains(" precision=10% ") and estimate == three_batch_estimate
     was_dropped = plan.contains(" precision=1% ") and estimate == "ERR running"
     expect was_saved or (was_dropped and reply != "OK")
-    expect send("bo", "PRECISION h 10%") == "OK" and send("bo", "ESTIMATE h") == motor_estimate
+    expect send("bo", "PRECISION h 10%") == "OK"
+      and send("bo", "ESTIMATE h") == three_batch_estimate
   })
 }
 
 test "a precision that isn't on disk yet is neither shown nor acknowledged to a second client" {
   with_server(() => {
-    open_with_results("h", "precision=1%", 0)
+    open_study("h", "precision=1% min=2 patience=600")
     set_disk_fault(:slow(4s))
     expect send("bo", "PRECISION h 2%") == "" and send("cy", "PRECISION h 2%") == ""
     expect send("ann", "PLAN h").contains(" precision=1% ")
@@ -1110,7 +1115,7 @@ test "a precision that isn't on disk yet is neither shown nor acknowledged to a 
 
 test "changes that wait their turns hold up no earlier reply, no SUMS and no other study's change" {
   with_server(() => {
-    for name in ["h", "other"] { open_with_results(name, "precision=1%", 0) }
+    for name in ["h", "other"] { open_study(name, "precision=1% min=2 patience=600") }
     connect("bo2")
     sums = "OK batches=0 scenarios=0 total=0 squares=0"
     set_disk_fault(:slow(10s))
@@ -1132,7 +1137,7 @@ test "changes that wait their turns hold up no earlier reply, no SUMS and no oth
 
 test "SUMS shows a loss that a looser precision left out, and takes in late results up to a gap" {
   with_server(() => {
-    expect send("ann", "OPEN t seed=1 scenarios=2 precision=1%") == "OK"
+    open_study("t", "precision=1%")
     for number in 1..=200 {
       sums = if number == 31 { "1000000 1000000000000" } else { sums_a }
       expect send("ann", "DONE t {number} {sums}") == "OK recorded"
@@ -1144,9 +1149,7 @@ test "SUMS shows a loss that a looser precision left out, and takes in late resu
     expect send("ann", "PRECISION t 2.5517%") == "OK"
     expect send("ann", "ESTIMATE t") == estimate and send("ann", "SUMS t") == whole
 
-    power_loss()
-    start([])
-    reconnect("ann")
+    crash_and_restart()
     expect send("ann", "SUMS t") == whole
     expect send("ann", "DONE t 202 {sums_a}") == "OK recorded" and send("ann", "SUMS t") == whole
     expect send("ann", "DONE t 201 {sums_a}") == "OK recorded"
@@ -1158,7 +1161,7 @@ test "SUMS shows a loss that a looser precision left out, and takes in late resu
 
 test "SUMS stops at a batch that isn't confirmed" {
   with_server(() => {
-    expect send("ann", "OPEN v seed=1 scenarios=2 precision=1% confirm=2") == "OK"
+    open_study("v", "precision=1% confirm=2")
     replies = [1, 2, 3].map(number => send("ann", "DONE v {number} {sums_a}"))
     expect replies == ["OK recorded", "OK pending", "OK recorded"]
     expect send("ann", "SUMS v")
@@ -1171,7 +1174,7 @@ test "SUMS stops at a batch that isn't confirmed" {
 
 test "after disagreements, SUMS has an unchecked batch's first report, and a checked one's winner" {
   with_server(() => {
-    expect send("ann", "OPEN d seed=1 scenarios=2 precision=1% confirm=2") == "OK"
+    open_study("d", "precision=1% confirm=2")
     expect send("di", "DONE d 1 {sums_b}") == "OK recorded"
     expect send("ann", "DONE d 1 {sums_a}") == "OK flagged"
 
@@ -1233,7 +1236,7 @@ fn Model.horizon(self) -> Int { min(@counted() + model_ahead, model_max) }
 
 // However the other clients hang, this one gets a batch before NEXT gives up.
 fn Model.ask(edit self, client: Int) {
-  reply = write_bytes(clients[client], "NEXT motor\n", 40s).bytes().utf8_lossy().trim_end()
+  reply = send(clients[client], "NEXT motor", timeout: 40s)
   if @held.has(client) {
     expect reply == "ERR busy"
     return
@@ -1281,9 +1284,7 @@ fn Model.perform(edit self, action: Action) {
       @held.swap_remove(client)
     }
     :lose_power => {
-      power_loss()
-      start([])
-      for client in clients { reconnect(client) }
+      crash_and_restart()
       @held.clear()
     }
   }
@@ -1292,7 +1293,7 @@ fn Model.perform(edit self, action: Action) {
 // After the actions, every client that holds a batch hangs, and di has to finish the study alone.
 fn compare_with_model(actions: [Action]) {
   with_server(() => {
-    open_motor("ahead={model_ahead} max={model_max} patience=1")
+    open_study("motor", "precision=10% min=2 ahead={model_ahead} max={model_max} patience=1")
     var model = Model {}
     for action in actions {
       model.perform(action)
@@ -1352,7 +1353,7 @@ fn Floor.counted(self) -> Int {
 }
 
 fn Floor.has_voted(self, connection: Str, number: Int) -> Bool {
-  @votes.has((number, connection.trim_suffix("2")))
+  @votes.has((number, client_of(connection)))
 }
 
 fn Floor.batch_for(self, connection: Str) -> Int? {
@@ -1366,7 +1367,7 @@ fn Floor.batch_for(self, connection: Str) -> Int? {
 
 // A wrong worker's loss is its own, so two of them never agree.
 fn Floor.report(edit self, connection: Str, number: Int, is_wrong: Bool) {
-  worker = connection.trim_suffix("2")
+  worker = client_of(connection)
   loss = if is_wrong { Int(worker[0]) } else { 0 }
   expect send(connection, "DONE motor {number} {loss} {loss * loss}").starts_with("OK ")
   if @held.get(connection) == number { @held.swap_remove(connection) }
@@ -1384,7 +1385,7 @@ fn Floor.perform(edit self, move: Move) {
       connection = connections[seat]
       if @held.has(connection) or @line.has(connection) { return }
       number = @batch_for(connection)
-      reply = write_bytes(connection, "NEXT motor\n", 10ms).bytes().utf8_lossy()
+      reply = send(connection, "NEXT motor", timeout: 10ms)
       expect number_in(reply) == number
       if number is some(given) { @held[connection] = given } else { @line.push(connection) }
     }
@@ -1400,9 +1401,7 @@ fn Floor.perform(edit self, move: Move) {
       @line.retain(waiter => waiter != connections[seat])
     }
     :restart => {
-      power_loss()
-      start([])
-      for connection in connections { reconnect(connection) }
+      crash_and_restart(connections)
       @held.clear()
       @line.clear()
     }
@@ -1420,10 +1419,7 @@ fn Floor.serve_line(edit self) {
 
 fn compare_with_floor(confirm: Int, moves: [Move]) {
   with_server(() => {
-    expect send(
-      "di",
-      "OPEN motor seed=1 scenarios=2 precision=1% min=99 ahead=2 patience=600 confirm={confirm}",
-    ) == "OK"
+    open_study("motor", "precision=1% min=99 ahead=2 patience=600 confirm={confirm}")
     for connection in ["ann2", "bo2"] { connect(connection) }
     var floor = Floor { confirm }
     for move in moves {
@@ -1460,18 +1456,17 @@ test "a dispute goes down the line, past both voters' connections" {
 
 test "two free workers finish a study whose other workers hang or have voted" {
   with_server(() => {
-    open_motor("confirm=1 ahead=3 patience=1")
+    open_study("motor", "precision=10% min=2 confirm=1 ahead=3 patience=1")
     connect("ann2")
     expect next("ann") == 1 and next("bo") == 2 and next("ann2") == 3
     expect send("ann", "DONE motor 3 0 0") == "OK pending"
     _ = tasks.map(["cy", "di"], worker => {
-      while number_in(write_bytes(worker, "NEXT motor\n", 40s).bytes().utf8_lossy())
-          is some(number) {
+      while number_in(send(worker, "NEXT motor", timeout: 40s)) is some(number) {
         _ = finish(worker, number)
       }
     })
 
-    expect send("cy", "ESTIMATE motor") == motor_estimate.replace("flagged=0", "flagged=1")
+    expect send("cy", "ESTIMATE motor") == three_batch_estimate.replace("flagged=0", "flagged=1")
   })
 }
 
@@ -1509,7 +1504,7 @@ test "a line that isn't a command closes the connection, and the lines after it 
 
 test "a report that's cut off by a disconnect isn't taken for a smaller one" {
   with_server(() => {
-    open_motor()
+    open_study("motor", "precision=10% min=2")
     _ = write_bytes("bo", "DONE motor 1 2 2", 1s)
     close("bo")
     wait(1s)
@@ -1519,8 +1514,8 @@ test "a report that's cut off by a disconnect isn't taken for a smaller one" {
 
 test "a reply isn't held up by a later request that has to wait" {
   with_server(() => {
-    open_motor("ahead=2")
+    open_study("motor", "precision=10% min=2 ahead=2")
     expect next("bo") == 1 and next("cy") == 2
-    expect send("cy", "DONE motor 2 200 20200\n{each("NEXT", "WAIT")} motor") == "OK recorded"
+    expect send("cy", "DONE motor 2 {sums_a}\n{each("NEXT", "WAIT")} motor") == "OK recorded"
   })
 }
