@@ -858,6 +858,22 @@ test "a batch on which every worker disagrees waits for a new name" {
   })
 }
 
+test "two free workers finish a study whose other workers hang or have voted" {
+  with_server(() => {
+    open_study("motor", "precision=10% min=2 confirm=1 ahead=3 patience=1")
+    connect("ann2")
+    expect next("ann") == 1 and next("bo") == 2 and next("ann2") == 3
+    expect send("ann", "DONE motor 3 0 0") == "OK pending"
+    _ = tasks.map(["cy", "di"], worker => {
+      while number_in(send(worker, "NEXT motor", timeout: 40s)) is some(number) {
+        _ = finish(worker, number)
+      }
+    })
+
+    expect send("cy", "ESTIMATE motor") == three_batch_estimate.replace("flagged=0", "flagged=1")
+  })
+}
+
 // ## Workers
 
 test "without confirming, WORKERS counts just the results in the unbroken run" {
@@ -1207,35 +1223,35 @@ const model_ahead = 3
 const model_max = 6
 
 // The last client is kept fresh, to finish the study.
-type Client = Int where 0 <= it < 3
+type ClientIndex = Int where 0 <= it < 3
 type Number = Int where 1 <= it <= model_max + 1
 
-type Action =
-  | ask(Client)
-  | finish_own(Client)
-  | report(client: Client, number: Number, is_wrong: Bool)
-  | leave(Client)
+type StudyAction =
+  | ask(ClientIndex)
+  | finish_own(ClientIndex)
+  | report(client: ClientIndex, number: Number, is_wrong: Bool)
+  | leave(ClientIndex)
   | lose_power
 
-type Actions = List<Action> where it.size <= 20
+type StudyActions = List<StudyAction> where it.size <= 20
 
 // Each batch has one loss and one scenario without, so the study runs to its last batch.
-data Model {
+data StudyModel {
   losses: Map<Int, Int> = Map(),  // by batch, as first reported
   flagged: Set<Int> = Set(),
   held: Map<Int, Int> = Map(),  // each client's batch
 }
 
-fn Model.counted(self) -> Int {
+fn StudyModel.counted(self) -> Int {
   var counted = 0
   while @losses.has(counted + 1) { counted += 1 }
   counted
 }
 
-fn Model.horizon(self) -> Int { min(@counted() + model_ahead, model_max) }
+fn StudyModel.horizon(self) -> Int { min(@counted() + model_ahead, model_max) }
 
 // However the other clients hang, this one gets a batch before NEXT gives up.
-fn Model.ask(edit self, client: Int) {
+fn StudyModel.ask(edit self, client: Int) {
   reply = send(clients[client], "NEXT motor", timeout: 40s)
   if @held.has(client) {
     expect reply == "ERR busy"
@@ -1252,7 +1268,7 @@ fn Model.ask(edit self, client: Int) {
   @held[client] = number
 }
 
-fn Model.report(edit self, client: Int, number: Int, is_wrong: Bool = false) {
+fn StudyModel.report(edit self, client: Int, number: Int, is_wrong: Bool = false) {
   loss = 100 * number + if is_wrong { 1 } else { 0 }
   reply = send(clients[client], "DONE motor {number} {loss} {loss * loss}")
   if number > @horizon() {
@@ -1274,7 +1290,7 @@ fn Model.report(edit self, client: Int, number: Int, is_wrong: Bool = false) {
   }
 }
 
-fn Model.perform(edit self, action: Action) {
+fn StudyModel.perform(edit self, action: StudyAction) {
   match action {
     :ask(client) => @ask(client)
     :finish_own(client) => if @held.get(client) is some(number) { @report(client, number) }
@@ -1291,10 +1307,10 @@ fn Model.perform(edit self, action: Action) {
 }
 
 // After the actions, every client that holds a batch hangs, and di has to finish the study alone.
-fn compare_with_model(actions: [Action]) {
+fn compare_with_study_model(actions: [StudyAction]) {
   with_server(() => {
     open_study("motor", "precision=10% min=2 ahead={model_ahead} max={model_max} patience=1")
-    var model = Model {}
+    var model = StudyModel {}
     for action in actions {
       model.perform(action)
       if model.counted() == model_max { break }
@@ -1316,29 +1332,44 @@ fn compare_with_model(actions: [Action]) {
 }
 
 test "the server agrees with a plain model, and one free worker can always finish" (
-  actions: Actions,
+  actions: StudyActions,
 ) {
-  compare_with_model(actions)
+  compare_with_study_model(actions)
 }
 
 test "one free worker finishes a study whose every issued batch hangs" {
-  compare_with_model([:ask(0), :ask(1), :ask(2)])
+  compare_with_study_model([:ask(0), :ask(1), :ask(2)])
 }
 
 test "a worker keeps its own batch when it reports another's" {
-  compare_with_model([:ask(0), :ask(1), :report(0, 2, false), :ask(0), :ask(2), :finish_own(1)])
+  compare_with_study_model([
+    :ask(0),
+    :ask(1),
+    :report(0, 2, false),
+    :ask(0),
+    :ask(2),
+    :finish_own(1),
+  ])
 }
 
-// ## A study that confirms, against a plain model
+// ## The line of a study that confirms, against a plain model
 
 const connections: List<Text> = ["ann", "ann2", "bo", "bo2", "cy"]
 
-type Seat = Int where 0 <= it < 5
-type Move = ask(Seat) | finish_own(seat: Seat, is_wrong: Bool) | vote(Seat) | leave(Seat) | restart
-type Moves = List<Move> where it.size <= 30
+type ConnectionIndex = Int where 0 <= it < 5
 
-// No batch becomes overdue here, and the study doesn't end.
-data Floor {
+type LineAction =
+  | ask(ConnectionIndex)
+  | finish_own(index: ConnectionIndex, is_wrong: Bool)
+  | vote(ConnectionIndex)
+  | leave(ConnectionIndex)
+  | restart
+
+type LineActions = List<LineAction> where it.size <= 30
+
+// Which connections hold a batch, and which wait in line for one. No batch becomes overdue here,
+// and the study doesn't end.
+data LineModel {
   confirm: Int,
   votes: Map<(Int, Text), Int> = Map(),  // a loss, by batch and worker
   finished: Set<Int> = Set(),
@@ -1346,17 +1377,17 @@ data Floor {
   line: List<Text> = [],
 }
 
-fn Floor.counted(self) -> Int {
+fn LineModel.counted(self) -> Int {
   var counted = 0
   while @finished.has(counted + 1) { counted += 1 }
   counted
 }
 
-fn Floor.has_voted(self, connection: Str, number: Int) -> Bool {
+fn LineModel.has_voted(self, connection: Str, number: Int) -> Bool {
   @votes.has((number, client_of(connection)))
 }
 
-fn Floor.batch_for(self, connection: Str) -> Int? {
+fn LineModel.batch_for(self, connection: Str) -> Int? {
   for number in 1..=@counted() + 2 {
     is_held = @held.any((holder, batch) => batch == number and not @has_voted(holder, number))
     if not (@finished.has(number) or is_held or @has_voted(connection, number)) { return number }
@@ -1366,7 +1397,7 @@ fn Floor.batch_for(self, connection: Str) -> Int? {
 }
 
 // A wrong worker's loss is its own, so two of them never agree.
-fn Floor.report(edit self, connection: Str, number: Int, is_wrong: Bool) {
+fn LineModel.report(edit self, connection: Str, number: Int, is_wrong: Bool) {
   worker = client_of(connection)
   loss = if is_wrong { Int(worker[0]) } else { 0 }
   expect send(connection, "DONE motor {number} {loss} {loss * loss}").starts_with("OK ")
@@ -1379,26 +1410,26 @@ fn Floor.report(edit self, connection: Str, number: Int, is_wrong: Bool) {
   }
 }
 
-fn Floor.perform(edit self, move: Move) {
-  match move {
-    :ask(seat) => {
-      connection = connections[seat]
+fn LineModel.perform(edit self, action: LineAction) {
+  match action {
+    :ask(index) => {
+      connection = connections[index]
       if @held.has(connection) or @line.has(connection) { return }
       number = @batch_for(connection)
       reply = send(connection, "NEXT motor", timeout: 10ms)
       expect number_in(reply) == number
       if number is some(given) { @held[connection] = given } else { @line.push(connection) }
     }
-    :finish_own(seat, is_wrong) => if @held.get(connections[seat]) is some(number) {
-      @report(connections[seat], number, is_wrong)
+    :finish_own(index, is_wrong) => if @held.get(connections[index]) is some(number) {
+      @report(connections[index], number, is_wrong)
     }
-    :vote(seat) => if not @line.has(connections[seat]) {
-      @report(connections[seat], (@counted() + 1).round_up(@confirm), false)
+    :vote(index) => if not @line.has(connections[index]) {
+      @report(connections[index], (@counted() + 1).round_up(@confirm), false)
     }
-    :leave(seat) => {
-      reconnect(connections[seat])
-      @held.swap_remove(connections[seat])
-      @line.retain(waiter => waiter != connections[seat])
+    :leave(index) => {
+      reconnect(connections[index])
+      @held.swap_remove(connections[index])
+      @line.retain(waiter => waiter != connections[index])
     }
     :restart => {
       crash_and_restart(connections)
@@ -1408,7 +1439,7 @@ fn Floor.perform(edit self, move: Move) {
   }
 }
 
-fn Floor.serve_line(edit self) {
+fn LineModel.serve_line(edit self) {
   for waiter in copy @line {
     number = @batch_for(waiter)
     expect number_in(hear(waiter)) == number
@@ -1417,27 +1448,27 @@ fn Floor.serve_line(edit self) {
   }
 }
 
-fn compare_with_floor(confirm: Int, moves: [Move]) {
+fn compare_with_line_model(confirm: Int, actions: [LineAction]) {
   with_server(() => {
     open_study("motor", "precision=1% min=99 ahead=2 patience=600 confirm={confirm}")
     for connection in ["ann2", "bo2"] { connect(connection) }
-    var floor = Floor { confirm }
-    for move in moves {
-      floor.perform(move)
-      floor.serve_line()
+    var model = LineModel { confirm }
+    for action in actions {
+      model.perform(action)
+      model.serve_line()
     }
   })
 }
 
 test "each batch goes at once to the first in line that could take it" (
   checks_all: Bool,
-  moves: Moves,
+  actions: LineActions,
 ) {
-  compare_with_floor(if checks_all { 1 } else { 2 }, moves)
+  compare_with_line_model(if checks_all { 1 } else { 2 }, actions)
 }
 
 test "a dispute goes down the line, past both voters' connections" {
-  compare_with_floor(1, [
+  compare_with_line_model(1, [
     :ask(0),
     :ask(2),
     :ask(1),
@@ -1452,22 +1483,6 @@ test "a dispute goes down the line, past both voters' connections" {
     :finish_own(4, false),
     :finish_own(1, false),
   ])
-}
-
-test "two free workers finish a study whose other workers hang or have voted" {
-  with_server(() => {
-    open_study("motor", "precision=10% min=2 confirm=1 ahead=3 patience=1")
-    connect("ann2")
-    expect next("ann") == 1 and next("bo") == 2 and next("ann2") == 3
-    expect send("ann", "DONE motor 3 0 0") == "OK pending"
-    _ = tasks.map(["cy", "di"], worker => {
-      while number_in(send(worker, "NEXT motor", timeout: 40s)) is some(number) {
-        _ = finish(worker, number)
-      }
-    })
-
-    expect send("cy", "ESTIMATE motor") == three_batch_estimate.replace("flagged=0", "flagged=1")
-  })
 }
 
 // ## Connections
