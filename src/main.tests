@@ -1,4 +1,4 @@
-// These tests run the real main on a simulated network, disk and clock.
+// Helpers for the tests in scenes/, which run the real main on a simulated network, disk and clock.
 import tasks
 import server/scenarios {
   checkpoint, close, power_loss, send_sigterm, set_disk_fault, start, wait, write_bytes,
@@ -8,12 +8,12 @@ with scenarios
 
 // ## The server and its clients
 
-const clients: List<Text> = ["ann", "bo", "cy", "di"]
+pub const clients: List<Text> = ["ann", "bo", "cy", "di"]
 
-fn token_of(client: Str) -> Text { "{client}-0123456789abcdef" }
+pub fn token_of(client: Str) -> Text { "{client}-0123456789abcdef" }
 
 // Starts the server with every client signed in, on a connection that has the client's name.
-fn with_server(scenario: fn()) {
+pub fn with_server(scenario: fn()) {
   with_tokens(clients.map(client => "{client}:{token_of(client)}").join(","), () => {
     for client in clients { connect(client) }
     scenario()
@@ -39,7 +39,7 @@ fn reconnect(connection: Str) {
 }
 
 // Cuts the power, starts the server again with any new settings, and signs in `returning` again.
-fn crash_and_restart(returning: [Text] = clients, settings: [Text] = []) {
+pub fn crash_and_restart(returning: [Text] = clients, settings: [Text] = []) {
   power_loss()
   start(settings)
   for connection in returning { reconnect(connection) }
@@ -52,11 +52,11 @@ fn exchange(connection: Str, sent: Str, timeout: Duration) -> Text {
 }
 
 // Sends a request on the named connection, which stays open. Returns what arrives in time.
-fn send(connection: Str, request: Str, timeout: Duration = 1s) -> Text {
+pub fn send(connection: Str, request: Str, timeout: Duration = 1s) -> Text {
   exchange(connection, "{request}\n", timeout).trim_end()
 }
 
-fn receive(connection: Str) -> Text { exchange(connection, "", 1s).trim_end() }
+pub fn receive(connection: Str) -> Text { exchange(connection, "", 1s).trim_end() }
 
 // Only listens for long enough to hear what was sent at once, and not on a later look. It keeps the
 // line's end.
@@ -65,19 +65,21 @@ fn hear(connection: Str) -> Text { exchange(connection, "", 10ms) }
 // ## Studies and batches
 
 // The sums of a batch whose losses are 90 and 110, and of one whose losses are 80 and 100.
-const sums_a = "200 20200"
+pub const sums_a = "200 20200"
 const sums_b = "180 16400"
 
 // What a study with `precision=10% min=2` publishes, if each batch has `sums_a`.
-const three_batch_estimate = "OK precise mean=100.000000 margin=8.765226 batches=3 scenarios=6 total=600 squares=60600 flagged=0"
+pub const three_batch_estimate = "OK precise mean=100.000000 margin=8.765226 batches=3 scenarios=6 total=600 squares=60600 flagged=0"
 
 // A batch has two scenarios, to suit those sums. Other settings have the server's defaults.
 fn open_request(name: Str, settings: Str) -> Text { "OPEN {name} seed=1 scenarios=2 {settings}" }
 
-fn open_study(name: Str, settings: Str) { expect send("ann", open_request(name, settings)) == "OK" }
+pub fn open_study(name: Str, settings: Str) {
+  expect send("ann", open_request(name, settings)) == "OK"
+}
 
 // Has ann report `sums_a` for so many batches, from the first.
-fn finish_first(name: Str, batches: Int) {
+pub fn finish_first(name: Str, batches: Int) {
   for number in 1..=batches {
     expect send("ann", "DONE {name} {number} {sums_a}") == "OK recorded"
   }
@@ -89,63 +91,8 @@ fn number_in(reply: Str) -> Int? {
 }
 
 // Most tests call their study "motor", and these two are for that one.
-fn next(worker: Str) -> Int? { number_in(send(worker, "NEXT motor")) }
-fn finish(worker: Str, number: Int) -> Text { send(worker, "DONE motor {number} {sums_a}") }
-
-// ## Studies
-
-test "a study's plan is saved, with its defaults" {
-  with_server(() => {
-    expect send("ann", "PLAN motor") == "ERR missing"
-    expect send("ann", "OPEN motor precision=0.5% seed=7 scenarios=1000") == "OK"
-
-    crash_and_restart()
-    expect send("bo", "PLAN motor")
-      == "OK seed=7 scenarios=1000 precision=0.5% confidence=95% min=30 max=1000000 ahead=100 patience=10"
-  })
-}
-
-test "OPEN can be repeated, but can't change a plan" {
-  with_server(() => {
-    for _ in 0..2 {
-      expect send("ann", "OPEN motor seed=7 scenarios=9 precision=1%") == "OK"
-    }
-
-    expect send("ann", "OPEN motor seed=8 scenarios=9 precision=1%") == "ERR exists"
-  })
-}
-
-test "confirm is part of a plan, and PLAN only shows it above 0" {
-  with_server(() => {
-    plan = "seed=1 scenarios=2 precision=20%"
-    expect send("ann", "OPEN h {plan}") == "OK" and send("ann", "OPEN h {plan} confirm=0") == "OK"
-    expect send("ann", "OPEN h {plan} confirm=1") == "ERR exists"
-    expect send("ann", "OPEN h {plan} confirm=1000001") == "ERR bad"
-    expect send("ann", "PLAN h").ends_with(" patience=10")
-
-    expect send("ann", "OPEN a {plan} confirm=1000000") == "OK"
-    expect send("ann", "PLAN a").ends_with(" patience=10 confirm=1000000")
-  })
-}
-
-test "a max under the default min is refused" {
-  with_server(() => {
-    plan = "seed=1 scenarios=2 precision=1%"
-    expect send("ann", "OPEN m {plan} max=29") == "ERR bad"
-    expect send("ann", "PLAN m") == "ERR missing"
-    expect send("ann", "OPEN m {plan} max=30") == "OK"
-  })
-}
-
-test "of two plans that race for a name, one gets it" {
-  with_server(() => {
-    replies = simulate(only: [], () => {
-      tasks.map_index(2, i => send(clients[i], "OPEN motor seed={i} scenarios=9 precision=1%"))
-    })
-
-    expect replies.sorted() == ["ERR exists", "OK"]
-  })
-}
+pub fn next(worker: Str) -> Int? { number_in(send(worker, "NEXT motor")) }
+pub fn finish(worker: Str, number: Int) -> Text { send(worker, "DONE motor {number} {sums_a}") }
 
 // ## Issuing batches
 
@@ -499,80 +446,6 @@ test "a worker keeps its batch when it reports the same number in another study"
     expect next("bo") == 1
     expect send("bo", "DONE marine 1 0 0") == "OK recorded"
     expect send("bo", "NEXT motor") == "ERR busy" and next("cy") == 2
-  })
-}
-
-// ## Estimates
-
-test "an estimate is published when its study ends, and later results don't change it" {
-  with_server(() => {
-    open_study("motor", "precision=10% min=2")
-    for number in 1..=2 { expect finish("bo", number) == "OK recorded" }
-    expect send("ann", "ESTIMATE motor") == "ERR running"
-    expect send("ann", "WAIT motor") == ""
-    wait(2m)
-
-    expect finish("bo", 3) == "OK recorded"
-    expect receive("ann") == three_batch_estimate
-    expect send("bo", "DONE motor 4 9000 81000000") == "OK recorded"
-    for command in ["ESTIMATE", "WAIT"] {
-      expect send("ann", "{command} motor") == three_batch_estimate
-      expect send("ann", "{command} marine") == "ERR missing"
-    }
-  })
-}
-
-test "a study that runs out of batches says so" {
-  with_server(() => {
-    open_study("motor", "precision=10% min=2 max=2")
-    expect send("bo", "DONE motor 2 0 0") == "OK recorded"
-    expect send("bo", "DONE motor 3 0 0") == "ERR unissued"
-    expect send("bo", "DONE motor 1 1 1") == "OK recorded"
-    expect send("ann", "ESTIMATE motor")
-      == "OK exhausted mean=0.250000 margin=0.489991 batches=2 scenarios=4 total=1 squares=1 flagged=0"
-  })
-}
-
-test "a study without losses runs to its last batch" {
-  with_server(() => {
-    open_study("z", "precision=100% min=2 max=3")
-    for number in 1..=2 { expect send("ann", "DONE z {number} 0 0") == "OK recorded" }
-    expect send("ann", "ESTIMATE z") == "ERR running"
-    expect send("ann", "SUMS z")
-      == "OK mean=0.000000 margin=0.000000 batches=2 scenarios=4 total=0 squares=0"
-
-    expect send("ann", "DONE z 3 0 0") == "OK recorded"
-    expect send("ann", "ESTIMATE z")
-      == "OK exhausted mean=0.000000 margin=0.000000 batches=3 scenarios=6 total=0 squares=0 flagged=0"
-  })
-}
-
-test "a higher confidence widens the margin, and moves the stopping point" {
-  with_server(() => {
-    for (name, confidence) in [("lo", "90%"), ("hi", "99%")] {
-      open_study(name, "precision=10% min=2 confidence={confidence}")
-      finish_first(name, 5)
-    }
-
-    expect send("ann", "ESTIMATE lo")
-      == "OK precise mean=100.000000 margin=9.496569 batches=2 scenarios=4 total=400 squares=40400 flagged=0"
-    expect send("ann", "ESTIMATE hi")
-      == "OK precise mean=100.000000 margin=9.735723 batches=4 scenarios=8 total=800 squares=80800 flagged=0"
-    expect send("ann", "SUMS lo")
-      == "OK mean=100.000000 margin=5.482847 batches=5 scenarios=10 total=1000 squares=101000"
-    expect send("ann", "SUMS hi")
-      == "OK mean=100.000000 margin=8.586100 batches=5 scenarios=10 total=1000 squares=101000"
-  })
-}
-
-test "a shutdown answers a client that's waiting for an estimate" {
-  with_server(() => {
-    open_study("motor", "precision=10% min=2")
-    expect send("ann", "WAIT motor") == ""
-    since = checkpoint()
-    send_sigterm()
-    expect since.exit_codes() == [0]
-    expect receive("ann") == "ERR running"
   })
 }
 
@@ -1483,54 +1356,4 @@ test "a dispute goes down the line, past both voters' connections" {
     :finish_own(4, false),
     :finish_own(1, false),
   ])
-}
-
-// ## Connections
-
-test "nothing runs without a valid token" {
-  with_server(() => {
-    line = each("AUTH {token_of("eve")}", "AUTH", "AUTH ann", "STATUS motor")
-    reply = write_bytes("eve", "{line}\nOPEN motor seed=7 scenarios=9 precision=1%\n", 5s)
-    expect reply.bytes() == "ERR auth\n"
-    expect reply.is_closed()
-    expect send("ann", "PLAN motor") == "ERR missing"
-  })
-}
-
-test "a refusal doesn't show how close a token was" {
-  with_server(() => {
-    token = token_of("ann")
-    almost = token[..token.size - 1]
-    guess = each("{almost}", "{almost}0", "{token}0", token.upper_ascii(), "ann:{token}")
-    reply = write_bytes("eve", "AUTH {guess}\n", 5s)
-    expect reply.bytes() == "ERR auth\n" and reply.is_closed()
-  })
-}
-
-test "a line that isn't a command closes the connection, and the lines after it aren't run" {
-  with_server(() => {
-    line = each("HELLO", "", "PLAN {"x".repeat(2_000)}")
-    reply = write_bytes("bo", "{line}\nOPEN motor seed=7 scenarios=9 precision=1%\n", 1s)
-    expect reply.bytes() == "ERR unknown\n"
-    expect reply.is_closed()
-    expect send("ann", "PLAN motor") == "ERR missing"
-  })
-}
-
-test "a report that's cut off by a disconnect isn't taken for a smaller one" {
-  with_server(() => {
-    open_study("motor", "precision=10% min=2")
-    _ = write_bytes("bo", "DONE motor 1 2 2", 1s)
-    close("bo")
-    wait(1s)
-    expect send("ann", "STATUS motor") == "OK running counted=0 finished=0 flagged=0"
-  })
-}
-
-test "a reply isn't held up by a later request that has to wait" {
-  with_server(() => {
-    open_study("motor", "precision=10% min=2 ahead=2")
-    expect next("bo") == 1 and next("cy") == 2
-    expect send("cy", "DONE motor 2 {sums_a}\n{each("NEXT", "WAIT")} motor") == "OK recorded"
-  })
 }
