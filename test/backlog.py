@@ -1,22 +1,17 @@
 #!/usr/bin/env python3
 """Tries confirm=1 at the widest window. One name's connections vote on all of it and wait, and then
 a crowd of other names confirm the study. The arguments, for slow/, are how many batches and workers."""
-import resource
 import selectors
 import sys
 import time
-from pathlib import Path
 
 sys.dont_write_bytecode = True
-sys.path.append(str(Path(__file__).resolve().parent / "support"))
-from harness import Client, fields, start_server, stop_server
+from support.harness import Client, fields, kill_and_restart, start_server, stop_server
 
 BATCHES, WORKERS = map(int, sys.argv[1:] or [12_000, 500])
 AHEAD, TOTAL, SQUARES = 10_000, 10**18, 10**32
 OTHERS = [f"w{index}" for index in range(WORKERS // 2)]
 
-_, most_files = resource.getrlimit(resource.RLIMIT_NOFILE)
-resource.setrlimit(resource.RLIMIT_NOFILE, (min(most_files, 20_000), most_files))
 server = start_server(["tester"] + OTHERS)
 owner, workers = Client(), selectors.DefaultSelector()
 plan = f"seed=1 scenarios=1000000000 precision=0.0001% max={BATCHES} ahead={AHEAD} patience=86400"
@@ -54,13 +49,9 @@ while workers.get_map():
 print(f"{BATCHES} batches on {WORKERS} workers took {time.monotonic() - began:.1f} s")
 assert votes == 2 * BATCHES
 
-server.kill()
-server.wait()
-began = time.monotonic()
-server = start_server()
+server = kill_and_restart(server)
 owner = Client()
 assert fields(owner.ask("ESTIMATE large"))["total"] == BATCHES * TOTAL
-print(f"a restart took {time.monotonic() - began:.1f} s")
 
 began = time.monotonic()
 standings = [fields(owner.receive()) for _ in range(int(owner.ask("WORKERS large").split()[1]))]

@@ -2,12 +2,10 @@
 """Sends a long study many changes of precision at once, and then as many SUMS, while ann works on
 another. The arguments, for slow/, are how many batches and changes."""
 import sys
-from pathlib import Path
 
 sys.dont_write_bytecode = True
-sys.path.append(str(Path(__file__).resolve().parent / "support"))
-from harness import Client, fields, start_server, stop_server
-from load import ask_at_once, bystander, fill
+from support.harness import Client, fields, start_server, stop_server
+from support.load import ask_at_once, bystander, fill
 
 BATCHES, CHANGES = map(int, sys.argv[1:] or [50_000, 400])
 

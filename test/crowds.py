@@ -5,12 +5,10 @@ import random
 import shutil
 import sys
 import time
-from pathlib import Path
 
 sys.dont_write_bytecode = True
-sys.path.append(str(Path(__file__).resolve().parent / "support"))
-from harness import Client, fields, start_server, stop_server
-from load import A, bystander, converse, dissent, next_batch
+from support.harness import Client, fields, start_server, stop_server
+from support.load import A, bystander, converse, dissent, next_batch
 
 CROWDS, CONNECTIONS = map(int, sys.argv[1:] or [5, 2_000])
 VOTES = 25 * CONNECTIONS

@@ -4,12 +4,10 @@ The arguments, for slow/, are how many names, their connections each, `ahead`, h
 then wait in NEXT, and whether they get their batches by NEXT or just send DONE."""
 import sys
 import time
-from pathlib import Path
 
 sys.dont_write_bytecode = True
-sys.path.append(str(Path(__file__).resolve().parent / "support"))
-from harness import Client, fields, start_server, stop_server
-from load import bystander, converse, dissent, next_batch
+from support.harness import Client, fields, start_server, stop_server
+from support.load import bystander, converse, dissent, next_batch
 
 *SIZES, ROUTE = sys.argv[1:] or [20, 200, 4_000, 1, "NEXT"]
 NAMES, CONNECTIONS, AHEAD, SECONDS = map(int, SIZES)

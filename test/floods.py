@@ -4,12 +4,10 @@ comes on many connections or down one, and for one study or several. None may ho
 argument, for slow/, is how many requests are in a flood."""
 import itertools
 import sys
-from pathlib import Path
 
 sys.dont_write_bytecode = True
-sys.path.append(str(Path(__file__).resolve().parent / "support"))
-from harness import Client, start_server, stop_server
-from load import ask_at_once, bystander, fill
+from support.harness import Client, start_server, stop_server
+from support.load import ask_at_once, bystander, fill
 
 [REQUESTS] = map(int, sys.argv[1:] or [1_000])
 AHEAD = 10_000

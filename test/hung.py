@@ -3,12 +3,10 @@
 the study's last batch, and leave. That mustn't hold up ann."""
 import sys
 import time
-from pathlib import Path
 
 sys.dont_write_bytecode = True
-sys.path.append(str(Path(__file__).resolve().parent / "support"))
-from harness import Client, fields, start_server, stop_server
-from load import bystander, fill
+from support.harness import Client, fields, start_server, stop_server
+from support.load import bystander, fill
 
 WORKERS, STUDY = 4_500, "x" * 64
 

@@ -3,11 +3,9 @@
 and then stops the server while another still waits."""
 import socket
 import sys
-from pathlib import Path
 
 sys.dont_write_bytecode = True
-sys.path.append(str(Path(__file__).resolve().parent / "support"))
-from harness import Client, start_server, stop_server
+from support.harness import Client, start_server, stop_server
 
 FIRST_BATCH = "OK batch number=1 seed=10451216379200822465 scenarios=2"
 NAMES = ["ann", "bo", "cy", "di"]

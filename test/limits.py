@@ -1,21 +1,16 @@
 #!/usr/bin/env python3
 """Tries the built server with a crowd of workers, the widest window, the largest sums, more than a
 page of flags and the most studies. The arguments, for slow/, are how many batches and workers."""
-import resource
 import selectors
 import sys
 import time
-from pathlib import Path
 
 sys.dont_write_bytecode = True
-sys.path.append(str(Path(__file__).resolve().parent / "support"))
-from harness import Client, fields, start_server, stop_server
+from support.harness import Client, fields, kill_and_restart, start_server, stop_server
 
 BATCHES, WORKERS = map(int, sys.argv[1:] or [12_000, 500])
 AHEAD, TOTAL, SQUARES = 10_000, 10**18, 10**32
 
-_, most_files = resource.getrlimit(resource.RLIMIT_NOFILE)
-resource.setrlimit(resource.RLIMIT_NOFILE, (min(most_files, 20_000), most_files))
 server = start_server()
 owner, straggler = Client(), Client()
 plan = f"seed={2**64 - 1} scenarios=1000000000 precision=0.0001% max={BATCHES} ahead={AHEAD}"
@@ -56,13 +51,9 @@ assert estimate.startswith("OK exhausted mean=1000000000.000000 "), estimate
 assert fields(estimate)["total"] == BATCHES * TOTAL and fields(estimate)["squares"] == BATCHES * SQUARES
 owner.expect("SUMS large", estimate.replace(" exhausted", "").replace(" flagged=0", ""))
 
-server.kill()
-server.wait()
-began = time.monotonic()
-server = start_server()
+server = kill_and_restart(server)
 owner = Client()
 owner.expect("ESTIMATE large", estimate)
-print(f"a restart took {time.monotonic() - began:.1f} s")
 
 
 def ask_all(requests):

@@ -5,9 +5,8 @@ import sys
 from pathlib import Path
 
 sys.dont_write_bytecode = True
-sys.path.append(str(Path(__file__).resolve().parent / "support"))
-from harness import Client, launch_server, start_server, stop_server
-from load import fill
+from support.harness import Client, kill_server, launch_server, start_server, stop_server
+from support.load import fill
 
 COUNT, NAME = sys.argv[1:] or ["100000", "w" * 200]
 LOG = Path("server.log")
@@ -40,8 +39,7 @@ for megabytes in range(16, 48):
         writes.add(client.ask(f"OPEN s{megabytes} seed=1 scenarios=2 precision=1%"))
     if server:
         least = least or megabytes
-        server.kill()
-        server.wait()
+        kill_server(server)
 assert writes == {"ERR down", "OK"}, writes
 
 assert start_with(16) is None, "it says that it's listening, though its data is over the limit"

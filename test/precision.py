@@ -5,11 +5,9 @@ import bisect
 import sys
 import time
 from fractions import Fraction
-from pathlib import Path
 
 sys.dont_write_bytecode = True
-sys.path.append(str(Path(__file__).resolve().parent / "support"))
-from harness import Client, fields, start_server, stop_server
+from support.harness import Client, fields, kill_and_restart, start_server, stop_server
 
 [BATCHES] = map(int, sys.argv[1:] or [12_000])
 SCENARIOS, TOTAL, SQUARES, Z = 10**9, 10**18, 10**32, Fraction("1.959964")
@@ -51,9 +49,7 @@ assert fields(workers[0].ask("NEXT large"))["number"] == BATCHES
 change_precision(enough)
 assert workers[0].receive() == f"CANCEL large {BATCHES}"
 
-server.kill()
-server.wait()
-server = start_server()
+server = kill_and_restart(server)
 owner, stop = Client(), stopping_point(enough)
 owner.expect("STATUS large", f"OK precise counted={stop} finished={BATCHES - 1} flagged=0")
 assert fields(owner.ask("ESTIMATE large"))["total"] == stop * TOTAL

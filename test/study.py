@@ -10,9 +10,9 @@ from fractions import Fraction
 from pathlib import Path
 
 sys.dont_write_bytecode = True
-HERE = Path(__file__).resolve().parent
-sys.path += [str(HERE / "support"), str(HERE.parent / "demo")]
-from harness import PORT, TOKEN, Client, fields, spawn, start_server, stop_server, token_of
+DEMO = Path(__file__).resolve().parent.parent / "demo"
+sys.path.append(str(DEMO))
+from support.harness import PORT, TOKEN, Client, fields, kill_and_restart, spawn, start_server, stop_server, token_of
 from worker import run_batch
 
 SEED, SCENARIOS, MIN_BATCHES, AHEAD = 2027, 100, 30, 20
@@ -51,7 +51,7 @@ owner, hung = Client(), Client()
 owner.expect(f"OPEN motor seed={SEED} scenarios={SCENARIOS} precision=2% ahead={AHEAD} patience=600", "OK")
 assert fields(hung.ask("NEXT motor"))["number"] == 1
 
-command = [sys.executable, HERE.parent / "demo/worker.py", "127.0.0.1", str(PORT), "motor"]
+command = [sys.executable, DEMO / "worker.py", "127.0.0.1", str(PORT), "motor"]
 workers = [spawn(command, env={**os.environ, "TOKEN": TOKEN}) for _ in range(3)]
 blocked = f"OK running counted=0 finished={AHEAD - 1} flagged=0"
 deadline = time.monotonic() + 60
@@ -59,9 +59,7 @@ while owner.ask("STATUS motor") != blocked:
     assert time.monotonic() < deadline, "the workers didn't finish the batches behind the hung one"
     time.sleep(0.05)
 
-server.kill()
-server.wait()
-server = start_server()
+server = kill_and_restart(server)
 estimate = Client().ask("WAIT motor")
 alone = run_alone()
 assert estimate.startswith(f"OK precise {figures(**alone)} ") and fields(estimate) == alone, estimate
@@ -86,9 +84,7 @@ for _ in range(AHEAD):
     total, squares = run_batch(batch["seed"], SCENARIOS)
     wrong.expect(f"DONE checked {batch['number']} {total * 9 // 10} {squares * 81 // 100}", "OK pending")
 
-server.kill()
-server.wait()
-server = start_server(["ann", "bo", "cy", "di"])
+server = kill_and_restart(server, ["ann", "bo", "cy", "di"])
 owner = Client("ann")
 owner.expect("STATUS checked", f"OK running counted=0 finished=0 flagged=0 pending={AHEAD}")
 workers = [spawn(command[:-1] + ["checked"], env={**os.environ, "TOKEN": token_of(name)}) for name in ("ann", "bo", "cy")]

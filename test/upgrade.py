@@ -6,11 +6,9 @@ import zipfile
 from pathlib import Path
 
 sys.dont_write_bytecode = True
-SUPPORT = Path(__file__).resolve().parent / "support"
-sys.path.append(str(SUPPORT))
-from harness import Client, start_server, stop_server
+from support.harness import Client, start_server, stop_server
 
-zipfile.ZipFile(SUPPORT / "before-confirm.zip").extractall()
+zipfile.ZipFile(Path(__file__).resolve().parent / "support/before-confirm.zip").extractall()
 server = start_server(["ann", "bo"])
 ann, bo = Client("ann"), Client("bo")
 

@@ -1,10 +1,16 @@
 """Starts the built server, and talks to it. The test runner sets PROGRAM and PORT."""
 import atexit
 import os
+import resource
 import socket
 import subprocess
+import time
 
 PORT = int(os.environ["PORT"])
+
+# Some scripts open thousands of connections, and the server inherits this limit too.
+_, most_files = resource.getrlimit(resource.RLIMIT_NOFILE)
+resource.setrlimit(resource.RLIMIT_NOFILE, (min(most_files, 20_000), most_files))
 
 
 def token_of(name):
@@ -38,6 +44,19 @@ def start_server(names=("tester",), **settings):
 def stop_server(server):
     server.terminate()
     assert server.wait(30) == 0, "the server didn't stop cleanly"
+
+
+def kill_server(server):
+    server.kill()
+    server.wait()
+
+
+def kill_and_restart(server, names=("tester",)):
+    kill_server(server)
+    began = time.monotonic()
+    restarted = start_server(names)
+    print(f"a restart took {time.monotonic() - began:.1f} s")
+    return restarted
 
 
 def fields(reply):

@@ -1,18 +1,14 @@
 """Puts one study under load, and checks that another doesn't notice."""
 import contextlib
-import resource
 import selectors
 import threading
 import time
 from concurrent.futures import ThreadPoolExecutor
 
-from harness import Client, fields
+from .harness import Client, fields
 
 PROMPT, NEXT_WAIT = 2, 30  # in seconds
 A = "200 20200"
-
-_, most_files = resource.getrlimit(resource.RLIMIT_NOFILE)
-resource.setrlimit(resource.RLIMIT_NOFILE, (min(most_files, 20_000), most_files))
 
 
 @contextlib.contextmanager
