@@ -8,6 +8,7 @@ from fractions import Fraction
 
 sys.dont_write_bytecode = True
 from support.harness import Client, fields, kill_and_restart, start_server, stop_server
+from support.load import fill
 
 [BATCHES] = map(int, sys.argv[1:] or [12_000])
 SCENARIOS, TOTAL, SQUARES, Z = 10**9, 10**18, 10**32, Fraction("1.959964")
@@ -31,13 +32,9 @@ def change_precision(millionths):
 
 
 server = start_server()
-owner, workers = Client(), [Client() for _ in range(500)]
+owner, worker = Client(), Client()
 owner.expect(f"OPEN large seed=1 scenarios={SCENARIOS} precision=0.0001% max={BATCHES} ahead=500", "OK")
-for first in range(1, BATCHES, len(workers)):
-    turn = list(zip(workers, range(first, BATCHES)))
-    for worker, number in turn:
-        worker.send(f"DONE large {number} {TOTAL} {SQUARES}")
-    assert {worker.receive() for worker, _ in turn} == {"OK recorded"}
+fill(["large"], BATCHES - 1, sums=f"{TOTAL} {SQUARES}", at_once=500)
 
 # The tightest precision that ends the study has the most batches to add up again.
 enough = next(millionths for millionths in range(1, 10**6) if stopping_point(millionths) < BATCHES)
@@ -45,9 +42,9 @@ for millionths in enough - 1, enough - 2:
     change_precision(millionths)
     owner.expect("STATUS large", f"OK running counted={BATCHES - 1} finished={BATCHES - 1} flagged=0")
 
-assert fields(workers[0].ask("NEXT large"))["number"] == BATCHES
+assert fields(worker.ask("NEXT large"))["number"] == BATCHES
 change_precision(enough)
-assert workers[0].receive() == f"CANCEL large {BATCHES}"
+assert worker.receive() == f"CANCEL large {BATCHES}"
 
 server = kill_and_restart(server)
 owner, stop = Client(), stopping_point(enough)

@@ -1,4 +1,4 @@
-"""Puts one study under load, and checks that another doesn't notice."""
+"""Puts a study under load from many connections, and checks that another doesn't notice."""
 import contextlib
 import selectors
 import threading
@@ -43,24 +43,46 @@ def bystander(during):
     print(summary, flush=True)
 
 
-def converse(talks):
-    """Runs many connections at once. Each has a generator that yields requests, and is sent replies."""
-    selector = selectors.DefaultSelector()
+class Switchboard:
+    """Runs many connections at once. Each has a talk, which is a generator that yields requests, and is
+    sent their replies. A talk may add others as it runs."""
 
-    def advance(client, reply):
+    def __init__(self):
+        self.selector = selectors.DefaultSelector()
+
+    def add(self, client, talk):
+        self.selector.register(client.socket, selectors.EVENT_READ, (client, talk))
+        self._advance(client, talk, None)
+
+    def run(self):
+        while self.selector.get_map():
+            ready = self.selector.select(60)
+            assert ready, "the server is stuck"
+            for key, _ in ready:
+                client, talk = key.data
+                self._advance(client, talk, client.receive())
+
+    def _advance(self, client, talk, reply):
         try:
-            client.send(talks[client].send(reply))
+            client.send(talk.send(reply))
         except StopIteration:
-            selector.unregister(client.socket)
+            self.selector.unregister(client.socket)
 
-    for client in talks:
-        selector.register(client.socket, selectors.EVENT_READ, client)
-        advance(client, None)
-    while selector.get_map():
-        ready = selector.select(60)
-        assert ready, "the server is stuck"
-        for key, _ in ready:
-            advance(key.data, key.data.receive())
+
+def converse(talks):
+    """Runs each client's talk to its end."""
+    switchboard = Switchboard()
+    for client, talk in talks.items():
+        switchboard.add(client, talk)
+    switchboard.run()
+
+
+def work_until_ended(study, run_batch):
+    """A worker's whole talk. `run_batch` gives the talk for each number that it's issued."""
+    while (reply := (yield f"NEXT {study}")) != "OK ended":
+        if reply != "OK none":
+            assert reply.startswith("OK batch"), reply
+            yield from run_batch(fields(reply)["number"])
 
 
 def next_batch(study):
@@ -78,19 +100,21 @@ def dissent(study, number, index):
     assert reply in ("OK pending", "OK flagged"), reply
 
 
-def fill(studies, last, name="tester"):
-    """Reports A for the first batches of each study, 250 at a time."""
-    batches = [(study, number) for study in studies for number in range(1, last + 1)]
-    workers = [Client(name) for _ in range(250)]
-    for at in range(0, len(batches), len(workers)):
-        turn = list(zip(workers, batches[at : at + len(workers)]))
-        for worker, (study, number) in turn:
-            worker.send(f"DONE {study} {number} {A}")
-        assert {worker.receive() for worker, _ in turn} == {"OK recorded"}
+def ask_in_rounds(clients, requests):
+    """Gives each client one request at a time, so that they share syncs of the disk."""
+    requests, replies = iter(requests), []
+    while asked := list(zip(clients, requests)):
+        for client, request in asked:
+            client.send(request)
+        replies += [client.receive() for client, _ in asked]
+    return replies
 
 
 def ask_at_once(requests):
-    clients = [Client() for _ in requests]
-    for client, request in zip(clients, requests):
-        client.send(request)
-    return [client.receive() for client in clients]
+    return ask_in_rounds([Client() for _ in requests], requests)
+
+
+def fill(studies, last, name="tester", sums=A, at_once=250):
+    """Reports the same sums for batches 1 to `last` of each study."""
+    reports = (f"DONE {study} {number} {sums}" for study in studies for number in range(1, last + 1))
+    assert set(ask_in_rounds([Client(name) for _ in range(at_once)], reports)) == {"OK recorded"}
