@@ -12,4 +12,4 @@ cd "$folder"
 rm -r data
 "$project/test/backlog.py" 30000 5000
 rm -r data
-"$project/test/precision.py" 1000000
+"$project/test/precision_ends_long_study.py" 1000000

@@ -19,6 +19,6 @@ run dispute.py 50 16 2400 100 DONE
 run dispute.py 2 2500 10000 100 DONE
 run dispute.py 50 16 2400 60 NEXT
 run crowds.py 10 5000
-run changes.py 990000 50
-run floods.py 5000
+run precision_slow_changes.py 990000 50
+run precision_and_sums_floods.py 5000
 run memory.py 1000000 ann
