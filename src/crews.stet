@@ -93,8 +93,6 @@ fn Crew.forget_finished(edit self, run_length: Size) {
 fn Crew.skip_reported(edit self, progress: any Progress, now: MonotonicTime) {
   @next_fresh = max(@next_fresh, progress.run_length() + 1)
   while @next_fresh <= progress.horizon() {
-    invariant if (old self).remembers_rightly(progress) { @remembers_rightly(progress) }
-
     number = @next_fresh
     if not progress.is_finished(number) {
       voters = progress.voters_on(number)

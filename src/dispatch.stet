@@ -331,9 +331,7 @@ fn Dispatcher.choose(
   }
 
   // The run's batches are all finished, so the crew may skip them.
-  prove if saved.is_valid() { saved.needs_next_batch(name) } by {
-    state.running_study_needs_next_batch(saved, name)
-  }
+  prove if saved.is_valid() { saved.needs_next_batch(name) }
 
   progress = SavedStudy.of(saved, name)
   edit crew = @crews.get_or_insert(name, Crew.new(1s * progress.study.plan.patience))

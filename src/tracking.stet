@@ -78,6 +78,7 @@ pub proof fn waiting_means_run_is_held_up(
     and (dispatcher.is_reserved(name, study.run.batches + 1, time)
       or (worker is some(voter) and saved.has_voted(name, study.run.batches + 1, voter)))
 
+  // That batch is unfinished and may be issued, so it's one of those that the worker can't take.
   state.running_study_needs_next_batch(saved, name)
 }
 
