@@ -1,16 +1,33 @@
 # batchq
 
-A TCP queue for estimating insurance losses by simulation. It hands numbered, seeded batches to
-workers, gives spare workers copies of the batches that hold up progress, and stops once the
-unbroken run of finished batches is precise enough. It then cancels the rest and publishes the
-estimate. Costly scenarios often take longest, so a batch that returns early waits for all those
-before it, and the answer is the one that a single worker would have got.
+batchq is a TCP server for estimating insurance losses by simulation. It shares the work among any number
+of machines, and stops them once the estimate is precise enough. The costliest cases often take longest to
+simulate, so an estimate from whatever came back first could be too low. batchq gives the answer that a
+single machine would have got by doing the work in order.
 
-## Try it
-Build it with `stet build`, and then, in bash:
+## How it works
+- A *scenario* is one random trial of your model, such as a year's claims, and gives one loss.
+- A *study* estimates the mean loss per scenario. Its settings are its *plan*.
+- A study's work comes in *batches*, which are numbered from 1. Each has the same number of scenarios, and
+  its own seed for their random numbers.
+- A *worker* is a client that asks for a batch, runs it, and reports the sum of its losses and the sum of
+  their squares. The report that counts is the batch's *result*, and the batch is then *finished*.
+- The *unbroken run* is the finished batches from batch 1 up to the first gap. If batches 1, 2 and 4 are
+  finished, it has two batches, and batch 4 waits for batch 3.
 
+The *stopping point* is the first batch at which the unbroken run is precise enough. The server then
+cancels the other batches, and publishes the estimate. A batch that takes too long is a *straggler*, and a
+spare worker gets a copy of it. If two reports of a batch disagree, the batch is *flagged*, and the study
+goes on. You can also have batches [*checked*](#confirming-batches), so that two workers have to agree.
+
+## Running a study
+This starts a server, opens a study, and runs it on four sample workers until the mean is known to within
+0.5%. It needs Python 3. Run it in bash, from the project's folder:
+
+    stet build
     export TOKEN=$(python3 -c 'import secrets; print(secrets.token_hex(16))')
     TOKENS=ann:$TOKEN tmp/main --listen 127.0.0.1:7000 --data data &
+    server=$!
     sleep 1
     exec 3<> /dev/tcp/127.0.0.1/7000
     ask() { echo "$1" >&3; read -r reply <&3; echo "$reply"; }
@@ -24,13 +41,16 @@ The last line prints the estimate, however many workers you start:
 
     OK precise mean=2391914.008979 margin=11947.176990 batches=188 scenarios=188000 total=449679833688 squares=2388846658379154380 flagged=0
 
-demo/worker.py is a worker to copy. TOKENS is a list of `name:token` pairs, with commas between them.
-A token has to be one word, and anyone with one may use every command. Traffic isn't encrypted, so use a
-private network.
+So the mean loss is about 2,391,914 ± 11,947 cents, with 95% confidence, and it took 188 batches. Stop the
+server with `kill $server`. The study stays in the folder data/.
+
+To run your own model, copy demo/worker.py and replace its `scenario_loss`. TOKENS is a list of
+`name:token` pairs, with commas between them. A token has to be one word, and anyone with one may use every
+command. Traffic isn't encrypted, so use a private network.
 
 ## The protocol
-A request is one line of words, and its reply is `OK …` or `ERR word`. A *study* is one estimate,
-named by up to 64 of `a-z 0-9 - _ .`.
+A request is one line of words, and its reply is `OK …` or `ERR word`. A study's name is up to
+64 characters from `a-z 0-9 - _ .`.
 
 | Request | Reply |
 |-|-|
@@ -76,6 +96,10 @@ A study stops at the first batch, from `min` on, where z × standard error ≤ p
 the mean is above 0. The interval is the normal one, and can't know of a rare loss that hasn't come up
 yet. So for a heavy tail, set `min` high enough to have seen it.
 
+NEXT gives the lowest batch that has no worker. A worker is only spare once every batch within `ahead` that
+it could take has one, so a copy can come much later than `patience`. With `ahead=10000` and a hung first
+batch, a study that needs 30 batches runs 10,000.
+
 ## Changing the precision
 PRECISION gives a running study a looser or a tighter `precision`, as often as you like. No other
 setting can change. PLAN shows the new one, and OPEN with the old one gets `ERR exists`.
@@ -86,9 +110,6 @@ reached that batch, it ends at once, and **the estimate leaves out the batches a
 batches that have run, loosen in small steps. But a rare, large loss can make a run less precise than it
 was, and then even the smallest step can end the study before that loss. So **look at SUMS before and
 after you loosen.** If the study needs more batches, workers carry on with those that they hold.
-
-Each change adds up the run again. For a million batches that takes about 0.3 s, while other
-connections wait. So changes take turns, with a rest as long after each, and fifty take about 35 s.
 
 ## Seeing the whole run
 SUMS adds up batch 1 onward, up to the first batch without a result. A batch with only unconfirmed votes
@@ -127,11 +148,8 @@ those workers.
 
 ## What's proved
 The proofs take the store's own code on trust, and are about calls that return. They don't rule out
-every panic. Any write can also get `ERR down`, as when the disk or memory is full.
-
-For all the rules below, the way from a request to the proved code and back is only tested: that a
-command uses the study and the values that were sent, goes under its token's name, and gets the reply
-that says what happened.
+every panic. Any write can also get `ERR down`, as when the disk or memory is full. The
+[next section](#whats-only-tested) says where they stop.
 
 **Saved data,** after every change, starting from an empty folder:
 - The estimate's sums are those of batches 1 to n, each counted once, with no gap.
@@ -157,8 +175,7 @@ that says what happened.
 - No report touches another batch's result, votes or flag, or another study.
 - A refused plan, precision or report changes nothing, except that impossible sums are kept for a flag.
 - A result, a vote, a flag or a published estimate is never changed or removed. Nor is a plan, except
-  for its precision while the study runs. This is also checked at each save. Which two reports FLAGS
-  shows is only tested.
+  for its precision while the study runs. This is also checked at each save.
 
 **The line that ESTIMATE and WAIT give:**
 - It has the published run's stage, counts and sums, each under its own name.
@@ -171,41 +188,59 @@ that says what happened.
 - Its figures are worked out and written by the same code as ESTIMATE's. It has `mean` and `margin`
   exactly if there are two scenarios or more.
 
-The three values of z and the count in `flagged` are only tested.
-
 **Which batch a worker is offered.** A batch is *reserved* while it has a worker and its wait hasn't
-run out. That wait is `patience`, and doubles with each copy. Nothing else makes it longer.
+run out. That wait is `patience`, and doubles with each copy. Nothing else makes it longer. These proofs
+suppose that the store never shows an older state after a newer one.
 - The batch is never finished, reserved, more than `ahead` past the unbroken run, or past `max`, and
   the worker has no saved vote on it.
 - Of the batches that it hasn't voted on, one without a worker is never passed over for a higher one or
   for a copy, and the lowest straggler is copied first.
 - A worker only goes without while every unfinished batch within `ahead` and `max` is reserved or has
-  its vote. So once a hung worker's wait runs out, a spare worker can copy its batch. That can be much
-  later, since all the new batches within `ahead` are issued first.
-- Whenever the line of waiting connections is looked at, the turn goes to the first that has something
-  to take.
+  its vote. So once a hung worker's wait runs out, a spare worker can copy its batch.
+- Whenever the line of waiting connections is looked at, the one that's picked is the first that has
+  something to take.
 - A worker is offered `ended` exactly if the study has ended.
 
-These suppose that the store never shows an older state after a newer one. They stop at the offer.
-Keeping the line in order, waking those in it, freeing a batch at once when its worker leaves or votes,
-and canceling are only tested.
-
 **Connections:**
-- No command runs until a token has been accepted. The check of the token itself is only tested.
-- DONE and PRECISION only get `OK` once the store has accepted a write. That the write survives a crash
-  is only tested.
+- No command runs until a token has been accepted.
+- DONE and PRECISION only get `OK` once the store has accepted a write.
 
-## What else is tested
-Parsing, seeds and the other replies, such as WORKERS and STATUS, are only tested. src/main.tests
-runs the whole server in simulation, with races, faults and plain models. The scripts in test/ run the
-built server. slow/largest.sh runs a million batches on 5,000 workers, and then a study in which 10,000
-batches wait for a second vote, which slows the server to about 3,500 votes a second. Last, it changes
-the precision of a million batches. It takes two or three minutes.
+## What's only tested
+Everything else is only tested, including these:
+- A request reaches the proved code with the study and the values that were sent, goes under its token's
+  name, and gets the reply that says what happened. Every proof above relies on this.
+- Requests are parsed correctly, and only a valid token is accepted.
+- A write that the store has accepted survives a crash.
+- The batches' seeds and the three values of z are right.
+- The count in `flagged`, the two reports that FLAGS shows, and the other replies, such as STATUS and
+  WORKERS, are right.
+- The line of waiting connections stays in order, and the one that's picked is woken. A batch is freed at
+  once when its worker leaves or votes, and canceled when its study ends.
+- One study doesn't stall the others. While thousands of its connections vote, wait, hang, or send PRECISION
+  or SUMS, the tests require AUTH and another study's NEXT, DONE and STATUS to be answered within 2 s. In a
+  dispute, they require `OK none` to be at most 2 s late.
+- A server with too little memory for its data exits, and says why.
 
-That one study doesn't stall the others is only tested. While thousands of its connections vote, wait,
-hang, or send PRECISION or SUMS, the scripts require AUTH and another study's NEXT, DONE and STATUS to be
-answered within 2 s, and in a dispute `OK none` to be at most 2 s late. Starting with too little memory is
-only tested too. slow/stalls.sh runs these at full size, in about 14 minutes.
+To run the proofs and the tests:
+
+    stet prove --thorough
+    stet test --thorough --scripts
+
+The tests in src/scenes/ run the whole server in simulation, with races, faults and plain models. The
+scripts in test/ run the built server. **They need about 20,000 open files,** which `ulimit -Hn` has to
+allow. Two longer scripts are run by hand, as their first lines show:
+- slow/largest.sh runs a million batches on 5,000 workers, then a study in which 10,000 batches wait for a
+  second vote, and then changes the precision of a million batches. It takes about three minutes.
+- slow/stalls.sh runs the tests of stalls and memory at full size, in about 14 minutes.
+
+## Speed
+All studies share one core, so a few things that one does can be felt by the others.
+- Each PRECISION adds up the run again. For a million batches that takes about 0.3 s, while other
+  connections wait. So changes are made one at a time, with the studies taking turns and a rest as long
+  after each, and fifty take about 35 s. SUMS takes turns in the same way.
+- **STATUS and FLAGS don't take turns.** When 2,000 STATUS requests came at once, for a study with 10,000
+  disputed batches, they delayed another study by 1.6 s.
+- With 10,000 batches waiting for a second vote, the server slows to about 3,500 votes a second.
 
 ## Memory
 A data folder keeps all its results in memory, at about 50 MB for each million, or 150 MB if they're
