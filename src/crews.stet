@@ -80,12 +80,17 @@ pub fn Crew.catch_up(edit self, progress: any Progress, now: MonotonicTime) {
   @skip_reported(progress, now)
 }
 
+fn Crew.forget_finished(edit self, run_length: Size) {
+  // Usually there's nothing to forget, and `any` finds that out faster than `retain` does.
+  if @batches.any(batch => batch.can_be_forgotten(run_length)) {
+    @batches.retain(batch => not batch.can_be_forgotten(run_length))
+  }
+}
+
 // A report whose reply is `ERR down` can be saved without being heard of, so this goes by the run
 // too.
-fn Crew.forget_finished(edit self, run_length: Size) {
-  @batches.retain(batch => {
-    batch.is_held() or (batch.heard is not :finished and batch.number > run_length)
-  })
+fn Batch.can_be_forgotten(self, run_length: Size) -> Bool {
+  not @is_held() and (@heard is :finished or @number <= run_length)
 }
 
 // Moves `next_fresh` on to a batch with no result or vote. Batches that this crew never issued can
